@@ -1,0 +1,94 @@
+// A day's orders, checked against the hotel and against each other.
+
+import time
+import ./hotel { Hotel }
+import ./input { Mistake, Name, Positive }
+import ./orders { Order, Orders }
+import ./rooms { Place }
+import ./times { Time }
+
+pub data Function {
+  name: Name,
+  place: Place,
+  place_label: Text,
+  start: Time,
+  end: Time,
+  guests: Positive,
+} where start < end
+
+pub fn Function.title(self) -> Text { "{@name} ({@place_label})" }
+
+pub fn Function.hours(self) -> Text { times.show_span(@start, @end) }
+
+pub spec fn occupies(function: Function, room: Int, section: Int, time: Time) -> Bool {
+  function.place.room == room
+    and function.place.first <= section < function.place.end
+    and function.start <= time < function.end
+}
+
+// Two functions clash exactly if some section would hold both at some minute.
+fn Function.clashes_with(self, other: Function) -> Bool {
+  claim result == any room: Int, section: Int, time: Time {
+    occupies(self, room, section, time) and occupies(other, room, section, time)
+  }
+
+  spec first_section = max(@place.first, other.place.first)
+  spec first_minute = max(@start, other.start)
+  prove if @place.overlaps(other.place) and @start < other.end and other.start < @end {
+    occupies(self, @place.room, first_section, first_minute)
+      and occupies(other, @place.room, first_section, first_minute)
+  }
+
+  @place.overlaps(other.place) and @start < other.end and other.start < @end
+}
+
+pub type Day { pub readonly date: time.Date, pub readonly functions: List<Function> }
+  claim every later in 0..@functions.size {
+    every earlier in 0..later {
+      @functions[earlier].start <= @functions[later].start
+        and not @functions[earlier].clashes_with(@functions[later])
+    }
+  }
+
+pub fn Day.new(hotel: Hotel, orders: Orders) -> Day {
+  claim if succeeds { result.functions.size == orders.functions.size }
+
+  var functions = List<Function>()
+  for order in orders.functions {
+    function = check_order(hotel, order) catch e {
+      fail Mistake { message: "{order.name}: {e.message}" }
+    }
+
+    functions.push(function)
+  }
+
+  functions.sort_by(function => function.start)
+  for later, function in functions {
+    if functions[..later].first_where(other => other.clashes_with(function)) is some(other) {
+      fail Mistake {
+        message: "double booking: {other.title()}, {other.hours()}, "
+          + "and {function.title()}, {function.hours()}",
+      }
+    }
+  }
+
+  Day { date: orders.date, functions }
+}
+
+fn check_order(hotel: Hotel, order: Order) -> Function {
+  place = rooms.find_place(hotel.rooms, order.room, order.sections)
+  start = order.start.time
+  end = order.end.time
+  if end <= start {
+    fail Mistake { message: "it must end after it starts (write 01:00+1 for after midnight)" }
+  }
+
+  Function {
+    name: order.name,
+    place,
+    place_label: hotel.rooms[place.room].label(place.sections()),
+    start,
+    end,
+    guests: order.guests,
+  }
+}

@@ -1,0 +1,37 @@
+import ./samples { day_of, order, refusal }
+
+test "functions are put in order of their starts" {
+  day = day_of([
+    order("Late", "Garden", "20:00", "01:00+1"),
+    order("Early", "Grand", "8:00", "9:00"),
+  ])
+  expect day.functions.map(function => function.title()) == ["Early (Grand)", "Late (Garden)"]
+}
+
+test "a whole ballroom clashes with each of its sections" {
+  place = each("Grand A", "Grand B", "Grand C", "Grand B+C", "Grand")
+  expect refusal([order("Talk", place, "11:59", "13:00"), order("Gala", "Grand", "10:00", "12:00")])
+    == "double booking: Gala (Grand), 10:00 to 12:00, and Talk ({place}), 11:59 to 13:00"
+}
+
+test "a clash is found past the functions in between" {
+  expect refusal([
+    order("Long", "Grand A", "08:00", "18:00"),
+    order("Beside", "Grand C", "09:00", "10:00"),
+    order("Inside", "Grand A+B", "12:00", "13:00"),
+  ]).starts_with("double booking: Long")
+}
+
+test "functions may be side by side, or back to back" {
+  expect refusal([
+    order("One", "Grand A", "10:00", "12:00"),
+    order("Two", "Grand B+C", "10:00", "12:00"),
+    order("Three", "Garden", "10:00", "12:00"),
+    order("Four", "Grand", "12:00", "13:00"),
+  ]) == "accepted"
+}
+
+test "a function ends after it starts" {
+  expect refusal([order("Party", "Garden", "20:00", each("01:00", "20:00"))])
+    == "Party: it must end after it starts (write 01:00+1 for after midnight)"
+}

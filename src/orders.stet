@@ -1,0 +1,19 @@
+// The orders file: one day's event orders, as the banquet office wrote them.
+
+import json { Json }
+import time
+import ./input { Name, Positive }
+import ./times { WrittenTime }
+
+pub data Orders { date: time.Date, functions: List<Order> }
+
+pub data Order {
+  name: Name,
+  room: Name,
+  sections: List<Name> = [],  // none means the whole room
+  start: WrittenTime,
+  end: WrittenTime,
+  guests: Positive,
+}
+
+pub Orders is Json

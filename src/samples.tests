@@ -1,0 +1,45 @@
+// A small hotel and an order, for tests to vary.
+
+import time
+import ./day { Day }
+import ./hotel { Hotel }
+import ./input { Name }
+import ./orders { Order, Orders }
+import ./rooms { Room, Section }
+import ./times { WrittenTime }
+
+pub fn small_hotel() -> Hotel {
+  sections: List<Section> = [
+    Section { name: "A", area: 100 },
+    Section { name: "B", area: 200 },
+    Section { name: "C", area: 100 },
+  ]
+
+  Hotel {
+    name: "Inn",
+    rooms: [Room { name: "Grand", sections }, Room { name: "Garden", area: 100 }],
+  }
+}
+
+pub fn at(text: Str) -> WrittenTime { WrittenTime.read(text) else panic("not a time: {text}") }
+
+// The place is written as on the sheets, such as "Grand" or "Grand A+B".
+pub fn order(name: Name, place: Str, start: Str, end: Str) -> Order {
+  (room, section_names) = place.cut(' ')
+  var sections = List<Name>()
+  if section_names is some(names) {
+    for section in names.split('+') { sections.push(section) }
+  }
+
+  Order { name, room, sections, start: at(start), end: at(end), guests: 40 }
+}
+
+pub fn day_of(functions: [Order], hotel: Hotel = small_hotel()) -> Day {
+  date = time.Date.of(2027, 6, 12) else panic("that's a date")
+  Day(hotel, Orders { date, functions })
+}
+
+pub fn refusal(functions: [Order]) -> Text {
+  _ = day_of(functions) catch e { return e.message }
+  "accepted"
+}
