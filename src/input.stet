@@ -23,8 +23,13 @@ pub data Mistake { message: Text }
 // Refuses unknown fields, so that a misspelled "special" can't lose somebody's meal.
 pub fn decode<T: Json + Owned>(source: Str) -> T {
   json.decode_strict<T>(source) catch e {
-    offset = e.offset else fail Mistake { message: "{e}" }
-    fail Mistake { message: "line {scan.position(source, offset).line}: {e}" }
+    // Some of json's messages give the line already.
+    message: Text = "{e}"
+    if e.offset is some(offset) and not message.contains("line ") {
+      fail Mistake { message: "line {scan.position(source, offset).line}: {message}" }
+    }
+
+    fail Mistake { message }
   }
 }
 

@@ -1,0 +1,52 @@
+// These tests run the real main on a simulated machine.
+import server/scenarios { CommandResult, run_command, write_file }
+
+const inn = `{"name": "Inn", "rooms": [{"name": "Hall", "area": 100}]}`
+
+fn with_tool(scene: fn()) {
+  files: [(Str, [u8])] = [("hotel", inn)]
+  scenarios.run(main, autostart: false, files: files, scene)
+}
+
+// Runs the program on one lunch, which has these fields besides its name and hours.
+fn run_lunch(fields: Str, options: Str = "") -> CommandResult {
+  lunch = "\{\"name\": \"Lunch\", \"start\": \"12:00\", \"end\": \"14:00\", {fields}}"
+  write_file("orders", "\{\"date\": \"2027-06-12\", \"functions\": [\n{lunch}\n]}")
+  run_command("hotel orders {options}")
+}
+
+test "--sheet chooses a sheet" with scenarios {
+  with_tool(() => {
+    result = run_lunch(`"room": "Hall", "guests": 1`, "--sheet manager")
+    expect result.exit_code == 0
+    expect result.stdout.starts_with("MANAGER SHEET: Inn, Saturday 2027-06-12\n")
+    expect result.stdout.ends_with("12:00 to 14:00  Lunch  Hall  1 guest\n")
+  })
+}
+
+fn mistake(message: Str) -> CommandResult {
+  CommandResult { exit_code: 1, stderr: "banquet: {message}\n" }
+}
+
+test "a mistake names the file and the place, and no sheet is printed" with scenarios {
+  with_tool(() => {
+    expect run_lunch(`"room": "Attic", "guests": 1`)
+      == mistake(`orders: Lunch: no room is called "Attic" (try Hall)`)
+    expect run_lunch(`"room": "Hall", "guests": 0`)
+      == mistake(`orders: line 2: "functions[0].guests": must be 1 to 1000000000`)
+    expect run_lunch(`"room": "Hall", "guests": 1, "section": ["A"]`) == mistake(
+      `orders: "functions[0]": line 2: section isn't allowed here. Did you mean sections?`
+    )
+    expect run_command("orders hotel")
+      == mistake("orders: line 1: the name at column 2 isn't allowed here")
+  })
+}
+
+test "a wrong command line or a missing file exits with 2" with scenarios {
+  with_tool(() => {
+    expect run_command("hotel none")
+      == CommandResult { exit_code: 2, stderr: "banquet: \"none\": no such file or folder\n" }
+    expect run_command("hotel").exit_code == 2
+    expect run_lunch(`"room": "Hall", "guests": 1`, "--sheet spa").exit_code == 2
+  })
+}

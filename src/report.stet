@@ -1,0 +1,25 @@
+// Puts together the sheets that were asked for.
+
+import ./day { Day }
+import ./hotel { Hotel }
+import ./sheet
+import ./sheets/manager
+
+pub table Recipient | title: Str {
+  manager           | "MANAGER"
+}
+
+const weekdays = ["Monday", "Tuesday", "Wednesday", "Thursday", "Friday", "Saturday", "Sunday"]
+
+pub fn render(hotel: Hotel, day: Day, recipients: [Recipient]) -> Text {
+  date = "{weekdays[day.date.weekday() - 1]} {day.date}"
+  pages = recipients.map(recipient => {
+    blocks = match recipient {
+      :manager => manager.blocks(day)
+    }
+
+    sheet.render("{recipient.title} SHEET: {hotel.name}, {date}", blocks)
+  })
+
+  pages.join("\n\n")
+}

@@ -1,0 +1,37 @@
+// How a sheet is laid out on the page, whichever department it's for.
+
+import unicode
+import ./times { Time }
+
+// Something to do at a certain time. The details are indented below the heading.
+pub data Entry { at: Time, heading: Text, details: List<Text> = [] }
+
+pub data Block { title: Text, lines: List<Text> }
+
+// Lists entries by time. Those at the same time stay in the order given.
+pub fn timeline(title: Str, entries: [Entry]) -> Block {
+  time_width = entries.map(entry => times.show(entry.at).size).max() else 0
+  indent = " ".repeat(time_width + 4)
+  var lines = List<Text>()
+  for entry in entries.sorted_by(each_entry => each_entry.at) {
+    lines.push("{times.show(entry.at).pad_end(time_width)}  {entry.heading}")
+    for detail in entry.details { lines.push("{indent}{detail}") }
+  }
+
+  Block { title, lines }
+}
+
+pub fn columns(rows: [List<Text>], alignments: [unicode.Align]) -> List<Text> {
+  unicode.format_table(rows, alignments).lines().map(line => "{line}")
+}
+
+pub fn render(title: Str, blocks: [Block]) -> Text {
+  var page = "{title}\n{"=".repeat(unicode.display_width(title))}\n"
+  for block in blocks {
+    page.add("\n{block.title}\n{"-".repeat(unicode.display_width(block.title))}\n")
+    if block.lines.is_empty() { page.add("None.\n") }
+    for line in block.lines { page.add("{line}\n") }
+  }
+
+  page
+}
