@@ -3,6 +3,7 @@
 import time
 import ./hotel { Hotel }
 import ./input { Mistake, Name, Positive }
+import ./meals { Meal }
 import ./orders { Order, Orders }
 import ./rooms { Place }
 import ./times { Time }
@@ -14,6 +15,7 @@ pub data Function {
   start: Time,
   end: Time,
   guests: Positive,
+  meal: Meal?,
 } where start < end
 
 pub fn Function.title(self) -> Text { "{@name} ({@place_label})" }
@@ -83,6 +85,9 @@ fn check_order(hotel: Hotel, order: Order) -> Function {
     fail Mistake { message: "it must end after it starts (write 01:00+1 for after midnight)" }
   }
 
+  meal = order.meal.map(meal_order => Meal(meal_order, order.guests, hotel.menus))
+  if meal is some(planned) { planned.check_within(start, end) }
+
   Function {
     name: order.name,
     place,
@@ -90,5 +95,6 @@ fn check_order(hotel: Hotel, order: Order) -> Function {
     start,
     end,
     guests: order.guests,
+    meal,
   }
 }

@@ -3,6 +3,7 @@
 import json { Json }
 import time
 import ./input { Name, Positive }
+import ./meals { MealOrder }
 import ./times { WrittenTime }
 
 pub data Orders { date: time.Date, functions: List<Order> }
@@ -14,6 +15,7 @@ pub data Order {
   start: WrittenTime,
   end: WrittenTime,
   guests: Positive,
+  meal: MealOrder? = none,
 }
 
 pub Orders is Json

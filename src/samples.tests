@@ -4,6 +4,8 @@ import time
 import ./day { Day }
 import ./hotel { Hotel }
 import ./input { Name }
+import ./meals { MealOrder, Style }
+import ./menus { Course, Menu }
 import ./orders { Order, Orders }
 import ./rooms { Room, Section }
 import ./times { WrittenTime }
@@ -15,9 +17,20 @@ pub fn small_hotel() -> Hotel {
     Section { name: "C", area: 100 },
   ]
 
+  courses: List<Course> = [
+    Course {
+      name: "Starter",
+      dish: "Bisque",
+      special: Map.of_pairs([("vegan", "Gazpacho")]),
+      minutes: 20,
+    },
+    Course { name: "Main", dish: "Beef", prep_minutes: 120, minutes: 40 },
+  ]
+
   Hotel {
     name: "Inn",
     rooms: [Room { name: "Grand", sections }, Room { name: "Garden", area: 100 }],
+    menus: [Menu { name: "Dinner", courses }],
   }
 }
 
@@ -32,6 +45,10 @@ pub fn order(name: Name, place: Str, start: Str, end: Str) -> Order {
   }
 
   Order { name, room, sections, start: at(start), end: at(end), guests: 40 }
+}
+
+pub fn dinner(style: Style, serve: Str) -> MealOrder {
+  MealOrder { menu: "Dinner", style, serve: at(serve) }
 }
 
 pub fn day_of(functions: [Order], hotel: Hotel = small_hotel()) -> Day {

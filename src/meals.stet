@@ -1,0 +1,61 @@
+// A function's meal: how it's served, and when each course goes out.
+
+import ./input { Count, Mistake, Name, Positive }
+import ./menus { Course, Headcount, Menu, SpecialMeals }
+import ./times { Time, WrittenTime }
+
+// The lead is how many minutes before it's served the kitchen has to have a course ready.
+pub table Style | lead: Int {
+  plated        | 10
+  family        | 10
+  buffet        | 20
+  passed        | 5
+}
+
+pub data MealOrder {
+  menu: Name,
+  style: Style,
+  serve: WrittenTime,
+  spares: Count = 0,
+  special: Map<Name, Count> = Map(),  // how many guests are on each diet
+}
+
+pub data Serving { course: Course, at: Time }
+
+pub data Meal {
+  menu: Name,
+  style: Style,
+  headcount: Headcount,
+  servings: List<Serving>,
+  start: Time,
+  end: Time,
+}
+
+// Each course follows the last, except that a buffet offers them all for the whole meal.
+pub fn Meal.new(order: MealOrder, guests: Positive, menus: [Menu]) -> Meal {
+  claim if succeeds {
+    result.headcount.guests == guests and result.headcount.spares == order.spares
+  }
+
+  menu = menus[input.look_up("menu", order.menu, menus.map(each_menu => each_menu.name))]
+  special = order.special.map((diet, count) => SpecialMeals { diet, count })
+  headcount = Headcount(guests, order.spares, special.filter(meals => meals.count > 0))
+
+  start = order.serve.time
+  var servings = List<Serving>(), end = start
+  for course in menu.courses {
+    servings.push(Serving { course, at: if order.style is :buffet { start } else { end } })
+    end += course.minutes
+  }
+
+  Meal { menu: menu.name, style: order.style, headcount, servings, start, end }
+}
+
+pub fn Meal.check_within(self, start: Time, end: Time) {
+  if @start < start or @end > end {
+    fail Mistake {
+      message: "the meal takes from {times.show_span(@start, @end)}, "
+        + "but the function is from {times.show_span(start, end)}",
+    }
+  }
+}
