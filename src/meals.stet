@@ -5,11 +5,11 @@ import ./menus { Course, Headcount, Menu, SpecialMeals }
 import ./times { Time, WrittenTime }
 
 // The lead is how many minutes before it's served the kitchen has to have a course ready.
-pub table Style | lead: Int {
-  plated        | 10
-  family        | 10
-  buffet        | 20
-  passed        | 5
+pub table Style | lead: Int | guests_per_server: Int {
+  plated        | 10        | 16
+  family        | 10        | 20
+  buffet        | 20        | 30
+  passed        | 5         | 25
 }
 
 pub data MealOrder {

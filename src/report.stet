@@ -3,9 +3,13 @@
 import ./day { Day }
 import ./hotel { Hotel }
 import ./sheet
+import ./sheets/kitchen
 import ./sheets/manager
+import ./sheets/service
 
 pub table Recipient | title: Str {
+  kitchen           | "KITCHEN"
+  service           | "SERVICE"
   manager           | "MANAGER"
 }
 
@@ -15,6 +19,8 @@ pub fn render(hotel: Hotel, day: Day, recipients: [Recipient]) -> Text {
   date = "{weekdays[day.date.weekday() - 1]} {day.date}"
   pages = recipients.map(recipient => {
     blocks = match recipient {
+      :kitchen => kitchen.blocks(day)
+      :service => service.blocks(day)
       :manager => manager.blocks(day)
     }
 

@@ -8,6 +8,7 @@ import ./meals { MealOrder, Style }
 import ./menus { Course, Menu }
 import ./orders { Order, Orders }
 import ./rooms { Room, Section }
+import ./sheet { Block }
 import ./times { WrittenTime }
 
 pub fn small_hotel() -> Hotel {
@@ -55,6 +56,9 @@ pub fn day_of(functions: [Order], hotel: Hotel = small_hotel()) -> Day {
   date = time.Date.of(2027, 6, 12) else panic("that's a date")
   Day(hotel, Orders { date, functions })
 }
+
+// The blocks as they're printed, without the sheet's title.
+pub fn page(blocks: [Block]) -> Text { sheet.render("", blocks).trim() }
 
 pub fn refusal(functions: [Order]) -> Text {
   _ = day_of(functions) catch e { return e.message }

@@ -25,6 +25,15 @@ pub fn columns(rows: [List<Text>], alignments: [unicode.Align]) -> List<Text> {
   unicode.format_table(rows, alignments).lines().map(line => "{line}")
 }
 
+// Lines up a number beside each name.
+pub fn counts(items: [(Text, Int)]) -> List<Text> {
+  columns(items.map(((name, count)) => ["{count}", name]), [:right])
+}
+
+pub fn totals(title: Str, by_name: Map<Text, Int>) -> Block {
+  Block { title, lines: counts(by_name.map((name, count) => (name, count)).sorted()) }
+}
+
 pub fn render(title: Str, blocks: [Block]) -> Text {
   var page = "{title}\n{"=".repeat(unicode.display_width(title))}\n"
   for block in blocks {

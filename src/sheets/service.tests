@@ -1,0 +1,32 @@
+import /src/input { Count, Name }
+import /src/meals { MealOrder }
+import /src/orders { Order }
+import /src/samples { day_of, dinner, order, page }
+
+test "servers see each course's time and its special meals" {
+  special = Map<Name, Count>.of_pairs([("vegan", 3)])
+  day = day_of([
+    order("Talk", "Garden", "15:00", "16:00"),
+    Order {
+      ..order("Gala", "Grand", "19:00", "22:00"),
+      meal: MealOrder { ..dinner(:plated, "19:30"), special },
+    },
+  ])
+
+  expect page(blocks(day)) == """
+    Schedule
+    --------
+    14:30  Brief 1 server for Talk (Garden)
+    15:00  Open the doors for Talk (Garden): 40 guests
+    16:00  See the guests out of Talk (Garden)
+    18:30  Brief 3 servers for Gala (Grand)
+             Dinner, plated
+    19:00  Open the doors for Gala (Grand): 40 guests
+    19:30  Serve Starter at Gala (Grand): Bisque
+             3  Gazpacho (vegan)
+    19:50  Serve Main at Gala (Grand): Beef
+             3  NO DISH ON THE MENU (vegan)
+    20:30  Clear the meal at Gala (Grand)
+    22:00  See the guests out of Gala (Grand)
+    """
+}
