@@ -1,6 +1,7 @@
 // A day's orders, checked against the hotel and against each other.
 
 import time
+import ./bars { Bar }
 import ./hotel { Hotel }
 import ./input { Mistake, Name, Positive }
 import ./meals { Meal }
@@ -16,6 +17,7 @@ pub data Function {
   end: Time,
   guests: Positive,
   meal: Meal?,
+  bar: Bar?,
 } where start < end
 
 pub fn Function.title(self) -> Text { "{@name} ({@place_label})" }
@@ -96,5 +98,6 @@ fn check_order(hotel: Hotel, order: Order) -> Function {
     end,
     guests: order.guests,
     meal,
+    bar: order.bar.map(bar_order => Bar(bar_order, order.guests, start, end)),
   }
 }

@@ -2,6 +2,7 @@
 
 import json { Json }
 import time
+import ./bars { BarOrder }
 import ./input { Name, Positive }
 import ./meals { MealOrder }
 import ./times { WrittenTime }
@@ -16,6 +17,7 @@ pub data Order {
   end: WrittenTime,
   guests: Positive,
   meal: MealOrder? = none,
+  bar: BarOrder? = none,
 }
 
 pub Orders is Json

@@ -3,12 +3,14 @@
 import ./day { Day }
 import ./hotel { Hotel }
 import ./sheet
+import ./sheets/bar
 import ./sheets/kitchen
 import ./sheets/manager
 import ./sheets/service
 
 pub table Recipient | title: Str {
   kitchen           | "KITCHEN"
+  bar               | "BAR"
   service           | "SERVICE"
   manager           | "MANAGER"
 }
@@ -20,6 +22,7 @@ pub fn render(hotel: Hotel, day: Day, recipients: [Recipient]) -> Text {
   pages = recipients.map(recipient => {
     blocks = match recipient {
       :kitchen => kitchen.blocks(day)
+      :bar => bar.blocks(day)
       :service => service.blocks(day)
       :manager => manager.blocks(day)
     }

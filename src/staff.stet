@@ -1,5 +1,6 @@
 // How many people a function needs, and when they're on duty.
 
+import ./bars { Bar }
 import ./day { Function }
 import ./times { Time }
 
@@ -17,4 +18,8 @@ pub fn servers(function: Function) -> Shift {
     from: function.start - briefing_minutes,
     until: function.end,
   }
+}
+
+pub fn bartenders(bar: Bar) -> Shift {
+  Shift { people: bar.bartenders(), from: bar.open - briefing_minutes, until: bar.close }
 }
