@@ -2,11 +2,13 @@
 
 import time
 import ./bars { Bar }
+import ./furniture { Furniture }
 import ./hotel { Hotel }
 import ./input { Mistake, Name, Positive }
 import ./meals { Meal }
 import ./orders { Order, Orders }
 import ./rooms { Place }
+import ./setups { Seating }
 import ./times { Time }
 
 pub data Function {
@@ -16,6 +18,8 @@ pub data Function {
   start: Time,
   end: Time,
   guests: Positive,
+  seating: Seating,
+  setup: Furniture,
   meal: Meal?,
   bar: Bar?,
 } where start < end
@@ -88,7 +92,12 @@ fn check_order(hotel: Hotel, order: Order) -> Function {
   }
 
   meal = order.meal.map(meal_order => Meal(meal_order, order.guests, hotel.menus))
-  if meal is some(planned) { planned.check_within(start, end) }
+  if meal is some(planned) {
+    planned.check_within(start, end)
+    order.seating.check_suits(planned.style)
+  }
+
+  bar = order.bar.map(bar_order => Bar(bar_order, order.guests, start, end))
 
   Function {
     name: order.name,
@@ -97,7 +106,9 @@ fn check_order(hotel: Hotel, order: Order) -> Function {
     start,
     end,
     guests: order.guests,
+    seating: order.seating,
+    setup: setups.furnish(order.guests, order.seating, meal?.style, bar, order.extras),
     meal,
-    bar: order.bar.map(bar_order => Bar(bar_order, order.guests, start, end)),
+    bar,
   }
 }

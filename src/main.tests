@@ -8,9 +8,9 @@ fn with_tool(scene: fn()) {
   scenarios.run(main, autostart: false, files: files, scene)
 }
 
-// Runs the program on one lunch, which has these fields besides its name and hours.
+// Runs the program on one lunch, which has these fields besides its name, hours and seating.
 fn run_lunch(fields: Str, options: Str = "") -> CommandResult {
-  lunch = "\{\"name\": \"Lunch\", \"start\": \"12:00\", \"end\": \"14:00\", {fields}}"
+  lunch = `{"name": "Lunch", "start": "12:00", "end": "14:00", "seating": "rounds", ` + fields + "}"
   write_file("orders", "\{\"date\": \"2027-06-12\", \"functions\": [\n{lunch}\n]}")
   run_command("hotel orders {options}")
 }

@@ -3,8 +3,10 @@
 import json { Json }
 import time
 import ./bars { BarOrder }
-import ./input { Name, Positive }
+import ./furniture { Piece }
+import ./input { Count, Name, Positive }
 import ./meals { MealOrder }
+import ./setups { Seating }
 import ./times { WrittenTime }
 
 pub data Orders { date: time.Date, functions: List<Order> }
@@ -16,6 +18,8 @@ pub data Order {
   start: WrittenTime,
   end: WrittenTime,
   guests: Positive,
+  seating: Seating,
+  extras: Map<Piece, Count> = Map(),  // furniture besides what the seating calls for
   meal: MealOrder? = none,
   bar: BarOrder? = none,
 }

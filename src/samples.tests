@@ -45,7 +45,7 @@ pub fn order(name: Name, place: Str, start: Str, end: Str) -> Order {
     for section in names.split('+') { sections.push(section) }
   }
 
-  Order { name, room, sections, start: at(start), end: at(end), guests: 40 }
+  Order { name, room, sections, start: at(start), end: at(end), guests: 40, seating: :rounds }
 }
 
 pub fn dinner(style: Style, serve: Str) -> MealOrder {

@@ -1,0 +1,58 @@
+// The furniture that a function needs.
+
+import ./bars { Bar }
+import ./furniture { Furniture, Piece }
+import ./input { Count, Mistake, Positive }
+import ./meals { Style }
+
+const guests_per_buffet_line = 75
+const tables_per_buffet_line = 3
+
+pub table Seating | tables: (Piece, Positive)? | has_chairs: Bool {
+  rounds          | (:round_table, 10)         | true
+  cabaret         | (:round_table, 6)          | true
+  classroom       | (:trestle_table, 3)        | true
+  boardroom       | (:trestle_table, 4)        | true
+  theatre         | none                       | true
+  reception       | (:cocktail_table, 8)       | false
+}
+
+pub fn Seating.check_suits(self, style: Style) {
+  if style is :plated | :family and not (@has_chairs and @tables is not none) {
+    fail Mistake {
+      message: "a {style.name} meal needs seats at tables, which {@name} seating lacks",
+    }
+  }
+}
+
+pub fn furnish(
+  guests: Positive,
+  seating: Seating,
+  style: Style?,
+  bar: Bar?,
+  extras: Map<Piece, Count>,
+) -> Furniture {
+  // Every guest has a place, and nothing that was asked for is left out.
+  claim seating is :reception or result.count(:chair) >= guests
+  claim if seating.tables is some((kind, guests_per_table)) {
+    result.count(kind) * guests_per_table >= guests
+  }
+
+  claim every piece: Piece { result.count(piece) >= (extras.get(piece) else 0) }
+
+  var setup = Furniture.empty()
+  for piece in Piece.all { setup.add(piece, extras.get(piece) else 0) }
+
+  if seating.has_chairs { setup.add(:chair, guests) }
+  if seating.tables is some((kind, guests_per_table)) {
+    setup.add(kind, guests.ceil_div(guests_per_table))
+  }
+
+  if style is some(:buffet) {
+    setup.add(:trestle_table, guests.ceil_div(guests_per_buffet_line) * tables_per_buffet_line)
+  }
+
+  if bar is some(staffed) { setup.add(:bar_counter, staffed.counters()) }
+
+  setup
+}

@@ -1,0 +1,49 @@
+import ./bars { BarOrder }
+import ./orders { Order }
+import ./samples { dinner, order, refusal }
+
+fn listed(setup: Furniture) -> Text {
+  setup.pieces().map(piece => "{setup.count(piece)} {piece.label}").join(", ")
+}
+
+test "each seating has its own tables, rounded up" {
+  (seating, expected) = each(
+    (Seating.rounds, "7 round tables, 61 chairs"),
+    (Seating.cabaret, "11 round tables, 61 chairs"),
+    (Seating.classroom, "21 trestle tables, 61 chairs"),
+    (Seating.boardroom, "16 trestle tables, 61 chairs"),
+    (Seating.theatre, "61 chairs"),
+    (Seating.reception, "8 cocktail tables"),
+  )
+  expect listed(furnish(61, seating, none, none, Map())) == expected
+}
+
+expect listed(furnish(60, :rounds, :plated, none, Map())) == "6 round tables, 60 chairs"
+
+test "a buffet, a bar and extras add to the seating" {
+  extras = input.decode<Map<Piece, Count>>(`{"chair": 2, "trestle_table": 1, "lectern": 1}`)
+  bar = Bar(BarOrder { package: :soft }, 76, 600, 660)
+  expect listed(furnish(76, :classroom, :buffet, bar, extras))
+    == "33 trestle tables, 78 chairs, 1 bar counters, 1 lecterns"
+}
+
+test "an unknown piece of furniture is refused" {
+  expect input.decode<Map<Piece, Count>>(`{"throne": 1}`) fails Mistake { .. }
+}
+
+test "a meal that's brought to the table needs a table to sit at" {
+  seating = each(Seating.all)
+  style = each(Style.all)
+  party = Order {
+    ..order("Party", "Grand", "19:00", "21:00"),
+    seating,
+    meal: dinner(style, "19:00"),
+  }
+
+  if seating is :theatre | :reception and style is :plated | :family {
+    expect refusal([party])
+      == "Party: a {style.name} meal needs seats at tables, which {seating.name} seating lacks"
+  } else {
+    expect refusal([party]) == "accepted"
+  }
+}
