@@ -20,6 +20,7 @@ pub data Function {
   guests: Positive,
   seating: Seating,
   setup: Furniture,
+  layout: List<Furniture>,  // the part of the setup that's in each of its sections
   meal: Meal?,
   bar: Bar?,
 } where start < end
@@ -27,6 +28,12 @@ pub data Function {
 pub fn Function.title(self) -> Text { "{@name} ({@place_label})" }
 
 pub fn Function.hours(self) -> Text { times.show_span(@start, @end) }
+
+pub fn Function.is_in(self, room: Size, section: Int) -> Bool {
+  @place.room == room and @place.has(section)
+}
+
+pub fn Function.furniture_in(self, section: Int) -> Furniture { @layout[section - @place.first] }
 
 pub spec fn occupies(function: Function, room: Int, section: Int, time: Time) -> Bool {
   function.place.room == room
@@ -98,16 +105,19 @@ fn check_order(hotel: Hotel, order: Order) -> Function {
   }
 
   bar = order.bar.map(bar_order => Bar(bar_order, order.guests, start, end))
+  setup = setups.furnish(order.guests, order.seating, meal?.style, bar, order.extras)
+  room = hotel.rooms[place.room]
 
   Function {
     name: order.name,
     place,
-    place_label: hotel.rooms[place.room].label(place.sections()),
+    place_label: room.label(place.sections()),
     start,
     end,
     guests: order.guests,
     seating: order.seating,
-    setup: setups.furnish(order.guests, order.seating, meal?.style, bar, order.extras),
+    setup,
+    layout: setups.lay_out(setup, order.seating, room.areas(place)),
     meal,
     bar,
   }

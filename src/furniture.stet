@@ -1,14 +1,17 @@
 // The kinds of furniture, and a count of each.
 
-pub table Piece     | label: Str {
-  round_table       | "round tables"
-  trestle_table     | "trestle tables"
-  cocktail_table    | "cocktail tables"
-  chair             | "chairs"
-  bar_counter       | "bar counters"
-  stage_deck        | "stage decks"
-  dance_floor_panel | "dance floor panels"
-  lectern           | "lecterns"
+import arrays
+
+// Some pieces are spread over all of a function's sections. The rest stand together in its first.
+pub table Piece     | label: Str           | is_spread: Bool {
+  round_table       | "round tables"       | true
+  trestle_table     | "trestle tables"     | true
+  cocktail_table    | "cocktail tables"    | true
+  chair             | "chairs"             | true
+  bar_counter       | "bar counters"       | false
+  stage_deck        | "stage decks"        | false
+  dance_floor_panel | "dance floor panels" | false
+  lectern           | "lecterns"           | false
 }
 
 // These let the files count furniture in a JSON object, as in {"chair": 12}.
@@ -26,9 +29,28 @@ pub type Furniture { counts: [Size; Piece.all.size] = [0; Piece.all.size] }
 
 pub fn Furniture.empty() -> Furniture { Furniture {} }
 
+pub fn Furniture.of_each(count: fn(Piece) -> Size) -> Furniture {
+  Furniture { counts: arrays.map(Piece.all, piece => count(piece)) }
+}
+
 pub fn Furniture.count(self, piece: Piece) -> Size { @counts[Int(piece)] }
 
 pub fn Furniture.add(edit self, piece: Piece, count: Size) { @counts[Int(piece)] += count }
+
+pub fn Furniture.plus(self, other: Furniture) -> Furniture {
+  claim every piece: Piece { result.count(piece) == @count(piece) + other.count(piece) }
+
+  Furniture.of_each(piece => @count(piece) + other.count(piece))
+}
+
+// What this has more of than the other.
+pub fn Furniture.beyond(self, other: Furniture) -> Furniture {
+  claim every piece: Piece {
+    result.count(piece) == max(@count(piece) - other.count(piece), 0)
+  }
+
+  Furniture.of_each(piece => max(@count(piece) - other.count(piece), 0))
+}
 
 // The kinds that it has any of.
 pub fn Furniture.pieces(self) -> List<Piece> { Piece.all.filter(piece => @count(piece) > 0) }

@@ -19,6 +19,11 @@ pub data Place { room: Size, first: Size, end: Size } where first < end
 
 pub fn Room.section_count(self) -> Size { max(@sections.size, 1) }
 
+pub fn Room.areas(self, place: Place) -> List<Positive> {
+  if @area is some(area) { return [area] }
+  @sections[place.first..place.end].map(section => section.area)
+}
+
 // Names some of this room's sections, or just the room if that's all of them.
 pub fn Room.label(self, sections: [Int]) -> Text {
   if sections.size == @section_count() { return @name }

@@ -56,3 +56,46 @@ pub fn furnish(
 
   setup
 }
+
+// Says what stands in each of a function's sections, which matters when the next function takes
+// only some of them.
+pub fn lay_out(setup: Furniture, seating: Seating, areas: [Positive]) -> List<Furniture> {
+  require not areas.is_empty()
+  claim result.size == areas.size
+  claim every piece: Piece {
+    result.sum(share => share.count(piece)) == setup.count(piece)
+  }
+
+  var layout = List<Furniture>(), left = setup, area_left: Int = areas.sum()
+  for area in areas[..areas.size - 1] {
+    invariant every piece: Piece {
+      layout.sum(share => share.count(piece)) + left.count(piece) == setup.count(piece)
+    }
+
+    share = share_of(left, seating, area, area_left)
+    layout.push(share)
+    left = left.beyond(share)
+    area_left -= area
+  }
+
+  layout.push(left)
+  layout
+}
+
+// The seating's tables are shared out by area, and the rest follows them, so that a section doesn't
+// get chairs for half a table.
+fn share_of(left: Furniture, seating: Seating, area: Positive, area_left: Int) -> Furniture {
+  require area <= area_left
+  claim every piece: Piece { result.count(piece) <= left.count(piece) }
+
+  tables = if seating.tables is some((kind, _)) { left.count(kind) } else { 0 }
+  (part, whole) = if tables > 0 {
+    (tables * area / area_left, Int(tables))
+  } else {
+    (Int(area), area_left)
+  }
+
+  Furniture.of_each(piece => {
+    if piece.is_spread { left.count(piece) * part / whole } else { left.count(piece) }
+  })
+}

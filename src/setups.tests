@@ -47,3 +47,17 @@ test "a meal that's brought to the table needs a table to sit at" {
     expect refusal([party]) == "accepted"
   }
 }
+
+test "chairs follow their tables across sections, and a stage stays together" {
+  setup = furnish(150, :rounds, none, none, Map.of_pairs([(Piece.stage_deck, 4)]))
+  expect lay_out(setup, :rounds, [100, 200, 100]).map(share => listed(share)) == [
+    "3 round tables, 30 chairs, 4 stage decks",
+    "8 round tables, 80 chairs",
+    "4 round tables, 40 chairs",
+  ]
+}
+
+test "rows of chairs are shared out by area" {
+  layout = lay_out(furnish(150, :theatre, none, none, Map()), :theatre, [100, 200, 100])
+  expect layout.map(share => listed(share)) == ["37 chairs", "75 chairs", "38 chairs"]
+}
