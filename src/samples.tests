@@ -2,6 +2,7 @@
 
 import time
 import ./day { Day }
+import ./furniture { Furniture }
 import ./hotel { Hotel }
 import ./input { Name }
 import ./meals { MealOrder, Style }
@@ -63,4 +64,8 @@ pub fn page(blocks: [Block]) -> Text { sheet.render("", blocks).trim() }
 pub fn refusal(functions: [Order]) -> Text {
   _ = day_of(functions) catch e { return e.message }
   "accepted"
+}
+
+pub fn listed(furniture: Furniture) -> Text {
+  furniture.pieces().map(piece => "{furniture.count(piece)} {piece.label}").join(", ")
 }

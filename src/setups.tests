@@ -1,10 +1,6 @@
 import ./bars { BarOrder }
 import ./orders { Order }
-import ./samples { dinner, order, refusal }
-
-fn listed(setup: Furniture) -> Text {
-  setup.pieces().map(piece => "{setup.count(piece)} {piece.label}").join(", ")
-}
+import ./samples { dinner, listed, order, refusal }
 
 test "each seating has its own tables, rounded up" {
   (seating, expected) = each(
