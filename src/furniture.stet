@@ -3,15 +3,17 @@
 import arrays
 
 // Some pieces are spread over all of a function's sections. The rest stand together in its first.
-pub table Piece     | label: Str           | is_spread: Bool {
-  round_table       | "round tables"       | true
-  trestle_table     | "trestle tables"     | true
-  cocktail_table    | "cocktail tables"    | true
-  chair             | "chairs"             | true
-  bar_counter       | "bar counters"       | false
-  stage_deck        | "stage decks"        | false
-  dance_floor_panel | "dance floor panels" | false
-  lectern           | "lecterns"           | false
+// The seconds are one person's: to carry a piece in or out, or to put one that stays in its new
+// spot.
+pub table Piece     | label: Str           | is_spread: Bool | carry_seconds: Int | reset_seconds: Int {
+  round_table       | "round tables"       | true            | 240                | 60
+  trestle_table     | "trestle tables"     | true            | 120                | 30
+  cocktail_table    | "cocktail tables"    | true            | 60                 | 20
+  chair             | "chairs"             | true            | 15                 | 5
+  bar_counter       | "bar counters"       | false           | 600                | 120
+  stage_deck        | "stage decks"        | false           | 360                | 90
+  dance_floor_panel | "dance floor panels" | false           | 90                 | 30
+  lectern           | "lecterns"           | false           | 120                | 30
 }
 
 // These let the files count furniture in a JSON object, as in {"chair": 12}.

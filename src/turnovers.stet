@@ -1,0 +1,125 @@
+// When the setup crew does each part of a changeover. Furniture goes out as soon as it can, and
+// comes in as late as is safe, so that it's free for other rooms for as long as possible.
+
+import ./changeovers { Breakdown, Changeover }
+import ./day { Day }
+import ./furniture { Furniture, Piece }
+import ./hotel { Hotel }
+import ./input { Count, Positive }
+import ./times { Time }
+
+// A larger crew doesn't move a wall any faster.
+const minutes_per_wall = 10
+
+// A stretch of work for one crew. It takes no time if there's nothing to do.
+pub data Job { from: Time, until: Time } where from <= until
+
+// All of the crew's work for one function, in the order that it's done.
+pub data Turnover {
+  changeover: Changeover,
+  taking_out: Job,
+  setting: Job,
+  breakdown: Breakdown,
+  closing_walls: Job,
+  clearing: Job,
+}
+
+// Returns a turnover for each of the day's functions, in the same order.
+pub fn plan(hotel: Hotel, day: Day) -> List<Turnover> {
+  claim result.size == day.functions.size
+  claim every number, turnover in result { keeps_clear_of_guests(day, number, turnover) }
+
+  var turnovers = List<Turnover>()
+  for number in 0..day.functions.size {
+    invariant turnovers.size == number
+    invariant every done, turnover in turnovers { keeps_clear_of_guests(day, done, turnover) }
+
+    free_from = when_free(day, turnovers)
+    turnovers.push(plan_one(day, number, free_from, hotel.crew_size, hotel.margin_minutes))
+  }
+
+  turnovers
+}
+
+// Work before a function waits for the end of every earlier one that shares a section with it, and
+// work after a function waits for its own end.
+pub spec fn keeps_clear_of_guests(day: Day, number: Int, turnover: Turnover) -> Bool {
+  0 <= number < day.functions.size
+    and is_in_order(turnover, day.functions[number].end)
+    and every earlier in 0..number {
+      if day.functions[earlier].place.overlaps(day.functions[number].place) {
+        day.functions[earlier].end <= turnover.taking_out.from
+      }
+    }
+}
+
+pub spec fn is_in_order(turnover: Turnover, function_end: Time) -> Bool {
+  turnover.taking_out.until <= turnover.setting.from
+    and max(turnover.setting.until, function_end) <= turnover.closing_walls.from
+    and turnover.closing_walls.until <= turnover.clearing.from
+}
+
+// When the crew can start on the next function after those that are planned.
+fn when_free(day: Day, planned: [Turnover]) -> Time? {
+  require planned.size < day.functions.size
+  claim every earlier, turnover in planned {
+    if day.functions[earlier].place.overlaps(day.functions[planned.size].place) {
+      result is some(time) and turnover.closing_walls.until <= time
+    }
+  }
+
+  place = day.functions[planned.size].place
+  var free_from: Time? = none
+  for earlier, turnover in planned {
+    if not day.functions[earlier].place.overlaps(place) { continue }
+    released = turnover.closing_walls.until
+    free_from = max(free_from else released, released)
+  }
+
+  free_from
+}
+
+// `free_from` is none if the function is the first in all of its sections.
+fn plan_one(
+  day: Day,
+  number: Size,
+  free_from: Time?,
+  crew_size: Positive,
+  margin: Count,
+) -> Turnover {
+  claim is_in_order(result, day.functions[number].end)
+  claim if free_from is some(time) { result.taking_out.from == time }
+
+  function = day.functions[number]
+  changeover = changeovers.before(day, number)
+  breakdown = changeovers.after(day, number)
+
+  taking_out_minutes = minutes_for(carrying_seconds(changeover.outgoing), crew_size)
+  setting_minutes = changeover.walls_to_open.size * minutes_per_wall + minutes_for(
+    carrying_seconds(changeover.incoming) + resetting_seconds(changeover.staying()),
+    crew_size,
+  )
+  latest_setting = function.start - margin - setting_minutes
+  taking_out = job(free_from else latest_setting, taking_out_minutes)
+  setting = job(max(taking_out.until, latest_setting), setting_minutes)
+
+  // A room that's very late may not even be set by the time that its function should have ended.
+  closing_walls =
+    job(max(function.end, setting.until), breakdown.walls_to_close.size * minutes_per_wall)
+  clearing = job(closing_walls.until, minutes_for(carrying_seconds(breakdown.cleared), crew_size))
+  Turnover { changeover, taking_out, setting, breakdown, closing_walls, clearing }
+}
+
+fn job(from: Time, minutes: Int) -> Job { Job { from, until: from + minutes } }
+
+fn minutes_for(seconds: Int, crew_size: Positive) -> Int { seconds.ceil_div(60 * crew_size) }
+
+fn carrying_seconds(furniture: Furniture) -> Int {
+  Piece.all.sum(piece => furniture.count(piece) * piece.carry_seconds)
+}
+
+fn resetting_seconds(furniture: Furniture) -> Int {
+  Piece.all.sum(piece => furniture.count(piece) * piece.reset_seconds)
+}
+
+pub fn Job.is_needed(self) -> Bool { @from < @until }
