@@ -7,10 +7,13 @@ import ./sheets/bar
 import ./sheets/kitchen
 import ./sheets/manager
 import ./sheets/service
+import ./sheets/setup
+import ./turnovers
 
 pub table Recipient | title: Str {
   kitchen           | "KITCHEN"
   bar               | "BAR"
+  setup             | "SETUP"
   service           | "SERVICE"
   manager           | "MANAGER"
 }
@@ -19,10 +22,12 @@ const weekdays = ["Monday", "Tuesday", "Wednesday", "Thursday", "Friday", "Satur
 
 pub fn render(hotel: Hotel, day: Day, recipients: [Recipient]) -> Text {
   date = "{weekdays[day.date.weekday() - 1]} {day.date}"
+  plan = turnovers.plan(hotel, day)
   pages = recipients.map(recipient => {
     blocks = match recipient {
       :kitchen => kitchen.blocks(day)
       :bar => bar.blocks(day)
+      :setup => setup.blocks(hotel, day, plan)
       :service => service.blocks(day)
       :manager => manager.blocks(day)
     }
