@@ -21,6 +21,7 @@ pub data Function {
   seating: Seating,
   setup: Furniture,
   layout: List<Furniture>,  // the part of the setup that's in each of its sections
+  linen_colour: Name,
   meal: Meal?,
   bar: Bar?,
 } where start < end
@@ -118,6 +119,7 @@ fn check_order(hotel: Hotel, order: Order) -> Function {
     seating: order.seating,
     setup,
     layout: setups.lay_out(setup, order.seating, room.areas(place)),
+    linen_colour: order.linen,
     meal,
     bar,
   }

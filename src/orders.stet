@@ -20,6 +20,7 @@ pub data Order {
   guests: Positive,
   seating: Seating,
   extras: Map<Piece, Count> = Map(),  // furniture besides what the seating calls for
+  linen: Name = "white",              // its colour
   meal: MealOrder? = none,
   bar: BarOrder? = none,
 }

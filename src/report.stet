@@ -5,6 +5,7 @@ import ./hotel { Hotel }
 import ./sheet
 import ./sheets/bar
 import ./sheets/kitchen
+import ./sheets/linen
 import ./sheets/manager
 import ./sheets/service
 import ./sheets/setup
@@ -14,6 +15,7 @@ pub table Recipient | title: Str {
   kitchen           | "KITCHEN"
   bar               | "BAR"
   setup             | "SETUP"
+  linen             | "LINEN"
   service           | "SERVICE"
   manager           | "MANAGER"
 }
@@ -28,6 +30,7 @@ pub fn render(hotel: Hotel, day: Day, recipients: [Recipient]) -> Text {
       :kitchen => kitchen.blocks(day)
       :bar => bar.blocks(day)
       :setup => setup.blocks(hotel, day, plan)
+      :linen => linen.blocks(day, plan)
       :service => service.blocks(day)
       :manager => manager.blocks(day)
     }

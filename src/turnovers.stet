@@ -24,6 +24,11 @@ pub data Turnover {
   clearing: Job,
 }
 
+pub fn Turnover.ready(self) -> Time { @setting.until }
+
+// When the function is over. That's its end, unless the room wasn't even ready by then.
+pub fn Turnover.vacated(self) -> Time { @closing_walls.from }
+
 // Returns a turnover for each of the day's functions, in the same order.
 pub fn plan(hotel: Hotel, day: Day) -> List<Turnover> {
   claim result.size == day.functions.size

@@ -1,0 +1,21 @@
+// The linen that a function needs. It's always fresh, even on a table that stays.
+
+import ./day { Function }
+
+pub table Linen  | label: Str {
+  round_cloth    | "round cloths"
+  trestle_cloth  | "trestle cloths"
+  cocktail_cloth | "cocktail cloths"
+  napkin         | "napkins"
+}
+
+pub fn Linen.needed(self, function: Function) -> Int {
+  match self {
+    :round_cloth => function.setup.count(:round_table)
+    :trestle_cloth => function.setup.count(:trestle_table)
+    :cocktail_cloth => function.setup.count(:cocktail_table)
+    :napkin => if function.meal is some(meal) { meal.headcount.total() } else { 0 }
+  }
+}
+
+pub fn Linen.in_colour(self, colour: Str) -> Text { "{colour} {@label}" }
