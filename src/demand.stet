@@ -24,11 +24,21 @@ spec fn is_reported(shortfalls: [Shortfall], time: Time) -> Bool {
   any shortfall in shortfalls { covers(shortfall, time) }
 }
 
+spec fn has_true_peak(shortfall: Shortfall, draws: [Draw]) -> Bool {
+  covers(shortfall, shortfall.peak_at)
+    and needed_at(draws, shortfall.peak_at) == shortfall.peak
+    and every time: Time {
+      if covers(shortfall, time) { needed_at(draws, time) <= shortfall.peak }
+    }
+}
+
 // What comes back at a certain minute can go out again at that minute.
 pub fn shortfalls(draws: [Draw], stock: Size) -> List<Shortfall> {
   claim every time: Time {
     is_reported(result, time) == (needed_at(draws, time) > stock)
   }
+
+  claim every shortfall in result { has_true_peak(shortfall, draws) }
 
   sorted = draws.sorted_by(draw => draw.at)
   prove every time: Time { needed_at(sorted, time) == needed_at(draws, time) }
@@ -39,7 +49,7 @@ pub fn shortfalls(draws: [Draw], stock: Size) -> List<Shortfall> {
   var found = List<Shortfall>(), needed = 0
   for at, draw in sorted {
     invariant needed == sorted[..at].sum(done => done.amount)
-    invariant every shortfall in found { is_before(shortfall.from, shortfall.until) }
+    invariant every shortfall in found { has_true_peak(shortfall, draws) }
     invariant every time: Time {
       is_reported(found, time)
         == (is_before(time, time_of(sorted, at)) and needed_at(sorted, time) > stock)
@@ -65,7 +75,13 @@ pub fn shortfalls(draws: [Draw], stock: Size) -> List<Shortfall> {
 fn add(edit found: List<Shortfall>, next: Shortfall) {
   proved require is_before(next.from, next.until)
   proved require every shortfall in found { is_before(shortfall.from, shortfall.until) }
-  claim every shortfall in found { is_before(shortfall.from, shortfall.until) }
+  claim every draws: [Draw] {
+    if has_true_peak(next, draws)
+        and (every shortfall in old found { has_true_peak(shortfall, draws) }) {
+      every shortfall in found { has_true_peak(shortfall, draws) }
+    }
+  }
+
   claim every time: Time {
     is_reported(found, time) == (is_reported(old found, time) or covers(next, time))
   }
