@@ -12,11 +12,22 @@ pub table Package | label: Str {
   full            | "full bar"
 }
 
-pub table Drink | label: Str    | servings_per_bottle: Int {
-  soft          | "soft drinks" | 4
-  beer          | "beer"        | 1
-  wine          | "wine"        | 5
-  spirits       | "spirits"     | 16
+pub table Drink | label: Str               | servings_per_bottle: Int {
+  soft          | "bottles of soft drinks" | 4
+  beer          | "bottles of beer"        | 1
+  wine          | "bottles of wine"        | 5
+  spirits       | "bottles of spirits"     | 16
+}
+
+// These let the hotel file list its stock in a JSON object.
+pub Drink is Shown {
+  fn text(self) -> Text { @name }
+}
+
+pub Drink is FromText {
+  misfit = "must be soft, beer, wine or spirits"
+
+  fn read(text: Str) -> Drink? { Drink.from_name(text) }
 }
 
 table percent_of_servings(package: Package, drink: Drink) -> Int {

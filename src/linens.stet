@@ -9,6 +9,17 @@ pub table Linen  | label: Str {
   napkin         | "napkins"
 }
 
+// These let the hotel file list its stock in a JSON object.
+pub Linen is Shown {
+  fn text(self) -> Text { @name }
+}
+
+pub Linen is FromText {
+  misfit = "must be round_cloth, trestle_cloth, cocktail_cloth or napkin"
+
+  fn read(text: Str) -> Linen? { Linen.from_name(text) }
+}
+
 pub fn Linen.needed(self, function: Function) -> Int {
   match self {
     :round_cloth => function.setup.count(:round_table)

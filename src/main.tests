@@ -1,7 +1,15 @@
 // These tests run the real main on a simulated machine.
 import server/scenarios { CommandResult, run_command, write_file }
 
-const inn = `{"name": "Inn", "rooms": [{"name": "Hall", "area": 100}]}`
+const inn = `
+  {
+    "name": "Inn",
+    "rooms": [{"name": "Hall", "area": 100}],
+    "furniture": {"round_table": 1, "chair": 10},
+    "linen": {"white": {"round_cloth": 1}},
+    "staff": {"porters": 2, "servers": 1, "bartenders": 0}
+  }
+  `
 
 fn with_tool(scene: fn()) {
   files: [(Str, [u8])] = [("hotel", inn)]

@@ -1,16 +1,20 @@
 // A small hotel and an order, for tests to vary.
 
 import time
+import ./bars { Drink }
 import ./day { Day }
-import ./furniture { Furniture }
-import ./hotel { Hotel }
-import ./input { Name }
+import ./furniture { Furniture, Piece }
+import ./hotel { Hotel, Staff }
+import ./input { Count, Name }
+import ./linens { Linen }
 import ./meals { MealOrder, Style }
 import ./menus { Course, Menu }
 import ./orders { Order, Orders }
 import ./rooms { Room, Section }
 import ./sheet { Block }
 import ./times { WrittenTime }
+
+const plenty: Count = 1000
 
 pub fn small_hotel() -> Hotel {
   sections: List<Section> = [
@@ -33,6 +37,10 @@ pub fn small_hotel() -> Hotel {
     name: "Inn",
     rooms: [Room { name: "Grand", sections }, Room { name: "Garden", area: 100 }],
     menus: [Menu { name: "Dinner", courses }],
+    furniture: Map.of(Piece.all, piece => (piece, plenty)),
+    linen: Map.of_pairs([("white", Map.of(Linen.all, linen => (linen, plenty)))]),
+    cellar: Map.of(Drink.all, drink => (drink, plenty)),
+    staff: Staff { porters: plenty, servers: plenty, bartenders: plenty },
   }
 }
 

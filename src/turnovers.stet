@@ -24,6 +24,10 @@ pub data Turnover {
   clearing: Job,
 }
 
+pub fn Turnover.jobs(self) -> List<Job> {
+  [@taking_out, @setting, @closing_walls, @clearing].filter(work => work.is_needed())
+}
+
 pub fn Turnover.ready(self) -> Time { @setting.until }
 
 // When the function is over. That's its end, unless the room wasn't even ready by then.

@@ -15,8 +15,8 @@ pub fn blocks(day: Day) -> List<Block> {
     for drink in Drink.all {
       bottles = bar.bottles(drink)
       if bottles == 0 { continue }
-      stock.push(("bottles of {drink.label}", bottles))
-      totals.get_or_insert("bottles of {drink.label}", 0) += bottles
+      stock.push((drink.label, bottles))
+      totals.get_or_insert(drink.label, 0) += bottles
     }
 
     entries.push(Entry {

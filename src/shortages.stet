@@ -1,0 +1,126 @@
+// Sets what the day's work needs against what the hotel has.
+
+import ./bars { Drink }
+import ./day { Day, Function }
+import ./demand { Draw, Shortfall }
+import ./furniture { Piece }
+import ./hotel { Hotel }
+import ./linens { Linen }
+import ./staff { Shift }
+import ./times { Time }
+import ./turnovers { Turnover }
+
+pub data Shortage {
+  label: Text,
+  stock: Size,
+  shortfall: Shortfall,
+  users: List<(Text, Int)>,  // the functions that have it at the peak, and how many each has
+}
+
+// Furniture that no function is using at the peak: it's on its way out, or waiting for a later one.
+pub fn Shortage.idle(self) -> Int { @shortfall.peak - @users.sum(((_, amount)) => amount) }
+
+// One function's hold on something. Linen and drink don't come back the same day, so have no end.
+data Hold { number: Size, amount: Int, from: Time, until: Time? = none }
+
+data Supply { label: Text, stock: Size, holds: List<Hold>, draws: List<Draw> }
+
+pub fn find(hotel: Hotel, day: Day, plan: [Turnover]) -> List<Shortage> {
+  var supplies = Piece.all.map(piece => furniture_supply(hotel, day, plan, piece))
+  for colour in Set.of(day.functions.map(function => function.linen_colour)) {
+    for linen in Linen.all { supplies.push(linen_supply(hotel, day, plan, colour, linen)) }
+  }
+
+  for drink in Drink.all { supplies.push(drink_supply(hotel, day, drink)) }
+  supplies.append(staff_supplies(hotel, day, plan))
+
+  var shortages = List<Shortage>()
+  for supply in supplies {
+    for shortfall in demand.shortfalls(supply.draws, supply.stock) {
+      users = supply.holds
+        .filter(hold => hold.amount > 0 and hold.is_held_at(shortfall.peak_at))
+        .map(hold => (day.functions[hold.number].title(), hold.amount))
+      shortages.push(Shortage { label: supply.label, stock: supply.stock, shortfall, users })
+    }
+  }
+
+  shortages
+}
+
+fn Hold.is_held_at(self, time: Time) -> Bool {
+  @from <= time and if @until is some(until) { time < until } else { true }
+}
+
+fn Hold.for_shift(number: Size, shift: Shift) -> Hold {
+  Hold { number, amount: shift.people, from: shift.from, until: shift.until }
+}
+
+fn Supply.of_holds(label: Str, stock: Size, take holds: List<Hold>) -> Supply {
+  var draws = List<Draw>()
+  for hold in holds {
+    draws.push(Draw { at: hold.from, amount: hold.amount })
+    if hold.until is some(until) { draws.push(Draw { at: until, amount: -hold.amount }) }
+  }
+
+  Supply { label, stock, holds, draws }
+}
+
+// Furniture can stay in a room between functions, so its draws follow the crew's jobs. It leaves
+// the store when the job that brings it begins, and is back when the job that removes it ends.
+fn furniture_supply(hotel: Hotel, day: Day, plan: [Turnover], piece: Piece) -> Supply {
+  var holds = List<Hold>(), draws = List<Draw>()
+  for number, turnover in plan {
+    changeover = turnover.changeover
+    draws.push(Draw { at: turnover.taking_out.until, amount: -changeover.outgoing.count(piece) })
+    draws.push(Draw { at: turnover.setting.from, amount: changeover.incoming.count(piece) })
+    draws.push(Draw {
+      at: turnover.clearing.until,
+      amount: -turnover.breakdown.cleared.count(piece),
+    })
+
+    amount = day.functions[number].setup.count(piece)
+    holds.push(Hold { number, amount, from: turnover.setting.from, until: turnover.vacated() })
+  }
+
+  Supply { label: piece.label, stock: hotel.furniture.get(piece) else 0, holds, draws }
+}
+
+fn linen_supply(hotel: Hotel, day: Day, plan: [Turnover], colour: Str, linen: Linen) -> Supply {
+  var holds = List<Hold>()
+  for number, function in day.functions {
+    if function.linen_colour != colour { continue }
+    holds.push(Hold { number, amount: linen.needed(function), from: plan[number].ready() })
+  }
+
+  Supply.of_holds(linen.in_colour(colour), hotel.linen.get(colour)?.get(linen) else 0, holds)
+}
+
+fn drink_supply(hotel: Hotel, day: Day, drink: Drink) -> Supply {
+  var holds = List<Hold>()
+  for number, function in day.functions {
+    bar = function.bar else continue
+    holds.push(Hold { number, amount: bar.bottles(drink), from: staff.bartenders(bar).from })
+  }
+
+  Supply.of_holds(drink.label, hotel.cellar.get(drink) else 0, holds)
+}
+
+fn staff_supplies(hotel: Hotel, day: Day, plan: [Turnover]) -> List<Supply> {
+  var porters = List<Hold>(), servers = List<Hold>(), bartenders = List<Hold>()
+  for number, function in day.functions {
+    for job in plan[number].jobs() {
+      porters.push(Hold { number, amount: hotel.crew_size, from: job.from, until: job.until })
+    }
+
+    servers.push(Hold.for_shift(number, staff.servers(function)))
+    if function.bar is some(bar) {
+      bartenders.push(Hold.for_shift(number, staff.bartenders(bar)))
+    }
+  }
+
+  [
+    Supply.of_holds("porters", hotel.staff.porters, porters),
+    Supply.of_holds("servers", hotel.staff.servers, servers),
+    Supply.of_holds("bartenders", hotel.staff.bartenders, bartenders),
+  ]
+}
