@@ -15,6 +15,7 @@ pub data Function {
   name: Name,
   place: Place,
   place_label: Text,
+  area: Int,
   start: Time,
   end: Time,
   guests: Positive,
@@ -108,17 +109,19 @@ fn check_order(hotel: Hotel, order: Order) -> Function {
   bar = order.bar.map(bar_order => Bar(bar_order, order.guests, start, end))
   setup = setups.furnish(order.guests, order.seating, meal?.style, bar, order.extras)
   room = hotel.rooms[place.room]
+  areas = room.areas(place)
 
   Function {
     name: order.name,
     place,
     place_label: room.label(place.sections()),
+    area: areas.sum(),
     start,
     end,
     guests: order.guests,
     seating: order.seating,
     setup,
-    layout: setups.lay_out(setup, order.seating, room.areas(place)),
+    layout: setups.lay_out(setup, order.seating, areas),
     linen_colour: order.linen,
     meal,
     bar,

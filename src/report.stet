@@ -32,7 +32,7 @@ pub fn render(hotel: Hotel, day: Day, recipients: [Recipient]) -> Text {
       :setup => setup.blocks(hotel, day, plan)
       :linen => linen.blocks(day, plan)
       :service => service.blocks(day)
-      :manager => manager.blocks(day)
+      :manager => manager.blocks(hotel, day, plan)
     }
 
     sheet.render("{recipient.title} SHEET: {hotel.name}, {date}", blocks)

@@ -57,6 +57,28 @@ pub fn furnish(
   setup
 }
 
+// The floor that a piece takes up with its aisle, in tenths of a square metre. A chair stands in
+// its guest's own space.
+table footprint(piece: Piece) -> Int {
+  :round_table       => 50
+  :trestle_table     => 30
+  :cocktail_table    => 15
+  :chair             => 0
+  :bar_counter       => 80
+  :stage_deck        => 20
+  :dance_floor_panel => 10
+  :lectern           => 10
+}
+
+const guest_footprint = 7
+
+// In whole square metres.
+pub fn area_needed(setup: Furniture, guests: Positive) -> Int {
+  furniture_tenths = Piece.all.sum(piece => setup.count(piece) * footprint(piece))
+  places = max(Int(guests), setup.count(:chair))
+  (places * guest_footprint + furniture_tenths).ceil_div(10)
+}
+
 // Says what stands in each of a function's sections, which matters when the next function takes
 // only some of them.
 pub fn lay_out(setup: Furniture, seating: Seating, areas: [Positive]) -> List<Furniture> {

@@ -57,3 +57,9 @@ test "rows of chairs are shared out by area" {
   layout = lay_out(furnish(150, :theatre, none, none, Map()), :theatre, [100, 200, 100])
   expect layout.map(share => listed(share)) == ["37 chairs", "75 chairs", "38 chairs"]
 }
+
+test "a chair takes a guest's space even if nobody sits in it" {
+  expect area_needed(furnish(100, :theatre, none, none, Map()), 100) == 70
+  expect area_needed(furnish(100, :theatre, none, none, Map.of_pairs([(Piece.chair, 10)])), 100)
+    == 77
+}

@@ -99,6 +99,11 @@ fn plan_one(
   claim is_in_order(result, day.functions[number].end)
   claim if free_from is some(time) { result.taking_out.from == time }
 
+  // A room misses its margin only if the crew works without a break from the moment that it's free.
+  claim if result.ready() > day.functions[number].start - margin {
+    free_from == result.taking_out.from and result.setting.from == result.taking_out.until
+  }
+
   function = day.functions[number]
   changeover = changeovers.before(day, number)
   breakdown = changeovers.after(day, number)
@@ -109,7 +114,7 @@ fn plan_one(
     crew_size,
   )
   latest_setting = function.start - margin - setting_minutes
-  taking_out = job(free_from else latest_setting, taking_out_minutes)
+  taking_out = job(free_from else (latest_setting - taking_out_minutes), taking_out_minutes)
   setting = job(max(taking_out.until, latest_setting), setting_minutes)
 
   // A room that's very late may not even be set by the time that its function should have ended.

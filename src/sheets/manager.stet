@@ -1,9 +1,102 @@
-// The manager's sheet.
+// The manager's sheet: what the day is short of, and which rooms may not be ready in time.
 
 import /src/day { Day }
-import /src/sheet { Block }
+import /src/hotel { Hotel }
+import /src/setups
+import /src/sheet { Block, Entry }
+import /src/shortages { Shortage }
+import /src/times
+import /src/turnovers { Turnover }
 
-pub fn blocks(day: Day) -> List<Block> { [running_order(day)] }
+pub fn blocks(hotel: Hotel, day: Day, plan: [Turnover]) -> List<Block> {
+  short_stock = shortages.find(hotel, day, plan).map(shortage => shortage_entry(shortage))
+  [
+    sheet.timeline("Shortages", short_stock + crowded_rooms(day) + missing_dishes(day)),
+    sheet.timeline("Tight turnovers", tight_turnovers(hotel, day, plan)),
+    running_order(day),
+  ]
+}
+
+fn shortage_entry(shortage: Shortage) -> Entry {
+  shortfall = shortage.shortfall
+  until: Text = if shortfall.until is some(time) { " until {times.show(time)}" } else { "" }
+  var uses = copy shortage.users
+  if shortage.idle() > 0 {
+    uses.push(("in rooms between functions, and could be borrowed", shortage.idle()))
+  }
+
+  Entry {
+    at: shortfall.from,
+    heading: "Short of {shortage.label} by {shortfall.peak - shortage.stock}{until}: "
+      + "{shortfall.peak} needed at {times.show(shortfall.peak_at)}, and the hotel has {shortage.stock}",
+    details: sheet.counts(uses),
+  }
+}
+
+fn crowded_rooms(day: Day) -> List<Entry> {
+  var entries = List<Entry>()
+  for function in day.functions {
+    needed = setups.area_needed(function.setup, function.guests)
+    if needed > function.area {
+      entries.push(Entry {
+        at: function.start,
+        heading: "Short of space for {function.title()}: "
+          + "{needed} m² needed, and the room has {function.area}",
+      })
+    }
+  }
+
+  entries
+}
+
+fn missing_dishes(day: Day) -> List<Entry> {
+  var entries = List<Entry>()
+  for function in day.functions {
+    meal = function.meal else continue
+    for serving in meal.servings {
+      for portions in serving.course.portions(meal.headcount) {
+        if portions.dish is none and portions.diet is some(diet) {
+          entries.push(Entry {
+            at: serving.at,
+            heading: "No {diet} {serving.course.name} on the menu for {function.title()}: "
+              + portions.count.with_noun("guest", "guests"),
+          })
+        }
+      }
+    }
+  }
+
+  entries
+}
+
+fn tight_turnovers(hotel: Hotel, day: Day, plan: [Turnover]) -> List<Entry> {
+  var entries = List<Entry>()
+  for number, function in day.functions {
+    turnover = plan[number]
+    spare = function.start - turnover.ready()
+    if spare >= hotel.margin_minutes { continue }
+
+    verdict: Text = if spare < 0 { "{minutes(-spare)} LATE" } else { "{minutes(spare)} to spare" }
+    var details = turnover.changeover.follows.map(earlier => {
+      previous = day.functions[earlier]
+      "Follows {previous.title()}, which ends at {times.show(previous.end)}"
+    })
+
+    details.push(
+      "The crew can start at {times.show(turnover.taking_out.from)}, "
+        + "and needs {minutes(turnover.ready() - turnover.taking_out.from)}"
+    )
+    entries.push(Entry {
+      at: function.start,
+      heading: "{function.title()} is ready at {times.show(turnover.ready())}: {verdict}",
+      details,
+    })
+  }
+
+  entries
+}
+
+fn minutes(count: Int) -> Text { count.with_noun("minute", "minutes") }
 
 fn running_order(day: Day) -> Block {
   var rows = List<List<Text>>()

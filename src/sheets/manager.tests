@@ -1,0 +1,62 @@
+import /src/input { Count, Name }
+import /src/meals { MealOrder }
+import /src/orders { Order }
+import /src/samples { day_of, dinner, order, small_hotel }
+
+fn lines_of(title: Str, orders: [Order], hotel: Hotel = small_hotel()) -> List<Text> {
+  day = day_of(orders, hotel)
+  all_blocks = blocks(hotel, day, turnovers.plan(hotel, day))
+  (all_blocks.first_where(block => block.title == title) else panic("no {title}")).lines
+}
+
+// Changing from the talk to the lunch takes 33 minutes.
+fn lunch_at(start: Str) -> List<Text> {
+  talk = Order { ..order("Talk", "Garden", "09:00", "10:00"), guests: 60, seating: :classroom }
+  lines_of("Tight turnovers", [talk, order("Lunch", "Garden", start, "13:00")])
+}
+
+test "a turnover is tight once it eats into the margin" {
+  expect lunch_at("11:03") == []
+  expect lunch_at("11:02") == [
+    "11:02  Lunch (Garden) is ready at 10:33: 29 minutes to spare",
+    "         Follows Talk (Garden), which ends at 10:00",
+    "         The crew can start at 10:00, and needs 33 minutes",
+  ]
+  expect lunch_at("10:33")[0] == "10:33  Lunch (Garden) is ready at 10:33: 0 minutes to spare"
+  expect lunch_at("10:32")[0] == "10:32  Lunch (Garden) is ready at 10:33: 1 minute LATE"
+}
+
+test "a shortage says who has the stock" {
+  var hotel = small_hotel()
+  hotel.furniture[:chair] = 50
+  orders = [
+    order("First", "Garden", "09:00", "10:00"),
+    order("Between", "Grand A", "13:00", "14:00"),
+    order("Last", "Garden", "19:00", "20:00"),
+  ]
+
+  expect lines_of("Shortages", orders, hotel) == [
+    "12:17  Short of chairs by 30 until 14:13: 80 needed at 12:17, and the hotel has 50",
+    "         40  Between (Grand A)",
+    "         40  in rooms between functions, and could be borrowed",
+  ]
+}
+
+test "a room can be too small for its setup" {
+  expect lines_of("Shortages", [
+    Order { ..order("Gala", "Grand A+B", "19:00", "20:00"), guests: 250 },
+  ]) == []
+  expect lines_of("Shortages", [
+    Order { ..order("Gala", "Grand A+B", "19:00", "20:00"), guests: 251 },
+  ]) == ["19:00  Short of space for Gala (Grand A+B): 306 m² needed, and the room has 300"]
+}
+
+test "a diet with no dish is reported for each course that lacks one" {
+  meal = MealOrder {
+    ..dinner(:plated, "19:00"),
+    special: Map<Name, Count>.of_pairs([("vegan", 3)]),
+  }
+
+  expect lines_of("Shortages", [Order { ..order("Gala", "Grand", "19:00", "20:00"), meal }])
+    == ["19:20  No vegan Main on the menu for Gala (Grand): 3 guests"]
+}
