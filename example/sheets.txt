@@ -95,7 +95,7 @@ Schedule
            Open the wall between B and C
                            Found  Out  Stays   In  Total  in B  in C
            trestle tables     21   21      0    0      0     0     0
-           chairs             53    0     53  127    180   102    78
+           chairs             53    0     53  127    180   100    80
            stage decks         0    0      0    4      4     4     0
            lecterns            0    0      0    1      1     1     0
 15:49    Set Garden Room for Wedding drinks: reception, 170 guests (by 16:00)
@@ -110,9 +110,9 @@ Schedule
 16:44    Set Grand Ballroom for Wedding dinner: rounds, 180 guests (by 17:36)
            Open the wall between A and B
                                Found  Out  Stays  In  Total  in A  in B  in C
-           round tables            0    0      0  18     18     5     7     6
+           round tables            0    0      0  18     18     3     8     7
            trestle tables         15   14      1   0      1     0     0     1
-           chairs                217   37    180   0    180    50    70    60
+           chairs                217   37    180   0    180    30    80    70
            bar counters            0    0      0   2      2     2     0     0
            stage decks             6    2      4   0      4     4     0     0
            dance floor panels      0    0      0  36     36    36     0     0

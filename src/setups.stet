@@ -73,7 +73,7 @@ table footprint(piece: Piece) -> Int {
 const guest_footprint = 7
 
 // In whole square metres.
-pub fn area_needed(setup: Furniture, guests: Positive) -> Int {
+pub fn area_needed(setup: Furniture, guests: Count) -> Int {
   furniture_tenths = Piece.all.sum(piece => setup.count(piece) * footprint(piece))
   places = max(Int(guests), setup.count(:chair))
   (places * guest_footprint + furniture_tenths).ceil_div(10)
@@ -88,8 +88,13 @@ pub fn lay_out(setup: Furniture, seating: Seating, areas: [Positive]) -> List<Fu
     result.sum(share => share.count(piece)) == setup.count(piece)
   }
 
-  var layout = List<Furniture>(), left = setup, area_left: Int = areas.sum()
-  for area in areas[..areas.size - 1] {
+  // The pieces that stand together leave less of the first section for the rest.
+  together = Furniture.of_each(piece => if piece.is_spread { 0 } else { setup.count(piece) })
+  var free_areas: List<Size> = areas.map(area => Size(area))
+  free_areas[0] = max(areas[0] - area_needed(together, 0), 0)
+
+  var layout = List<Furniture>(), left = setup, area_left: Int = free_areas.sum()
+  for area in free_areas[..areas.size - 1] {
     invariant every piece: Piece {
       layout.sum(share => share.count(piece)) + left.count(piece) == setup.count(piece)
     }
@@ -106,8 +111,8 @@ pub fn lay_out(setup: Furniture, seating: Seating, areas: [Positive]) -> List<Fu
 
 // The seating's tables are shared out by area, and the rest follows them, so that a section doesn't
 // get chairs for half a table.
-fn share_of(left: Furniture, seating: Seating, area: Positive, area_left: Int) -> Furniture {
-  require area <= area_left
+fn share_of(left: Furniture, seating: Seating, area: Size, area_left: Int) -> Furniture {
+  require area < area_left
   claim every piece: Piece { result.count(piece) <= left.count(piece) }
 
   tables = if seating.tables is some((kind, _)) { left.count(kind) } else { 0 }

@@ -53,6 +53,12 @@ test "chairs follow their tables across sections, and a stage stays together" {
   ]
 }
 
+test "a dance floor pushes the tables into the other sections" {
+  setup = furnish(100, :rounds, none, none, Map.of_pairs([(Piece.dance_floor_panel, 75)]))
+  expect lay_out(setup, :rounds, [100, 100]).map(share => share.count(:round_table)) == [2, 8]
+  expect lay_out(setup, :rounds, [50, 150]).map(share => share.count(:round_table)) == [0, 10]
+}
+
 test "rows of chairs are shared out by area" {
   layout = lay_out(furnish(150, :theatre, none, none, Map()), :theatre, [100, 200, 100])
   expect layout.map(share => listed(share)) == ["37 chairs", "75 chairs", "38 chairs"]
