@@ -1,0 +1,184 @@
+// Carries out the crew's jobs on generated days, in a model of the rooms and the store, to check
+// that the jobs fit together. The model knows nothing of how they were planned.
+
+import ./bars { BarOrder }
+import ./day { Function }
+import ./furniture { Piece }
+import ./input { Count }
+import ./orders { Order }
+import ./samples { day_of, order, refusal, small_hotel }
+import ./setups { Seating }
+import ./shortages
+import ./times { Time }
+import ./turnovers { Turnover }
+
+// The model numbers the ballroom's sections 0 to 2, and the other room 3.
+table Space | label: Str  | first: Int | end: Int {
+  a         | "Grand A"   | 0          | 1
+  b         | "Grand B"   | 1          | 2
+  c         | "Grand C"   | 2          | 3
+  ab        | "Grand A+B" | 0          | 2
+  bc        | "Grand B+C" | 1          | 3
+  whole     | "Grand"     | 0          | 3
+  garden    | "Garden"    | 3          | 4
+}
+
+type HalfHours = Int where 0 <= it <= 30
+type Length = Int where 1 <= it <= 6
+type Few = Int where 0 <= it <= 400
+
+data Booking {
+  space: Space,
+  start: HalfHours,
+  length: Length,
+  other_guests: Few,
+  seating: Seating,
+  has_bar: Bool,
+  extra: (Piece, Few),
+}
+
+fn Booking.as_order(self) -> Order {
+  start = times.show(@start * 30)
+  end = times.show((@start + @length) * 30)
+  Order {
+    ..order(@space.name, @space.label, start, end),
+    guests: @other_guests + 1,
+    seating: @seating,
+    extras: Map.of_pairs([(@extra.0, Count(@extra.1))]),
+    bar: if @has_bar { BarOrder { package: :full } } else { none },
+  }
+}
+
+fn Booking.is_there(self, section: Int, half_hour: Int) -> Bool {
+  @space.first <= section < @space.end and @start <= half_hour < @start + @length
+}
+
+// Leaves out each booking that collides with an earlier one, after checking that it's refused.
+fn without_collisions(bookings: [Booking]) -> List<Order> {
+  var kept = List<Booking>()
+  for booking in bookings {
+    var collides = false
+    for section in 0..4 {
+      for half_hour in 0..36 {
+        is_taken = kept.any(other => other.is_there(section, half_hour))
+        if is_taken and booking.is_there(section, half_hour) { collides = true }
+      }
+    }
+
+    if collides {
+      expect refusal((kept + [booking]).map(one => one.as_order())).starts_with("double booking")
+    } else {
+      kept.push(booking)
+    }
+  }
+
+  kept.map(booking => booking.as_order())
+}
+
+type Step = arrive | taken_out | fetch | set | guests_gone | divided | cleared
+
+fn Step.time(self, turnover: Turnover) -> Time {
+  match self {
+    :arrive => turnover.taking_out.from
+    :taken_out => turnover.taking_out.until
+    :fetch => turnover.setting.from
+    :set => turnover.setting.until
+    :guests_gone => turnover.closing_walls.from
+    :divided => turnover.closing_walls.until
+    :cleared => turnover.clearing.until
+  }
+}
+
+// Follows one kind of furniture.
+type Building {
+  piece: Piece,
+  out_of_store: Int = 0,
+  in_section: [Int; 4] = [0; 4],
+  is_taken: [Bool; 4] = [false; 4],
+  is_wall_open: [Bool; 4] = [false; 4],  // the wall after each section
+}
+
+fn Building.act(edit self, step: Step, function: Function, turnover: Turnover) {
+  space = Space.from_name(function.name) else panic("a function is named after its space")
+  change = turnover.changeover
+  present = @in_section[space.first..space.end].sum()
+  match step {
+    :arrive => {
+      expect present == change.found.count(@piece)
+      expect space.first == 0 or not @is_wall_open[space.first - 1]
+      expect not @is_wall_open[space.end - 1]
+      for section in space.first..space.end {
+        expect not @is_taken[section]
+        @is_taken[section] = true
+      }
+    }
+    :taken_out => @out_of_store -= change.outgoing.count(@piece)
+    :fetch => @out_of_store += change.incoming.count(@piece)
+    :set => {
+      for wall in change.walls_to_open {
+        expect space.first <= wall < space.end - 1 and not @is_wall_open[wall]
+        @is_wall_open[wall] = true
+      }
+
+      expect @is_wall_open[space.first..space.end - 1].all(is_open => is_open)
+      for at, share in function.layout { @in_section[space.first + at] = share.count(@piece) }
+      expect @in_section[space.first..space.end].sum()
+        == present - change.outgoing.count(@piece) + change.incoming.count(@piece)
+    }
+    :guests_gone => {
+      expect step.time(turnover) >= function.end
+      expect present == function.setup.count(@piece)
+    }
+    :divided => {
+      for wall in turnover.breakdown.walls_to_close {
+        expect space.first <= wall < space.end - 1 and @is_wall_open[wall]
+        @is_wall_open[wall] = false
+      }
+
+      for section in space.first..space.end { @is_taken[section] = false }
+    }
+    :cleared => {
+      var removed = 0
+      for section in turnover.breakdown.finished_sections {
+        removed += replace(edit @in_section[if space is :garden { 3 } else { section }], 0)
+      }
+
+      expect removed == turnover.breakdown.cleared.count(@piece)
+      @out_of_store -= removed
+    }
+  }
+}
+
+test "the jobs fit together, and a shortage is reported just when the store is overdrawn" (
+  bookings: List<Booking>,
+  piece: Piece,
+  stock: Few,
+) {
+  var hotel = small_hotel()
+  hotel.furniture[piece] = stock
+  day = day_of(without_collisions(bookings), hotel)
+  plan = turnovers.plan(hotel, day)
+  reported = shortages.find(hotel, day, plan).filter(shortage => shortage.label == piece.label)
+  expect reported.all(shortage => shortage.idle() >= 0)
+
+  var steps = List<(Time, Int, Step)>()
+  for number, turnover in plan {
+    for step in Step.all { steps.push((step.time(turnover), number, step)) }
+  }
+
+  steps.sort_by(((time, _, _)) => time)
+  var building = Building { piece }
+  for at, (time, number, step) in steps {
+    building.act(step, day.functions[number], plan[number])
+    if steps.get(at + 1)?.0 == time { continue }
+
+    is_reported = reported.any(shortage => {
+      shortage.shortfall.until is some(until) and shortage.shortfall.from <= time < until
+    })
+
+    expect is_reported == (building.out_of_store > stock)
+  }
+
+  // Everything is back in the store, and every wall is closed.
+  expect building == Building { piece }
+}
