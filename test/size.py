@@ -1,0 +1,68 @@
+#!/usr/bin/env python3
+# Runs the built program on far more functions than a hotel has, and on the largest numbers it takes.
+import json
+import os
+import subprocess
+import time
+
+LARGEST = 1_000_000_000
+SEATINGS = ["rounds", "cabaret", "classroom", "boardroom"]
+PIECES = ["round_table", "trestle_table", "cocktail_table", "chair", "bar_counter", "stage_deck",
+          "dance_floor_panel", "lectern"]
+
+
+def make_hotel(room_count, area, crew_size):
+    sections = [{"name": name, "area": area} for name in "ABC"]
+    course = {"name": "Main", "dish": "Pie", "prep_minutes": LARGEST, "minutes": 5}
+    return {
+        "name": "Big",
+        "rooms": [{"name": f"Room {n}", "sections": sections} for n in range(room_count)],
+        "menus": [{"name": "Lunch", "courses": [course]}],
+        "furniture": {"chair": 1000},
+        "staff": {"porters": 10, "servers": 10, "bartenders": 10},
+        "crew_size": crew_size,
+    }
+
+
+def clock(minutes):
+    return f"{minutes // 60 % 24:02}:{minutes % 60:02}" + ("+1" if minutes >= 1440 else "")
+
+
+def make_function(room, turn, minutes, guests, extra):
+    start = clock(turn * minutes)
+    return {
+        "name": f"Function {room}.{turn}",
+        "room": f"Room {room}",
+        "sections": [[], ["A"], ["B", "C"]][turn % 3],
+        "start": start,
+        "end": clock((turn + 1) * minutes - 1),
+        "guests": guests,
+        "seating": SEATINGS[turn % 4],
+        "extras": {piece: extra for piece in PIECES},
+        "meal": {"menu": "Lunch", "style": "buffet", "serve": start, "spares": extra},
+        "bar": {"package": "full"},
+    }
+
+
+def run(label, hotel, functions):
+    with open("hotel.json", "w") as file:
+        json.dump(hotel, file)
+    with open("orders.json", "w") as file:
+        json.dump({"date": "2027-06-12", "functions": functions}, file)
+    began = time.monotonic()
+    command = [os.environ["PROGRAM"], "hotel.json", "orders.json"]
+    sheets = subprocess.run(command, check=True, stdout=subprocess.PIPE, encoding="utf-8").stdout
+    print(f"{label}: {time.monotonic() - began:.1f} s")
+    assert sheets.count("  Set Room ") == len(functions)
+    return sheets
+
+
+sheets = run("10,000 functions", make_hotel(500, 100, 4),
+             [make_function(room, turn, 90, 100, 1) for room in range(500) for turn in range(20)])
+assert "\n1010000  Pie\n" in sheets
+
+sheets = run("the largest numbers", make_hotel(2, LARGEST, 1),
+             [make_function(room, turn, 720, LARGEST, LARGEST) for room in range(2) for turn in range(4)])
+assert "\n16000000000  Pie\n" in sheets
+
+assert run("no functions", make_hotel(0, 1, 1), []).count(" SHEET: ") == 6
