@@ -2,7 +2,7 @@
 
 import time
 import ./bars { Bar }
-import ./furniture { Furniture }
+import ./furniture { Furniture, Piece }
 import ./hotel { Hotel }
 import ./input { Mistake, Name, Positive }
 import ./meals { Meal }
@@ -69,9 +69,19 @@ pub type Day { pub readonly date: time.Date, pub readonly functions: List<Functi
 
 pub fn Day.new(hotel: Hotel, orders: Orders) -> Day {
   claim if succeeds { result.functions.size == orders.functions.size }
+  claim if succeeds {
+    every order in orders.functions {
+      any function in result.functions { is_as_ordered(hotel, order, function) }
+    }
+  }
 
   var functions = List<Function>()
-  for order in orders.functions {
+  for at, order in orders.functions {
+    invariant functions.size == at
+    invariant every done, function in functions {
+      is_as_ordered(hotel, orders.functions[done], function)
+    }
+
     function = check_order(hotel, order) catch e {
       fail Mistake { message: "{order.name}: {e.message}" }
     }
@@ -92,7 +102,27 @@ pub fn Day.new(hotel: Hotel, orders: Orders) -> Day {
   Day { date: orders.date, functions }
 }
 
+// The function has the order's hours, guests and spares, and all of its room if the order names no
+// sections. Its sections hold its setup between them.
+pub spec fn is_as_ordered(hotel: Hotel, order: Order, function: Function) -> Bool {
+  place = function.place
+  place.room < hotel.rooms.size
+    and hotel.rooms[place.room].name == order.room
+    and (not order.sections.is_empty()
+      or (place.first == 0 and hotel.rooms[place.room].sections.size <= place.end))
+    and function.start == order.start.time
+    and function.end == order.end.time
+    and function.guests == order.guests
+    and function.meal?.headcount.guests == (if order.meal is none { none } else { order.guests })
+    and function.meal?.headcount.spares == order.meal?.spares
+    and every piece: Piece {
+      function.layout.sum(share => share.count(piece)) == function.setup.count(piece)
+    }
+}
+
 fn check_order(hotel: Hotel, order: Order) -> Function {
+  claim if succeeds { is_as_ordered(hotel, order, result) }
+
   place = rooms.find_place(hotel.rooms, order.room, order.sections)
   start = order.start.time
   end = order.end.time
