@@ -24,7 +24,24 @@ pub data Breakdown {
   cleared: Furniture,
 }
 
+// What's in a section once the first `done` functions are over is whatever the last one there had.
+pub spec fn left_in(day: Day, done: Int, room: Size, section: Int, piece: Piece) -> Int {
+  if not 0 < done <= day.functions.size { return 0 }
+  function = day.functions[done - 1]
+  if function.place.room == room and function.place.first <= section < function.place.end {
+    function.layout.get(section - function.place.first)?.count(piece) else 0
+  } else {
+    left_in(day, done - 1, room, section, piece)
+  }
+}
+
 pub fn before(day: Day, number: Size) -> Changeover {
+  claim every piece: Piece {
+    place = day.functions[number].place
+    result.found.count(piece)
+      == place.sections().sum(section => left_in(day, number, place.room, section, piece))
+  }
+
   claim every piece: Piece {
     result.found.count(piece) + result.incoming.count(piece) - result.outgoing.count(piece)
       == day.functions[number].setup.count(piece)
@@ -41,6 +58,18 @@ pub fn before(day: Day, number: Size) -> Changeover {
   users = sections.map(section => previous_user(day, number, section))
   var found = Furniture.empty(), follows = List<Size>()
   for at, section in sections {
+    invariant every piece: Piece {
+      found.count(piece)
+        == sections[..at].sum(done => left_in(day, number, function.place.room, done, piece))
+    }
+
+    prove every piece: Piece {
+      left_in(day, number, function.place.room, section, piece)
+        == left_in(day, (users[at] else -1) + 1, function.place.room, section, piece)
+    } by {
+      unused_since(day, (users[at] else -1) + 1, number, function.place.room, section, piece)
+    }
+
     user = users[at] else continue
     found = found.plus(day.functions[user].furniture_in(section))
     follows.push_unique(user)
@@ -87,4 +116,12 @@ fn closed_walls(sections: [Int], users: [Size?]) -> List<Int> {
   }
 
   walls
+}
+
+proof fn unused_since(day: Day, since: Int, done: Int, room: Size, section: Int, piece: Piece) {
+  require 0 <= since <= done <= day.functions.size
+  require every number in since..done { not day.functions[number].is_in(room, section) }
+  claim left_in(day, done, room, section, piece) == left_in(day, since, room, section, piece)
+
+  if since < done { unused_since(day, since, done - 1, room, section, piece) }
 }
