@@ -23,13 +23,12 @@ pub data Mistake { message: Text }
 // Refuses unknown fields, so that a misspelled "special" can't lose somebody's meal.
 pub fn decode<T: Json + Owned>(source: Str) -> T {
   json.decode_strict<T>(source) catch e {
-    // Some of json's messages give the line already.
     message: Text = "{e}"
-    if e.offset is some(offset) and not message.contains("line ") {
-      fail Mistake { message: "line {scan.position(source, offset).line}: {message}" }
-    }
+    offset = e.offset else fail Mistake { message }
+    line = "line {scan.position(source, offset).line}"
 
-    fail Mistake { message }
+    // Some of json's messages give the line already.
+    fail Mistake { message: if message.contains(line) { message } else { "{line}: {message}" } }
   }
 }
 

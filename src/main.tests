@@ -45,6 +45,8 @@ test "a mistake names the file and the place, and no sheet is printed" with scen
     expect run_lunch(`"room": "Hall", "guests": 1, "section": ["A"]`) == mistake(
       `orders: "functions[0]": line 2: section isn't allowed here. Did you mean sections?`
     )
+    expect run_lunch(`"room": "Hall", "guests": 1, "linen": " "`)
+      == mistake(`orders: line 2: "functions[0].linen": must be one line of text, and not blank`)
     expect run_command("orders hotel")
       == mistake("orders: line 1: the name at column 2 isn't allowed here")
   })
