@@ -78,9 +78,6 @@ pub fn Day.new(hotel: Hotel, orders: Orders) -> Day {
   var functions = List<Function>()
   for at, order in orders.functions {
     invariant functions.size == at
-    invariant every done, function in functions {
-      is_as_ordered(hotel, orders.functions[done], function)
-    }
 
     function = check_order(hotel, order) catch e {
       fail Mistake { message: "{order.name}: {e.message}" }

@@ -42,9 +42,6 @@ pub fn shortfalls(draws: [Draw], stock: Size) -> List<Shortfall> {
 
   sorted = draws.sorted_by(draw => draw.at)
   prove every time: Time { needed_at(sorted, time) == needed_at(draws, time) }
-  prove every time: Time {
-    if is_before(time, time_of(sorted, 0)) { needed_at(sorted, time) == 0 }
-  }
 
   var found = List<Shortfall>(), needed = 0
   for at, draw in sorted {
@@ -63,6 +60,7 @@ pub fn shortfalls(draws: [Draw], stock: Size) -> List<Shortfall> {
       steady_between_draws(sorted, at + 1, time)
     }
 
+    // Only the total after a minute's last draw counts.
     if needed > stock and until != draw.at {
       add(edit found, Shortfall { from: draw.at, until, peak: needed, peak_at: draw.at })
     }

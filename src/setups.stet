@@ -95,6 +95,7 @@ pub fn lay_out(setup: Furniture, seating: Seating, areas: [Positive]) -> List<Fu
 
   var layout = List<Furniture>(), left = setup, area_left: Int = free_areas.sum()
   for area in free_areas[..areas.size - 1] {
+    // Each piece is either placed or still left, and the last section takes what's left.
     invariant every piece: Piece {
       layout.sum(share => share.count(piece)) + left.count(piece) == setup.count(piece)
     }

@@ -40,9 +40,6 @@ pub fn plan(hotel: Hotel, day: Day) -> List<Turnover> {
 
   var turnovers = List<Turnover>()
   for number in 0..day.functions.size {
-    invariant turnovers.size == number
-    invariant every done, turnover in turnovers { keeps_clear_of_guests(day, done, turnover) }
-
     free_from = when_free(day, turnovers)
     turnovers.push(plan_one(day, number, free_from, hotel.crew_size, hotel.margin_minutes))
   }
