@@ -1,7 +1,5 @@
 // The kinds of furniture, and a count of each.
 
-import arrays
-
 // Some pieces are spread over all of a function's sections. The rest stand together in its first.
 // The seconds are one person's: to carry a piece in or out, or to put one that stays in its new
 // spot.
@@ -32,7 +30,9 @@ pub type Furniture { counts: [Size; Piece.all.size] = [0; Piece.all.size] }
 pub fn Furniture.empty() -> Furniture { Furniture {} }
 
 pub fn Furniture.of_each(count: fn(Piece) -> Size) -> Furniture {
-  Furniture { counts: arrays.map(Piece.all, piece => count(piece)) }
+  var furniture = Furniture.empty()
+  for piece in Piece.all { furniture.counts[Int(piece)] = count(piece) }
+  furniture
 }
 
 pub fn Furniture.count(self, piece: Piece) -> Size { @counts[Int(piece)] }
