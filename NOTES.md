@@ -4,9 +4,12 @@
 - **Which five departments?** SPEC.md names kitchen, bar and setup. It also asks for linen and
   serving times, so the other two are taken to be linen and service.
 - **Whose house standards?** SPEC.md gives no figures for guests to a table, drinks to a guest or
-  minutes to carry a chair. The program uses common ones, which the hotel should check.
+  minutes to carry a chair. The program uses common ones, which the hotel should check. They're
+  fixed in the code, apart from those that README.md lists in the hotel file.
 - **Does a double booking stop the sheets?** It does here, since no turnover between two functions
   that share a room at once would mean anything. Shortages and tight turnovers never stop them.
+- **Can a room be left set overnight?** Not here: every room begins and ends the day empty, with its
+  walls closed, and nothing is checked against another day's orders.
 
 ## Rules that must always hold
 1. Standard and special meals add up exactly to the guest count plus the stated spares.
@@ -15,4 +18,46 @@
 4. Booking a whole ballroom occupies all of its sections, and no section holds two functions at once.
 5. The crew is never sent to move furniture or a wall in a room that guests are still using.
 6. Every guest has a place, and every table has a cloth.
-7. The manager hears of every shortage and every tight turnover, and of none that isn't real.
+7. The manager hears of every shortage and tight turnover that following the sheets would meet, and
+   of no others.
+
+## Other rules
+**Orders**
+- Names, colours and diets have to match exactly, case included. No number may be above a billion.
+- Only the first mistake is reported. A meal or a bar outside its function's hours is a mistake, and
+  so are more special meals than guests, and a plated or family meal without seats at tables.
+- One function may start at the minute that another ends, which makes a tight turnover.
+- A time on the evening before the day is printed as `23:30-1`.
+
+**Kitchen and service**
+- A special meal replaces a standard one, and spares are standard meals.
+- A course has to name a dish for each diet, even if it's the standard dish. Otherwise the sheets say
+  NO DISH ON THE MENU, and the manager is told.
+- Courses follow one another from the time to serve. A buffet puts them all out then, and stays for
+  their total minutes.
+- The kitchen sends a course 10 minutes before it's served, 20 for a buffet and 5 if it's passed.
+- There's a server for every 16 guests if plated, 20 if family, 25 if passed, 30 at a buffet and 100
+  with no meal. Servers and bartenders are on duty from 30 minutes before they begin.
+
+**Bar and linen**
+- A guest has two drinks in the first hour, and one in each hour after. Beer and wine is 25% soft
+  drinks, 30% beer and 45% wine. A full bar is 25%, 20% and 30%, and 25% spirits.
+- A bottle holds 4 soft drinks, 1 beer, 5 glasses of wine or 16 of spirits.
+- There's a bartender for every 75 guests, and a counter for every two bartenders.
+- Every function has fresh cloths, and a napkin for each meal, spares included.
+- Linen and drink aren't used twice in a day. The hotel has none of what its file doesn't list.
+
+**Setup**
+- A buffet has three trestle tables for every 75 guests.
+- Bars, stage, dance floor and lecterns go in a function's first section. Tables are shared out by
+  the floor that's left, and chairs follow them.
+- When a function ends, the crew closes the walls that no next function wants open, and then clears
+  the sections that aren't used again.
+- What a function can't use goes out once all of its sections are free. The rest is set so as to
+  finish at the margin, or as soon after as it can. A late room delays the ones that follow it.
+- A wall takes 10 minutes. Other work is shared by the crew, at the seconds for each piece in
+  src/furniture.stet. A piece that stays takes a little time too, to put in its new spot.
+- Each job has a crew of its own. Jobs aren't moved to suit the porters or the stock: the manager is
+  told of the shortage, and of any furniture that's idle in another room.
+- A guest or a chair needs 0.7 m², and other furniture what src/setups.stet gives. A setup that
+  needs more than its sections have is a shortage of space.

@@ -1,3 +1,77 @@
 # Banquet department sheets
 
-Expands a day's event orders into a timed sheet for each hotel department. See SPEC.md.
+Expands a day's event orders into a timed sheet for the **kitchen**, **bar**, **setup** crew,
+**linen** room and **service** staff. It compares consecutive setups to see what stays in each room
+and what must be moved. The **manager** gets a list of shortages and tight turnovers.
+
+    stet build
+    tmp/main example/hotel.json example/orders.json
+    tmp/main example/hotel.json example/orders.json --sheet kitchen --sheet manager
+
+The first run prints [all six sheets](example/sheets.txt) for a seminar and a wedding. Part of the
+setup sheet reads:
+
+    14:34    Set Grand Ballroom B+C for Wedding ceremony: theatre, 180 guests (by 15:00)
+               Open the wall between B and C
+                               Found  Out  Stays   In  Total  in B  in C
+               trestle tables     21   21      0    0      0     0     0
+               chairs             53    0     53  127    180   100    80
+
+It exits with 0 when the sheets are printed, even if they list shortages. It exits with 1 for a
+mistake in a file, such as a double booking, with 2 for a wrong command line or a file that can't be
+read, and with 3 if the output can't be written. It writes no files.
+
+## The two files
+Both are JSON, and the quickest start is to copy those in [example/](example). A field that isn't
+listed here is refused. Fields marked ? can be left out.
+
+| The hotel | |
+|-|-|
+| `name` | |
+| `rooms` | Each has a `name`, and either an `area` in m² or `sections`. Sections have a `name` and an `area`, and are listed from one end of the ballroom to the other |
+| `menus`? | Each has a `name` and `courses`. A course has a `name`, a `dish`, `special`? (the dish for each diet), `prep_minutes`? (60) and the `minutes`? that it lasts (30) |
+| `furniture` | How many it has of `round_table`, `trestle_table`, `cocktail_table`, `chair`, `bar_counter`, `stage_deck`, `dance_floor_panel` and `lectern` |
+| `linen`? | For each colour, how many of `round_cloth`, `trestle_cloth`, `cocktail_cloth` and `napkin` |
+| `cellar`? | Bottles of `soft`, `beer`, `wine` and `spirits` |
+| `staff` | How many `porters`, `servers` and `bartenders` |
+| `crew_size`? | How many porters work on each job (2) |
+| `margin_minutes`? | How long before its start a room should be ready (30). A turnover that leaves less is tight |
+
+The orders have a `date` and a list of `functions`.
+
+| A function | |
+|-|-|
+| `name`, `guests` | |
+| `room`, `sections`? | Sections have to be side by side. Without any, it books the whole room |
+| `start`, `end` | As in `18:30`, or `01:00+1` for after midnight |
+| `seating` | `rounds` (10 to a table), `cabaret` (6), `classroom` (3), `boardroom` (4), `theatre` (chairs only) or `reception` (standing, 8 to a cocktail table) |
+| `extras`? | More furniture, counted as the hotel's is |
+| `linen`? | A colour (`white`) |
+| `meal`? | A `menu`, a `style` (`plated`, `family`, `buffet` or `passed`), the time to `serve`, `spares`? and `special`? (how many guests are on each diet) |
+| `bar`? | A `package` (`soft`, `beer_and_wine` or `full`), and times to `open`? and `close`? (the function's own) |
+
+[NOTES.md](NOTES.md) has the house rules that the sheets follow.
+
+## What's proved
+These hold for the plan that the sheets are printed from. The printing is only tested.
+- Each course's standard and special portions add up to the order's guests plus its spares. A diet's
+  portions are of the dish that the menu gives for it, or are marked as having none. Copying the
+  number on each diet from the order is only tested.
+- Every order becomes a function with the same room and hours, and one that names no sections takes
+  them all. No section holds two functions at once. Finding sections by name is only tested, and so
+  is that a day with no clash is accepted.
+- For each kind of furniture, what the last functions left in a function's sections, plus what comes
+  in, minus what goes out, equals its setup. Nothing goes out that isn't there, or only to come
+  back, and the sections' shares add up to the setup.
+- A setup has a chair for every seated guest, enough tables for its seating, and its extras.
+- Work before a function waits for the end of every earlier one in its sections, and work after it
+  waits for its own end.
+- Given when something leaves stock and comes back, a shortage is found at exactly the minutes when
+  too much is out, with its true peak. Working out those times is only tested.
+
+## What's only tested
+Serving times, drink, linen, staff, floor space, how long jobs take and which turnovers are tight
+are tested by example. Generated days are carried out in a model of the rooms and the store, which
+checks the walls, the final clearing and the furniture shortages. A script runs 10,000 functions,
+which takes under a second, and the largest numbers allowed. Indexes and overflow are checked at run
+time where they aren't proved.
