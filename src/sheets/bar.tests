@@ -1,5 +1,8 @@
 import /src/bars { BarOrder }
+import /src/hotel { Hotel }
+import /src/input
 import /src/orders { Order }
+import /src/report { Recipient }
 import /src/samples { at, day_of, order, page }
 
 test "each bar is stocked before it opens" {
@@ -31,5 +34,190 @@ test "each bar is stocked before it opens" {
     180  bottles of beer
      58  bottles of soft drinks
      54  bottles of wine
+    """
+}
+
+fn harbour() -> Hotel {
+  input.decode<Hotel>(`
+    {
+      "name": "Harbour Hotel",
+      "rooms": [
+        {"name": "Grand Ballroom", "sections": [{"name": "A", "area": 120}, {"name": "B", "area": 160}]},
+        {"name": "Garden Room", "area": 170}
+      ],
+      "furniture": {"round_table": 30, "cocktail_table": 30, "chair": 320, "bar_counter": 4},
+      "linen": {"white": {"round_cloth": 40, "cocktail_cloth": 40}},
+      "cellar": {"soft": 300, "beer": 600, "wine": 200},
+      "staff": {"porters": 12, "servers": 20, "bartenders": 6},
+      "crew_size": 4
+    }
+    `)
+}
+
+fn ceremony(room: Str = "Garden Room") -> Order {
+  Order {
+    name: "Ceremony",
+    room,
+    start: at("15:00"),
+    end: at("16:00"),
+    guests: 100,
+    seating: :theatre,
+  }
+}
+
+fn drinks(start: Str, bar: BarOrder) -> Order {
+  Order {
+    name: "Drinks",
+    room: "Garden Room",
+    start: at(start),
+    end: at("18:00"),
+    guests: 100,
+    seating: :reception,
+    bar,
+  }
+}
+
+// A sheet as it's printed, without its title.
+fn printed(recipient: Recipient, orders: [Order], hotel: Hotel) -> Text {
+  report.render(hotel, day_of(orders, hotel), [recipient]).lines()[3..].join("\n")
+}
+
+test "a bar isn't stocked until its room is ready" {
+  orders = [ceremony(), drinks("16:20", BarOrder { package: :beer_and_wine })]
+  expect printed(:bar, orders, harbour()) == """
+    Schedule
+    --------
+    16:13  Stock 1 counter for Drinks (Garden Room): 2 bartenders (held from 15:50)
+             17  bottles of soft drinks
+             81  bottles of beer
+             25  bottles of wine
+    16:20  Open the bar at Drinks (Garden Room): beer and wine
+    18:00  Close the bar at Drinks (Garden Room)
+
+    From the cellar
+    ---------------
+    81  bottles of beer
+    17  bottles of soft drinks
+    25  bottles of wine
+    """
+}
+
+test "a bar isn't opened until its room is ready, and keeps the bottles for its ordered hours" {
+  orders = [ceremony(), drinks("16:00", BarOrder { package: :beer_and_wine })]
+  expect printed(:bar, orders, harbour()) == """
+    Schedule
+    --------
+    16:13  Stock 1 counter for Drinks (Garden Room): 2 bartenders (held from 15:30)
+             19  bottles of soft drinks
+             90  bottles of beer
+             27  bottles of wine
+    16:13  Open the bar at Drinks (Garden Room): beer and wine (held from 16:00)
+    18:00  Close the bar at Drinks (Garden Room)
+
+    From the cellar
+    ---------------
+    90  bottles of beer
+    19  bottles of soft drinks
+    27  bottles of wine
+    """
+}
+
+test "a bar isn't closed until its room is ready" {
+  orders = [ceremony(), drinks("16:00", BarOrder { package: :soft, close: at("16:10") })]
+  expect printed(:bar, orders, harbour()) == """
+    Schedule
+    --------
+    16:13  Stock 1 counter for Drinks (Garden Room): 2 bartenders (held from 15:30)
+             9  bottles of soft drinks
+    16:13  Open the bar at Drinks (Garden Room): soft drinks (held from 16:00)
+    16:13  Close the bar at Drinks (Garden Room) (held from 16:10)
+
+    From the cellar
+    ---------------
+    9  bottles of soft drinks
+    """
+}
+
+test "a line whose room is ready on the very minute isn't held" {
+  orders = [ceremony(), drinks("16:20", BarOrder { package: :soft, open: at("16:43") })]
+  expect printed(:bar, orders, harbour()) == """
+    Schedule
+    --------
+    16:13  Stock 1 counter for Drinks (Garden Room): 2 bartenders
+             58  bottles of soft drinks
+    16:43  Open the bar at Drinks (Garden Room): soft drinks
+    18:00  Close the bar at Drinks (Garden Room)
+
+    From the cellar
+    ---------------
+    58  bottles of soft drinks
+    """
+}
+
+test "a short margin holds the first bar in a room, even from the evening before" {
+  orders = [Order { ..drinks("00:15", BarOrder { package: :soft }), end: at("02:00") }]
+  expect printed(:bar, orders, Hotel { ..harbour(), margin_minutes: 10 }) == """
+    Schedule
+    --------
+    00:05  Stock 1 counter for Drinks (Garden Room): 2 bartenders (held from 23:45-1)
+             69  bottles of soft drinks
+    00:15  Open the bar at Drinks (Garden Room): soft drinks
+    02:00  Close the bar at Drinks (Garden Room)
+
+    From the cellar
+    ---------------
+    69  bottles of soft drinks
+    """
+}
+
+test "lines are listed by their new times" {
+  soft = BarOrder { package: :soft }
+  orders = [
+    ceremony("Grand Ballroom"),
+    Order { ..drinks("16:20", soft), room: "Grand Ballroom", sections: ["B"] },
+    Order { ..drinks("16:30", soft), name: "Launch", guests: 40 },
+  ]
+
+  expect printed(:bar, orders, harbour()) == """
+    Schedule
+    --------
+    16:00  Stock 1 counter for Launch (Garden Room): 1 bartender
+             25  bottles of soft drinks
+    16:20  Stock 1 counter for Drinks (Grand Ballroom B): 2 bartenders (held from 15:50)
+             67  bottles of soft drinks
+    16:20  Open the bar at Drinks (Grand Ballroom B): soft drinks
+    16:30  Open the bar at Launch (Garden Room): soft drinks
+    18:00  Close the bar at Drinks (Grand Ballroom B)
+    18:00  Close the bar at Launch (Garden Room)
+
+    From the cellar
+    ---------------
+    92  bottles of soft drinks
+    """
+}
+
+test "a held bar takes its bartenders and its drink at the usual time" {
+  var hotel = harbour()
+  hotel.cellar[:beer] = 10
+  hotel.staff.bartenders = 1
+  orders = [ceremony(), drinks("16:20", BarOrder { package: :beer_and_wine })]
+  expect printed(:manager, orders, hotel) == """
+    Shortages
+    ---------
+    15:50  Short of bottles of beer by 71: 81 needed at 15:50, and the hotel has 10
+             81  Drinks (Garden Room)
+    15:50  Short of bartenders by 1 until 18:00: 2 needed at 15:50, and the hotel has 1
+             2  Drinks (Garden Room)
+
+    Tight turnovers
+    ---------------
+    16:20  Drinks (Garden Room) is ready at 16:13: 7 minutes to spare
+             Follows Ceremony (Garden Room), which ends at 16:00
+             The crew can start at 16:00, and needs 13 minutes
+
+    Functions
+    ---------
+    15:00 to 16:00  Ceremony  Garden Room  100 guests
+    16:20 to 18:00  Drinks    Garden Room  100 guests
     """
 }
