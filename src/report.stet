@@ -28,7 +28,7 @@ pub fn render(hotel: Hotel, day: Day, recipients: [Recipient]) -> Text {
   pages = recipients.map(recipient => {
     blocks = match recipient {
       :kitchen => kitchen.blocks(day)
-      :bar => bar.blocks(day)
+      :bar => bar.blocks(day, plan)
       :setup => setup.blocks(hotel, day, plan)
       :linen => linen.blocks(day, plan)
       :service => service.blocks(day)

@@ -1,15 +1,18 @@
 // Carries out the crew's jobs on generated days, in a model of the rooms and the store, to check
-// that the jobs fit together. The model knows nothing of how they were planned.
+// that the jobs fit together. The model knows nothing of how they were planned. The bar sheet is
+// followed through the same kind of day.
 
 import ./bars { BarOrder }
 import ./day { Function }
 import ./furniture { Piece }
+import ./hotel { Hotel }
 import ./input { Count }
 import ./orders { Order }
+import ./report
 import ./samples { day_of, order, refusal, small_hotel }
 import ./setups { Seating }
 import ./shortages
-import ./times { Time }
+import ./times { Time, WrittenTime }
 import ./turnovers { Turnover }
 
 // The model numbers the ballroom's sections 0 to 2, and the other room 3.
@@ -26,6 +29,7 @@ table Space | label: Str  | first: Int | end: Int {
 type HalfHours = Int where 0 <= it <= 30
 type Length = Int where 1 <= it <= 6
 type Few = Int where 0 <= it <= 400
+type Minutes = Int where 0 <= it < 15  // Two of these leave some of the shortest booking.
 
 data Booking {
   space: Space,
@@ -34,18 +38,26 @@ data Booking {
   other_guests: Few,
   seating: Seating,
   has_bar: Bool,
+  bar_opens_late: Minutes,
+  bar_closes_early: Minutes,
   extra: (Piece, Few),
 }
 
 fn Booking.as_order(self) -> Order {
   start = times.show(@start * 30)
   end = times.show((@start + @length) * 30)
+  bar = BarOrder {
+    package: :full,
+    open: WrittenTime { time: @start * 30 + @bar_opens_late },
+    close: WrittenTime { time: (@start + @length) * 30 - @bar_closes_early },
+  }
+
   Order {
     ..order(@space.name, @space.label, start, end),
     guests: @other_guests + 1,
     seating: @seating,
     extras: Map.of_pairs([(@extra.0, Count(@extra.1))]),
-    bar: if @has_bar { BarOrder { package: :full } } else { none },
+    bar: if @has_bar { bar } else { none },
   }
 }
 
@@ -181,4 +193,52 @@ test "the jobs fit together, and a shortage is reported just when the store is o
 
   // Everything is back in the store, and every wall is closed.
   expect building == Building { piece }
+}
+
+// Whether a bartender at the door finds the room set, and every earlier function gone from it.
+fn can_go_in(functions: [Function], plan: [Turnover], number: Size, time: Time) -> Bool {
+  place = functions[number].place
+  for section in place.sections() {
+    for earlier, other in functions[..number] {
+      is_gone = other.end <= time and plan[earlier].vacated() <= time
+      if other.is_in(place.room, section) and not is_gone { return false }
+    }
+  }
+
+  Step.set.time(plan[number]) <= time
+}
+
+test "each line on the bar sheet waits just until its room can be entered" (
+  bookings: List<Booking>,
+  margin: Few,
+) {
+  hotel = Hotel { ..small_hotel(), margin_minutes: margin }
+  day = day_of(without_collisions(bookings), hotel)
+  plan = turnovers.plan(hotel, day)
+
+  var expected = List<(Time, Int, Int, Time)>()
+  for number, function in day.functions {
+    bar = function.bar else continue
+    for step, usual in [bar.open - 30, bar.open, bar.close] {
+      var time = usual
+      while not can_go_in(day.functions, plan, number, time) { time += 1 }
+      expected.push((time, number, step, usual))
+    }
+  }
+
+  // Only the schedule's lines name a room, which they do in brackets.
+  printed = report.render(hotel, day, [:bar])
+  lines = printed.lines().filter(line => line.contains("("))
+  expect lines.size == expected.size
+  for at, (time, number, step, usual) in expected.sorted() {
+    (line, held_from) = lines[at].cut_text(" (held from ")
+    expect line.words().get(0) == times.show(time)
+    expect line.words().get(1) == ["Stock", "Open", "Close"][step]
+    expect line.contains(" {day.functions[number].title()}")
+    if time == usual {
+      expect held_from is none
+    } else {
+      expect held_from == "{times.show(usual)})"
+    }
+  }
 }

@@ -3,7 +3,7 @@ import /src/hotel { Hotel }
 import /src/input
 import /src/orders { Order }
 import /src/report { Recipient }
-import /src/samples { at, day_of, order, page }
+import /src/samples { at, day_of, order, page, small_hotel }
 
 test "each bar is stocked before it opens" {
   day = day_of([
@@ -15,7 +15,7 @@ test "each bar is stocked before it opens" {
     },
   ])
 
-  expect page(blocks(day)) == """
+  expect page(blocks(day, turnovers.plan(small_hotel(), day))) == """
     Schedule
     --------
     14:30  Stock 1 counter for Talk (Garden): 1 bartender
