@@ -20,6 +20,9 @@
 6. Every guest has a place, and every table has a cloth.
 7. The manager hears of every shortage and tight turnover that following the sheets would meet, and
    of no others.
+8. The bar sheet never sends anyone into a room before it's set for their function, or while an
+   earlier function is still in any of its sections.
+9. A bar's line is never held longer than that needs.
 
 ## Other rules
 **Orders**
@@ -44,6 +47,13 @@
   drinks, 30% beer and 45% wine. A full bar is 25%, 20% and 30%, and 25% spirits.
 - A bottle holds 4 soft drinks, 1 beer, 5 glasses of wine or 16 of spirits.
 - There's a bartender for every 75 guests, and a counter for every two bartenders.
+- A bar is usually stocked 30 minutes before its ordered opening. Each of its three lines (stock,
+  open and close) is at the later of its usual time and the time that its room is ready. One that
+  moved ends with its usual time, as in `(held from 15:50)`.
+- The bar's lines are listed by their new times. Those at the same minute go in the order of their
+  functions (by start, and then as in the orders file), and within a function as stock, open, close.
+- Bottles follow the hours that were ordered, even if the bar is held. Bartenders come on duty, and
+  drink leaves the cellar, 30 minutes before the ordered opening. Duty ends at the ordered close.
 - Every function has fresh cloths, and a napkin for each meal, spares included.
 - Linen and drink aren't used twice in a day. The hotel has none of what its file doesn't list.
 

@@ -64,14 +64,17 @@ These hold for the plan that the sheets are printed from. The printing is only t
   in, minus what goes out, equals its setup. Nothing goes out that isn't there, or only to come
   back, and the sections' shares add up to the setup.
 - A setup has a chair for every seated guest, enough tables for its seating, and its extras.
-- Work before a function waits for the end of every earlier one in its sections, and work after it
-  waits for its own end.
+- The setup crew's work before a function waits for the end of every earlier one in its sections,
+  and its work after a function waits for that one's own end.
+- No bar is stocked, opened or closed before the crew is due to finish setting its room, or before
+  every earlier function in its sections has ended. Each of the three is at the first such minute
+  from its usual time on. Listing them in order, and marking those that were held, is only tested.
 - Given when something leaves stock and comes back, a shortage is found at exactly the minutes when
   too much is out, with its true peak. Working out those times is only tested.
 
 ## What's only tested
 Serving times, drink, linen, staff, floor space, how long jobs take and which turnovers are tight
 are tested by example. Generated days are carried out in a model of the rooms and the store, which
-checks the walls, the final clearing and the furniture shortages. A script runs 10,000 functions,
-which takes under a second, and the largest numbers allowed. Indexes and overflow are checked at run
-time where they aren't proved.
+checks the walls, the final clearing and the furniture shortages. The printed bar sheet is checked
+on generated days too. A script runs 10,000 functions, which takes under a second, and the largest
+numbers allowed. Indexes and overflow are checked at run time where they aren't proved.

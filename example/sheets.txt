@@ -58,7 +58,7 @@ Schedule
            128  bottles of beer
             39  bottles of wine
 16:30    Open the bar at Wedding drinks (Garden Room): beer and wine
-17:30    Stock 2 counters for Wedding dinner (Grand Ballroom): 3 bartenders
+17:36    Stock 2 counters for Wedding dinner (Grand Ballroom): 3 bartenders (held from 17:30)
             79  bottles of soft drinks
            252  bottles of beer
             76  bottles of wine

@@ -57,7 +57,7 @@ fn bar_entries(
 
   title = day.functions[number].title()
   shift = staff.bartenders(bar)
-  [
+  usual_entries = [
     Entry {
       at: shift.from,
       heading: "Stock {bar.counters().with_noun("counter", "counters")} for {title}: "
@@ -67,4 +67,11 @@ fn bar_entries(
     Entry { at: bar.open, heading: "Open the bar at {title}: {bar.package.label}" },
     Entry { at: bar.close, heading: "Close the bar at {title}" },
   ]
+
+  usual_entries.map(entry => held_until(entry, plan[number].ready()))
+}
+
+fn held_until(entry: Entry, ready: Time) -> Entry {
+  if ready <= entry.at { return entry }
+  Entry { ..entry, at: ready, heading: "{entry.heading} (held from {times.show(entry.at)})" }
 }

@@ -221,3 +221,12 @@ test "a held bar takes its bartenders and its drink at the usual time" {
     16:20 to 18:00  Drinks    Garden Room  100 guests
     """
 }
+
+test "a held close leaves the bartenders' hours as ordered, and the manager hears of the late room" {
+  var hotel = harbour()
+  hotel.staff.bartenders = 1
+  orders = [ceremony(), drinks("16:00", BarOrder { package: :soft, close: at("16:10") })]
+  manager = printed(:manager, orders, hotel)
+  expect manager.contains("15:30  Short of bartenders by 1 until 16:10:")
+  expect manager.contains("16:00  Drinks (Garden Room) is ready at 16:13: 13 minutes LATE")
+}
