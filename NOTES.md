@@ -1,15 +1,14 @@
 # Notes
 
 ## Open questions
-- **Which five departments?** SPEC.md names kitchen, bar and setup. It also asks for linen and
-  serving times, so the other two are taken to be linen and service.
-- **Whose house standards?** SPEC.md gives no figures for guests to a table, drinks to a guest or
-  minutes to carry a chair. The program uses common ones, which the hotel should check. They're
-  fixed in the code, apart from those that README.md lists in the hotel file.
-- **Does a double booking stop the sheets?** It does here, since no turnover between two functions
-  that share a room at once would mean anything. Shortages and tight turnovers never stop them.
-- **Can a room be left set overnight?** Not here: every room begins and ends the day empty, with its
-  walls closed, and nothing is checked against another day's orders.
+- **Do bartenders stay on duty for a held close?** If a room is ready only after its bar should have
+  closed, the bar is stocked, opened and closed at one minute. That's counted as taking none of their
+  time, since the manager's sheet was to stay as it is. So the manager hears that the room is late,
+  but not of a shortage if every bartender is at another bar at that minute. If rule 7 is meant to
+  cover that, their duty should run until the held close.
+- **Should the kitchen and service sheets wait for a late room too?** They keep the ordered times, so
+  they can send food, open the doors and serve before the room is set. The manager is told that it's
+  late.
 
 ## Rules that must always hold
 1. Standard and special meals add up exactly to the guest count plus the stated spares.
@@ -25,10 +24,14 @@
 9. A bar's line is never held longer than that needs.
 
 ## Other rules
+The figures below are the house standards. They're fixed in the code, apart from those that README.md
+lists in the hotel file.
+
 **Orders**
 - Names, colours and diets have to match exactly, case included. No number may be above a billion.
 - Only the first mistake is reported. A meal or a bar outside its function's hours is a mistake, and
   so are more special meals than guests, and a plated or family meal without seats at tables.
+- A double booking stops the sheets. Shortages and tight turnovers never do.
 - One function may start at the minute that another ends, which makes a tight turnover.
 - A time on the evening before the day is printed as `23:30-1`.
 
@@ -58,6 +61,8 @@
 - Linen and drink aren't used twice in a day. The hotel has none of what its file doesn't list.
 
 **Setup**
+- Every room begins and ends the day empty, with its walls closed. Nothing is checked against another
+  day's orders.
 - A buffet has three trestle tables for every 75 guests.
 - Bars, stage, dance floor and lecterns go in a function's first section. Tables are shared out by
   the floor that's left, and chairs follow them.
