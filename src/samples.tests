@@ -69,8 +69,8 @@ pub fn day_of(functions: [Order], hotel: Hotel = small_hotel()) -> Day {
 // The blocks as they're printed, without the sheet's title.
 pub fn page(blocks: [Block]) -> Text { sheet.render("", blocks).trim() }
 
-pub fn refusal(functions: [Order]) -> Text {
-  _ = day_of(functions) catch e { return e.message }
+pub fn refusal(functions: [Order], hotel: Hotel = small_hotel()) -> Text {
+  _ = day_of(functions, hotel) catch e { return e.message }
   "accepted"
 }
 

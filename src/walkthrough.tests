@@ -2,90 +2,14 @@
 // that the jobs fit together. The model knows nothing of how they were planned. The bar sheet is
 // followed through the same kind of day.
 
-import ./bars { BarOrder }
+import ./bookings { Few, Scene, space_of }
 import ./day { Function }
 import ./furniture { Piece }
-import ./hotel { Hotel }
-import ./input { Count }
-import ./orders { Order }
 import ./report
-import ./samples { day_of, order, refusal, small_hotel }
-import ./setups { Seating }
+import ./samples { day_of }
 import ./shortages
-import ./times { Time, WrittenTime }
+import ./times { Time }
 import ./turnovers { Turnover }
-
-// The model numbers the ballroom's sections 0 to 2, and the other room 3.
-table Space | label: Str  | first: Int | end: Int {
-  a         | "Grand A"   | 0          | 1
-  b         | "Grand B"   | 1          | 2
-  c         | "Grand C"   | 2          | 3
-  ab        | "Grand A+B" | 0          | 2
-  bc        | "Grand B+C" | 1          | 3
-  whole     | "Grand"     | 0          | 3
-  garden    | "Garden"    | 3          | 4
-}
-
-type HalfHours = Int where 0 <= it <= 30
-type Length = Int where 1 <= it <= 6
-type Few = Int where 0 <= it <= 400
-type Minutes = Int where 0 <= it < 15  // Two of these leave some of the shortest booking.
-
-data Booking {
-  space: Space,
-  start: HalfHours,
-  length: Length,
-  other_guests: Few,
-  seating: Seating,
-  has_bar: Bool,
-  bar_opens_late: Minutes,
-  bar_closes_early: Minutes,
-  extra: (Piece, Few),
-}
-
-fn Booking.as_order(self) -> Order {
-  start = times.show(@start * 30)
-  end = times.show((@start + @length) * 30)
-  bar = BarOrder {
-    package: :full,
-    open: WrittenTime { time: @start * 30 + @bar_opens_late },
-    close: WrittenTime { time: (@start + @length) * 30 - @bar_closes_early },
-  }
-
-  Order {
-    ..order(@space.name, @space.label, start, end),
-    guests: @other_guests + 1,
-    seating: @seating,
-    extras: Map.of_pairs([(@extra.0, Count(@extra.1))]),
-    bar: if @has_bar { bar } else { none },
-  }
-}
-
-fn Booking.is_there(self, section: Int, half_hour: Int) -> Bool {
-  @space.first <= section < @space.end and @start <= half_hour < @start + @length
-}
-
-// Leaves out each booking that collides with an earlier one, after checking that it's refused.
-fn without_collisions(bookings: [Booking]) -> List<Order> {
-  var kept = List<Booking>()
-  for booking in bookings {
-    var collides = false
-    for section in 0..4 {
-      for half_hour in 0..36 {
-        is_taken = kept.any(other => other.is_there(section, half_hour))
-        if is_taken and booking.is_there(section, half_hour) { collides = true }
-      }
-    }
-
-    if collides {
-      expect refusal((kept + [booking]).map(one => one.as_order())).starts_with("double booking")
-    } else {
-      kept.push(booking)
-    }
-  }
-
-  kept.map(booking => booking.as_order())
-}
 
 type Step = arrive | taken_out | fetch | set | guests_gone | divided | cleared
 
@@ -111,7 +35,7 @@ type Building {
 }
 
 fn Building.act(edit self, step: Step, function: Function, turnover: Turnover) {
-  space = Space.from_name(function.name) else panic("a function is named after its space")
+  space = space_of(function.name)
   change = turnover.changeover
   present = @in_section[space.first..space.end].sum()
   match step {
@@ -162,13 +86,13 @@ fn Building.act(edit self, step: Step, function: Function, turnover: Turnover) {
 }
 
 test "the jobs fit together, and a shortage is reported just when the store is overdrawn" (
-  bookings: List<Booking>,
+  scene: Scene,
   piece: Piece,
   stock: Few,
 ) {
-  var hotel = small_hotel()
+  var hotel = scene.hotel()
   hotel.furniture[piece] = stock
-  day = day_of(without_collisions(bookings), hotel)
+  day = day_of(scene.orders(), hotel)
   plan = turnovers.plan(hotel, day)
   reported = shortages.find(hotel, day, plan).filter(shortage => shortage.label == piece.label)
   expect reported.all(shortage => shortage.idle() >= 0)
@@ -208,12 +132,9 @@ fn can_go_in(functions: [Function], plan: [Turnover], number: Size, time: Time) 
   Step.set.time(plan[number]) <= time
 }
 
-test "each line on the bar sheet waits just until its room can be entered" (
-  bookings: List<Booking>,
-  margin: Few,
-) {
-  hotel = Hotel { ..small_hotel(), margin_minutes: margin }
-  day = day_of(without_collisions(bookings), hotel)
+test "each line on the bar sheet waits just until its room can be entered" (scene: Scene) {
+  hotel = scene.hotel()
+  day = day_of(scene.orders(), hotel)
   plan = turnovers.plan(hotel, day)
 
   var expected = List<(Time, Int, Int, Time)>()
