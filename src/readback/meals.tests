@@ -1,0 +1,122 @@
+// Reads back the kitchen and service sheets. The figures here are copied from NOTES.md.
+
+import /src/bookings { Scene, title_of }
+import /src/hotel { Hotel }
+import /src/meals { MealOrder, Style }
+import /src/menus { Course }
+import /src/orders { Order }
+import /src/times { Time }
+import ./printout { Line, by_start, by_time, counts, print, timeline, totals }
+
+table minutes_to_send(style: Style) -> Int {
+  :plated or :family => 10
+  :buffet            => 20
+  :passed            => 5
+}
+
+table guests_per_server(style: Style?) -> Int {
+  some(:plated) => 16
+  some(:family) => 20
+  some(:passed) => 25
+  some(:buffet) => 30
+  none          => 100
+}
+
+// Each course, and when it's served.
+pub fn courses_of(meal: MealOrder, hotel: Hotel) -> List<(Course, Time)> {
+  menu = hotel.menus.first_where(menu => menu.name == meal.menu) else panic("no {meal.menu}")
+  List.filled_by(menu.courses.size, at => {
+    wait: Int = if meal.style is :buffet { 0 } else { menu.courses[..at].sum(done => done.minutes) }
+    (menu.courses[at], meal.serve.time + wait)
+  })
+}
+
+fn special_rows(meal: MealOrder, course: Course) -> List<Text> {
+  var rows = List<Text>()
+  for diet, count in meal.special {
+    dish = course.special.get(diet) else "NO DISH ON THE MENU"
+    if count > 0 { rows.push("{count} {dish} ({diet})") }
+  }
+
+  rows
+}
+
+fn kitchen_lines(order: Order, hotel: Hotel) -> List<Line> {
+  meal = order.meal else return []
+  meals: Int = order.guests + meal.spares
+  standard = meals - meal.special.values().sum()
+  var lines = List<Line>()
+  for (course, served) in courses_of(meal, hotel) {
+    standard_rows: List<Text> = if standard > 0 { ["{standard} {course.dish}"] } else { [] }
+    lines.push(Line {
+      at: served - minutes_to_send(meal.style) - course.prep_minutes,
+      heading: "Start {course.name} for {title_of(order)}: {order.guests} + {meal.spares} spare",
+      details: standard_rows + special_rows(meal, course),
+    })
+
+    lines.push(Line {
+      at: served - minutes_to_send(meal.style),
+      heading: "Send {course.name} to {title_of(order)}: "
+        + "{meals.with_noun("portion", "portions")}, {meal.style.name}",
+    })
+  }
+
+  lines
+}
+
+test "the kitchen sheet has a portion of each course for every guest and spare" (scene: Scene) {
+  hotel = scene.hotel()
+  orders = scene.orders()
+  printed = print(:kitchen, hotel, orders)
+  lines = timeline(printed)
+
+  for order in orders {
+    meal = order.meal else continue
+    start = " for {title_of(order)}: "
+    courses = lines.filter(line => line.heading.contains(start))
+    expect courses.size == courses_of(meal, hotel).size
+    for course in courses {
+      expect counts(course.details).values().sum() == order.guests + meal.spares
+    }
+  }
+
+  expect lines == by_time(by_start(orders).flat_map(order => kitchen_lines(order, hotel)))
+  expect totals(printed, "Portions for the day") == counts(lines.flat_map(line => line.details))
+}
+
+fn service_lines(order: Order, hotel: Hotel) -> List<Line> {
+  title = title_of(order)
+  servers = order.guests.ceil_div(guests_per_server(order.meal?.style))
+  var lines: List<Line> = [
+    Line {
+      at: order.start.time - 30,
+      heading: "Brief {servers.with_noun("server", "servers")} for {title}",
+    },
+    Line {
+      at: order.start.time,
+      heading: "Open the doors for {title}: {order.guests.with_noun("guest", "guests")}",
+    },
+  ]
+
+  if order.meal is some(meal) {
+    lines[0].details.push("{meal.menu}, {meal.style.name}")
+    verb = if meal.style is :buffet { "Put out" } else { "Serve" }
+    var over = meal.serve.time
+    for (course, at) in courses_of(meal, hotel) {
+      heading: Text = "{verb} {course.name} at {title}: {course.dish}"
+      lines.push(Line { at, heading, details: special_rows(meal, course) })
+      over += course.minutes
+    }
+
+    lines.push(Line { at: over, heading: "Clear the meal at {title}" })
+  }
+
+  lines + [Line { at: order.end.time, heading: "See the guests out of {title}" }]
+}
+
+test "the service sheet has each function's servers, courses and special meals" (scene: Scene) {
+  hotel = scene.hotel()
+  orders = scene.orders()
+  expect timeline(print(:service, hotel, orders))
+    == by_time(by_start(orders).flat_map(order => service_lines(order, hotel)))
+}
