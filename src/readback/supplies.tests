@@ -1,0 +1,83 @@
+// Reads back the linen sheet, and the stock on the bar sheet. The figures here are copied from
+// NOTES.md. The bar's times are followed in walkthrough.tests.
+
+import /src/bars { Package }
+import /src/bookings { Scene, title_of }
+import /src/orders { Order }
+import ./printout { Line, by_start, by_time, counts, print, timeline, totals }
+import ./setup { CrewJob, crew_jobs, setting_for }
+
+// A cloth for each of whatever the setup sheet calls a table, and a napkin for each meal.
+fn linen_lines(order: Order, setting: CrewJob) -> List<Line> {
+  var details = List<Text>(), pieces = 0
+  for label, row in setting.rows {
+    shape = label.strip_suffix(" tables") else continue
+    if row.total > 0 { details.push("{row.total} {order.linen} {shape} cloths") }
+    pieces += row.total
+  }
+
+  if order.meal is some(meal) {
+    details.push("{order.guests + meal.spares} {order.linen} napkins")
+    pieces += order.guests + meal.spares
+  }
+
+  if pieces == 0 { return [] }
+  [
+    Line { at: setting.until, heading: "Lay {title_of(order)}", details },
+    Line {
+      at: max(setting.until, order.end.time),
+      heading: "Collect from {title_of(order)}: {pieces.with_noun("piece", "pieces")}",
+    },
+  ]
+}
+
+test "the linen sheet has a cloth for every table on the setup sheet" (scene: Scene) {
+  hotel = scene.hotel()
+  orders = scene.orders()
+  jobs = crew_jobs(hotel, orders)
+  printed = print(:linen, hotel, orders)
+  lines = timeline(printed)
+
+  expect lines
+    == by_time(by_start(orders).flat_map(order => linen_lines(order, setting_for(order, jobs))))
+  expect totals(printed, "Linen for the day") == counts(lines.flat_map(line => line.details))
+}
+
+table percentages(package: Package) -> [Int; 4] {
+  :soft          => [100, 0, 0, 0]
+  :beer_and_wine => [25, 30, 45, 0]
+  :full          => [25, 20, 30, 25]
+}
+
+fn bottle_rows(package: Package, guests: Int, minutes: Int) -> List<Text> {
+  var sixtieths = 0
+  for minute in 0..minutes {
+    sixtieths += if minute < 60 { 2 * guests } else { guests }
+  }
+
+  var rows = List<Text>()
+  for at, (drink, servings) in [("soft drinks", 4), ("beer", 1), ("wine", 5), ("spirits", 16)] {
+    bottles = (sixtieths.ceil_div(60) * percentages(package)[at]).ceil_div(100 * servings)
+    if bottles > 0 { rows.push("{bottles} bottles of {drink}") }
+  }
+
+  rows
+}
+
+test "each bar has the drink, counters and bartenders for its guests and hours" (scene: Scene) {
+  orders = scene.orders()
+  printed = print(:bar, scene.hotel(), orders)
+  stockings = timeline(printed).filter(line => line.heading.starts_with("Stock"))
+  expect stockings.size == orders.count(order => order.bar is not none)
+
+  for order in orders {
+    bar = order.bar else continue
+    heading = "Stock {order.guests.ceil_div(150).with_noun("counter", "counters")} "
+      + "for {title_of(order)}: {order.guests.ceil_div(75).with_noun("bartender", "bartenders")}"
+    minutes = (bar.close else order.end).time - (bar.open else order.start).time
+    expect stockings.first_where(line => line.heading.cut_text(" (held").0 == heading)?.details
+      == bottle_rows(bar.package, order.guests, minutes)
+  }
+
+  expect totals(printed, "From the cellar") == counts(stockings.flat_map(line => line.details))
+}
