@@ -1,0 +1,240 @@
+// Works out from the five departments' printed sheets what following them would run short of, and
+// expects the manager's sheet to list that and nothing else.
+
+import /src/bars { Drink }
+import /src/bookings { Scene, space_of, title_of }
+import /src/furniture { Piece }
+import /src/hotel { Hotel, Staff }
+import /src/input { Count }
+import /src/linens { Linen }
+import /src/orders { Order }
+import /src/times { Time, show }
+import ./meals { courses_of }
+import ./printout { Line, by_start, counts, number, print, read_time, timeline }
+import ./setup { CrewJob, crew_jobs, setting_for }
+
+// What one function has of something, for good if there's no end.
+data Use { title: Text, amount: Int, from: Time, until: Time? = none }
+
+fn Use.covers(self, time: Time) -> Bool { @from <= time and time < (@until else time + 1) }
+
+// Furniture can be out of the store while no function is using it, so moves are kept apart.
+data Need { uses: List<Use> = [], moves: List<(Time, Int)> = [] }
+
+fn Need.add(edit self, use: Use) {
+  @uses.push(use)
+  @moves.push((use.from, use.amount))
+  if use.until is some(until) { @moves.push((until, -use.amount)) }
+}
+
+fn Need.at(self, time: Time) -> Int { @moves.filter(move => move.0 <= time).sum(move => move.1) }
+
+fn Need.peak(self) -> Int { @moves.map(move => @at(move.0)).max() else 0 }
+
+// Each need is named as on the sheets.
+type Needs { by_name: Map<Text, Need> = Map() }
+
+fn Needs.add(edit self, name: Str, use: Use) { @by_name.get_or_insert(name, Need {}).add(use) }
+
+fn Needs.add_crew_jobs(edit self, order: Order, jobs: [CrewJob], crew_size: Int) {
+  title = title_of(order)
+  for job in jobs.filter(one => one.function == order.name) {
+    @add("porters", Use { title, amount: crew_size, from: job.from, until: job.until })
+    for label, count in job.removed {
+      @by_name.get_or_insert(label, Need {}).moves.push((job.until, -count))
+    }
+
+    for label, row in job.rows {
+      edit need = @by_name.get_or_insert(label, Need {})
+      need.moves.push((job.from, row.incoming))
+      until = max(job.until, order.end.time)
+      need.uses.push(Use { title, amount: row.total, from: job.from, until })
+    }
+  }
+}
+
+fn line_for(order: Order, verb: Str, lines: [Line]) -> Line? {
+  title = " {title_of(order)}"
+  lines.first_where(line => line.heading.starts_with(verb) and line.heading.contains(title))
+}
+
+// Bartenders and drink keep to a bar's usual times, even if its lines are held.
+fn usual_time(line: Line) -> Time {
+  held_from = line.heading.cut_text(" (held from ").1 else return line.at
+  read_time(held_from.trim_suffix(")"))
+}
+
+fn needs_of(hotel: Hotel, orders: [Order]) -> Map<Text, Need> {
+  jobs = crew_jobs(hotel, orders)
+  linen = timeline(print(:linen, hotel, orders))
+  bar = timeline(print(:bar, hotel, orders))
+  service = timeline(print(:service, hotel, orders))
+
+  var needs = Needs {}
+  for order in by_start(orders) {
+    title = title_of(order)
+    needs.add_crew_jobs(order, jobs, hotel.crew_size)
+
+    if line_for(order, "Lay", linen) is some(laying) {
+      for name, amount in counts(laying.details) {
+        needs.add(name, Use { title, amount, from: laying.at })
+      }
+    }
+
+    if line_for(order, "Stock", bar) is some(stocking) {
+      from = usual_time(stocking)
+      for name, amount in counts(stocking.details) { needs.add(name, Use { title, amount, from }) }
+
+      closing = line_for(order, "Close", bar) else panic("{title}'s bar never closes")
+      amount = first_number(stocking.heading.cut(':').1 else "")
+      needs.add("bartenders", Use { title, amount, from, until: usual_time(closing) })
+    }
+
+    briefing = line_for(order, "Brief", service) else panic("{title} has no servers")
+    leaving = line_for(order, "See the guests out", service) else panic("{title} never ends")
+    amount = first_number(briefing.heading)
+    needs.add("servers", Use { title, amount, from: briefing.at, until: leaving.at })
+  }
+
+  needs.by_name
+}
+
+fn first_number(text: Str) -> Int {
+  text.words().filter_map(word => word.to_int()).first() else panic("{text} has no number")
+}
+
+// Stock is drawn in proportion to the need, since a number on its own would seldom be near it.
+type Percent = Int where 0 <= it <= 100
+type Stock = just_enough | one_too_few | part(Percent)
+
+fn Stock.amount(self, peak: Int) -> Count {
+  match self {
+    :just_enough => peak
+    :one_too_few => max(peak - 1, 0)
+    :part(percent) => peak * percent / 100
+  }
+}
+
+// What the hotel has none of is left out of its lists.
+fn stocked(hotel: Hotel, stock: Map<Text, Count>) -> Hotel {
+  staff = Staff {
+    porters: stock.get("porters") else 0,
+    servers: stock.get("servers") else 0,
+    bartenders: stock.get("bartenders") else 0,
+  }
+
+  var changed = Hotel { ..hotel, furniture: Map(), linen: Map(), cellar: Map(), staff }
+  for name, count in stock {
+    if count == 0 { continue }
+    for piece in Piece.all {
+      if name == piece.label { changed.furniture[piece] = count }
+    }
+
+    for drink in Drink.all {
+      if name == drink.label { changed.cellar[drink] = count }
+    }
+
+    for linen in Linen.all {
+      colour = name.strip_suffix(" {linen.label}") else continue
+      changed.linen.get_or_insert(colour, Map()).put(linen, count)
+    }
+  }
+
+  changed
+}
+
+// A line for each unbroken stretch in which more is out than the hotel has.
+fn stock_lines(name: Str, need: Need, stock: Int) -> List<Line> {
+  moments = need.moves.map(move => move.0).sorted()
+  var lines = List<Line>()
+  for stretch in moments.split_where(time => need.at(time) <= stock) {
+    from = stretch.first() else continue
+    over = moments.first_where(time => time > stretch[stretch.size - 1])
+    until: Text = if over is some(time) { " until {show(time)}" } else { "" }
+    worst = stretch.sorted_by(time => -need.at(time))[0]
+    peak = need.at(worst)
+
+    uses = need.uses.filter(use => use.amount > 0 and use.covers(worst))
+    idle = peak - uses.sum(use => use.amount)
+    var details: List<Text> = uses.map(use => "{use.amount} {use.title}")
+    if idle != 0 {
+      details.push("{idle} in rooms between functions, and could be borrowed")
+    }
+
+    heading = "Short of {name} by {peak - stock}{until}: "
+      + "{peak} needed at {show(worst)}, and the hotel has {stock}"
+    lines.push(Line { at: from, heading, details })
+  }
+
+  lines
+}
+
+// The small hotel's floors, in m², and what each piece takes of them, in tenths.
+const floors = [100, 200, 100, 100]
+
+const footprints = [
+  (Piece.round_table, 50),
+  (Piece.trestle_table, 30),
+  (Piece.cocktail_table, 15),
+  (Piece.bar_counter, 80),
+  (Piece.stage_deck, 20),
+  (Piece.dance_floor_panel, 10),
+  (Piece.lectern, 10),
+]
+
+fn space_lines(order: Order, setting: CrewJob) -> List<Line> {
+  floor = setting.sections.sum(section => floors[section])
+  tenths = 7 * max(Int(order.guests), setting.row(:chair).total)
+    + footprints.sum(((piece, footprint)) => setting.row(piece).total * footprint)
+  if tenths <= floor * 10 { return [] }
+
+  heading = "Short of space for {title_of(order)}: "
+    + "{tenths.ceil_div(10)} m² needed, and the room has {floor}"
+  [Line { at: order.start.time, heading }]
+}
+
+fn dish_lines(order: Order, hotel: Hotel) -> List<Line> {
+  meal = order.meal else return []
+  var lines = List<Line>()
+  for (course, at) in courses_of(meal, hotel) {
+    for diet, count in meal.special {
+      if count == 0 or course.special.has(diet) { continue }
+      heading = "No {diet} {course.name} on the menu for {title_of(order)}: "
+        + count.with_noun("guest", "guests")
+      lines.push(Line { at, heading })
+    }
+  }
+
+  lines
+}
+
+// Nothing says which of two shortages at the same minute comes first.
+fn in_any_order(lines: [Line]) -> List<Line> {
+  lines.sorted_by(line => (line.at, line.heading[..]))
+}
+
+test "the manager hears of just the shortages that the other sheets lead to" (
+  scene: Scene,
+  stocks: [Stock; 23],  // one for each kind of furniture, linen, drink and staff
+) {
+  orders = scene.orders()
+  needs = needs_of(scene.hotel(), orders)
+  var stock = Map<Text, Count>(), expected = List<Line>()
+  for name, need in needs {
+    amount = stocks[stock.size].amount(need.peak())
+    stock[name] = amount
+    expected.append(stock_lines(name, need, amount))
+  }
+
+  // The work isn't moved to suit the stock.
+  hotel = stocked(scene.hotel(), stock)
+  expect needs_of(hotel, orders) == needs
+
+  jobs = crew_jobs(hotel, orders)
+  for order in orders {
+    expected.append(space_lines(order, setting_for(order, jobs)) + dish_lines(order, hotel))
+  }
+
+  printed = timeline(print(:manager, hotel, orders), "Shortages")
+  expect in_any_order(printed) == in_any_order(expected)
+}
