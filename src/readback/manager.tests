@@ -238,3 +238,46 @@ test "the manager hears of just the shortages that the other sheets lead to" (
   printed = timeline(print(:manager, hotel, orders), "Shortages")
   expect in_any_order(printed) == in_any_order(expected)
 }
+
+fn minutes(count: Int) -> Text { count.with_noun("minute", "minutes") }
+
+fn turnover_lines(order: Order, orders: [Order], jobs: [CrewJob], margin: Int) -> List<Line> {
+  setting = setting_for(order, jobs)
+  start = order.start.time
+  ready = setting.until
+  if ready + margin <= start { return [] }
+
+  var details = List<Text>()
+  for section in setting.sections {
+    earlier = orders.filter(other => {
+      space = space_of(other.name)
+      space.first <= section < space.end and other.end.time <= start
+    })
+
+    last = earlier.max_by(other => other.end.time) else continue
+    details.push_unique("Follows {title_of(last)}, which ends at {show(last.end.time)}")
+  }
+
+  // The first function in a room is never tight, since the crew can start as early as it needs to.
+  expect not details.is_empty()
+
+  begun = jobs.first_where(job => job.function == order.name)?.from else setting.from
+  details.push("The crew can start at {show(begun)}, and needs {minutes(ready - begun)}")
+  verdict: Text = if ready > start {
+    "{minutes(ready - start)} LATE"
+  } else {
+    "{minutes(start - ready)} to spare"
+  }
+
+  [Line { at: start, heading: "{title_of(order)} is ready at {show(ready)}: {verdict}", details }]
+}
+
+test "the manager hears of just the rooms that the setup sheet finishes inside the margin" (
+  scene: Scene,
+) {
+  hotel = scene.hotel()
+  orders = scene.orders()
+  jobs = crew_jobs(hotel, orders)
+  expect timeline(print(:manager, hotel, orders), "Tight turnovers")
+    == by_start(orders).flat_map(order => turnover_lines(order, orders, jobs, hotel.margin_minutes))
+}
