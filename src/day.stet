@@ -99,7 +99,7 @@ pub fn Day.new(hotel: Hotel, orders: Orders) -> Day {
   Day { date: orders.date, functions }
 }
 
-// The function has the order's hours, guests and spares, and all of its room if the order names no
+// The function has the order's hours, guests and meal, and all of its room if the order names no
 // sections. Its sections hold its setup between them.
 pub spec fn is_as_ordered(hotel: Hotel, order: Order, function: Function) -> Bool {
   place = function.place
@@ -110,11 +110,15 @@ pub spec fn is_as_ordered(hotel: Hotel, order: Order, function: Function) -> Boo
     and function.start == order.start.time
     and function.end == order.end.time
     and function.guests == order.guests
-    and function.meal?.headcount.guests == (if order.meal is none { none } else { order.guests })
-    and function.meal?.headcount.spares == order.meal?.spares
+    and has_its_meal(hotel, order, function)
     and every piece: Piece {
       function.layout.sum(share => share.count(piece)) == function.setup.count(piece)
     }
+}
+
+spec fn has_its_meal(hotel: Hotel, order: Order, function: Function) -> Bool {
+  ordered = order.meal else return function.meal is none
+  function.meal is some(meal) and meals.is_as_ordered(ordered, order.guests, hotel.menus, meal)
 }
 
 fn check_order(hotel: Hotel, order: Order) -> Function {

@@ -52,6 +52,15 @@ test "a mistake names the file and the place, and no sheet is printed" with scen
   })
 }
 
+test "a diet that's listed twice is refused, so that neither number is lost" with scenarios {
+  with_tool(() => {
+    special = `"special": {"vegan": 1, "vegan": 2}`
+    meal = `{"menu": "Pie", "style": "plated", "serve": "12:00", ` + special + "}"
+    expect run_lunch(`"room": "Hall", "guests": 9, "meal": ` + meal)
+      == mistake(`orders: "functions[0].meal.special.*, line 2": appears twice`)
+  })
+}
+
 test "a wrong command line or a missing file exits with 2" with scenarios {
   with_tool(() => {
     expect run_command("hotel none")

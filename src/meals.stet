@@ -31,11 +31,36 @@ pub data Meal {
   end: Time,
 }
 
+pub spec fn is_as_ordered(order: MealOrder, guests: Int, menus: [Menu], meal: Meal) -> Bool {
+  meal.style == order.style
+    and counts_as_ordered(order, guests, meal.headcount)
+    and any menu in menus { menu.name == order.menu and serves(meal, menu) }
+}
+
+// The headcount has the order's spares, and each diet that anybody is on, with the order's number.
+spec fn counts_as_ordered(order: MealOrder, guests: Int, headcount: Headcount) -> Bool {
+  headcount.guests == guests
+    and headcount.spares == order.spares
+    and headcount.standard == guests + order.spares - order.special.values().sum()
+    and (every meals in headcount.special {
+      meals.count > 0 and order.special.get(meals.diet) == meals.count
+    })
+    and every diet, count in order.special {
+      count == 0 or any meals in headcount.special { meals.diet == diet }
+    }
+}
+
+// Each of the menu's courses is served once.
+spec fn serves(meal: Meal, menu: Menu) -> Bool {
+  meal.servings.size == menu.courses.size
+    and every at, serving in meal.servings { identical(serving.course, menu.courses[at]) }
+}
+
 // Each course follows the last, except that a buffet offers them all for the whole meal.
 pub fn Meal.new(order: MealOrder, guests: Positive, menus: [Menu]) -> Meal {
-  claim if succeeds {
-    result.headcount.guests == guests and result.headcount.spares == order.spares
-  }
+  claim succeeds
+    == (menus.any(menu => menu.name == order.menu) and order.special.values().sum() <= guests)
+  claim if succeeds { is_as_ordered(order, guests, menus, result) }
 
   menu = menus[input.look_up("menu", order.menu, menus.map(each_menu => each_menu.name))]
   special = order.special.map((diet, count) => SpecialMeals { diet, count })
@@ -43,7 +68,10 @@ pub fn Meal.new(order: MealOrder, guests: Positive, menus: [Menu]) -> Meal {
 
   start = order.serve.time
   var servings = List<Serving>(), end = start
-  for course in menu.courses {
+  for at, course in menu.courses {
+    invariant servings.size == at
+    invariant every done in 0..at { identical(servings[done].course, menu.courses[done]) }
+
     servings.push(Serving { course, at: if order.style is :buffet { start } else { end } })
     end += course.minutes
   }

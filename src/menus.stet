@@ -53,6 +53,7 @@ pub fn Course.portions(self, headcount: Headcount) -> List<Portions> {
 
   // Each diet gets the number that was ordered, and only of the dish that the menu gives for it.
   claim result.size == headcount.special.size + 1
+  claim result[0].diet is none and result[0].dish == @dish
   claim every at, meals in headcount.special {
     result[at + 1].diet == meals.diet
       and result[at + 1].count == meals.count
