@@ -99,14 +99,10 @@ pub fn Day.new(hotel: Hotel, orders: Orders) -> Day {
   Day { date: orders.date, functions }
 }
 
-// The function has the order's hours, guests and meal, and all of its room if the order names no
-// sections. Its sections hold its setup between them.
+// The function has the order's place, hours, guests and meal. Its sections hold its setup between
+// them.
 pub spec fn is_as_ordered(hotel: Hotel, order: Order, function: Function) -> Bool {
-  place = function.place
-  place.room < hotel.rooms.size
-    and hotel.rooms[place.room].name == order.room
-    and (not order.sections.is_empty()
-      or (place.first == 0 and hotel.rooms[place.room].sections.size <= place.end))
+  rooms.is_as_named(hotel.rooms, order.room, order.sections, function.place)
     and function.start == order.start.time
     and function.end == order.end.time
     and function.guests == order.guests

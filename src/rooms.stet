@@ -38,15 +38,26 @@ pub fn Place.overlaps(self, other: Place) -> Bool {
   @room == other.room and @first < other.end and other.first < @end
 }
 
-// Finds what an order books. One that names no sections takes the whole room.
-pub fn find_place(rooms: [Room], room_name: Str, section_names: [Name]) -> Place {
-  claim if succeeds {
-    result.room < rooms.size and rooms[result.room].name == room_name
-  }
+// The place is the sections that are named and no others, or the whole room if none is.
+pub spec fn is_as_named(rooms: [Room], room_name: Str, names: [Name], place: Place) -> Bool {
+  room = rooms.get(place.room) else return false
+  room.name == room_name
+    and if names.is_empty() {
+      place.first == 0 and place.end == max(room.sections.size, 1)
+    } else {
+      place.end <= room.sections.size
+        and place.end - place.first == names.size
+        and (every section in place.first..place.end { names.has(room.sections[section].name) })
+        and every name in names {
+          any section in place.first..place.end { room.sections[section].name == name }
+        }
+    }
+}
 
-  claim if succeeds and section_names.is_empty() {
-    result.first == 0 and every section, _ in rooms[result.room].sections { result.has(section) }
-  }
+// Finds what an order books.
+pub fn find_place(rooms: [Room], room_name: Str, section_names: [Name]) -> Place {
+  claim if succeeds { is_as_named(rooms, room_name, section_names, result) }
+  claim if section_names.is_empty() { succeeds == rooms.any(room => room.name == room_name) }
 
   room = input.look_up("room", room_name, rooms.map(each_room => each_room.name))
   if section_names.is_empty() {
@@ -56,6 +67,8 @@ pub fn find_place(rooms: [Room], room_name: Str, section_names: [Name]) -> Place
   known: List<Text> = rooms[room].sections.map(section => section.name)
   chosen = section_names.map(name => input.look_up("section", name, known)).sorted()
   for at in 1..chosen.size {
+    invariant every done in 0..at { chosen[done] == chosen[0] + done }
+
     if chosen[at] == chosen[at - 1] {
       fail Mistake { message: "section {known[chosen[at]]} is listed twice" }
     }
@@ -65,6 +78,15 @@ pub fn find_place(rooms: [Room], room_name: Str, section_names: [Name]) -> Place
         message: "sections {known[chosen[at - 1]]} and {known[chosen[at]]} aren't side by side",
       }
     }
+  }
+
+  prove every position in chosen { position < known.size and section_names.has(known[position]) }
+  prove every name in section_names {
+    any position in chosen { known[position] == name }
+  }
+
+  prove every section in chosen[0]..chosen[0] + chosen.size {
+    chosen[section - chosen[0]] == section and section_names.has(known[section])
   }
 
   Place { room, first: chosen[0], end: chosen[chosen.size - 1] + 1 }

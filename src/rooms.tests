@@ -32,6 +32,12 @@ test "a place that doesn't exist is refused" {
   expect refusal("Grand", ["A", "C", "A"]) == "section A is listed twice"
 }
 
+test "sections are accepted just if they exist, are side by side and are each listed once" {
+  var names = List<Name>()
+  for _ in 0..each(1..=4) { names.push(each("A", "B", "C", "D")) }
+  expect (refusal("Grand", names) == "accepted") == "ABC".contains(names.sorted().join(""))
+}
+
 test "a label leaves out the sections of a whole room" {
   rooms = two_rooms()
   expect rooms[0].label([0]) == "Garden"
