@@ -75,6 +75,12 @@ pub fn Day.new(hotel: Hotel, orders: Orders) -> Day {
     }
   }
 
+  claim if succeeds {
+    every function in result.functions {
+      any order in orders.functions { is_as_ordered(hotel, order, function) }
+    }
+  }
+
   var functions = List<Function>()
   for at, order in orders.functions {
     invariant functions.size == at
@@ -99,22 +105,44 @@ pub fn Day.new(hotel: Hotel, orders: Orders) -> Day {
   Day { date: orders.date, functions }
 }
 
-// The function has the order's place, hours, guests and meal. Its sections hold its setup between
-// them.
+// The function has all that the order asks for, and nothing else.
 pub spec fn is_as_ordered(hotel: Hotel, order: Order, function: Function) -> Bool {
-  rooms.is_as_named(hotel.rooms, order.room, order.sections, function.place)
+  function.name == order.name
+    and rooms.is_as_named(hotel.rooms, order.room, order.sections, function.place)
     and function.start == order.start.time
     and function.end == order.end.time
     and function.guests == order.guests
+    and function.seating == order.seating
+    and function.linen_colour == order.linen
     and has_its_meal(hotel, order, function)
-    and every piece: Piece {
-      function.layout.sum(share => share.count(piece)) == function.setup.count(piece)
-    }
+    and has_its_bar(order, function)
+    and has_its_setup(order, function)
 }
 
 spec fn has_its_meal(hotel: Hotel, order: Order, function: Function) -> Bool {
   ordered = order.meal else return function.meal is none
   function.meal is some(meal) and meals.is_as_ordered(ordered, order.guests, hotel.menus, meal)
+}
+
+spec fn has_its_bar(order: Order, function: Function) -> Bool {
+  ordered = order.bar else return function.bar is none
+  function.bar is some(bar)
+    and bar.package == ordered.package
+    and bar.guests == order.guests
+    and bar.open == (ordered.open else order.start).time
+    and bar.close == (ordered.close else order.end).time
+}
+
+// The function's sections hold its setup between them.
+spec fn has_its_setup(order: Order, function: Function) -> Bool {
+  setups.has_places_for(order.guests, order.seating, function.setup)
+    and function.layout.size == function.place.end - function.place.first
+    and every piece: Piece {
+      usual =
+        setups.usual_count(piece, order.guests, order.seating, order.meal?.style, function.bar)
+      function.setup.count(piece) == usual + (order.extras.get(piece) else 0)
+        and function.layout.sum(share => share.count(piece)) == function.setup.count(piece)
+    }
 }
 
 fn check_order(hotel: Hotel, order: Order) -> Function {

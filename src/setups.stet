@@ -25,6 +25,41 @@ pub fn Seating.check_suits(self, style: Style) {
   }
 }
 
+// The two rules below take their figures from README.md and NOTES.md, and not from the code that
+// they check.
+pub spec fn has_places_for(guests: Int, seating: Seating, setup: Furniture) -> Bool {
+  (seating is :reception or setup.count(:chair) >= guests) and match seating {
+    :rounds => setup.count(:round_table) * 10 >= guests
+    :cabaret => setup.count(:round_table) * 6 >= guests
+    :classroom => setup.count(:trestle_table) * 3 >= guests
+    :boardroom => setup.count(:trestle_table) * 4 >= guests
+    :theatre => true
+    :reception => setup.count(:cocktail_table) * 8 >= guests
+  }
+}
+
+// How many of a piece a function needs besides its extras.
+pub spec fn usual_count(
+  piece: Piece,
+  guests: Int,
+  seating: Seating,
+  style: Style?,
+  bar: Bar?,
+) -> Int {
+  for_buffet = if style is some(:buffet) { 3 * guests.ceil_div(75) } else { 0 }
+  match (piece, seating) {
+    (:round_table, :rounds) => guests.ceil_div(10)
+    (:round_table, :cabaret) => guests.ceil_div(6)
+    (:trestle_table, :classroom) => guests.ceil_div(3) + for_buffet
+    (:trestle_table, :boardroom) => guests.ceil_div(4) + for_buffet
+    (:trestle_table, _) => for_buffet
+    (:cocktail_table, :reception) => guests.ceil_div(8)
+    (:chair, _) => if seating is :reception { 0 } else { guests }
+    (:bar_counter, _) => if bar is some(staffed) { staffed.guests.ceil_div(150) } else { 0 }
+    else => 0
+  }
+}
+
 pub fn furnish(
   guests: Positive,
   seating: Seating,
@@ -32,17 +67,13 @@ pub fn furnish(
   bar: Bar?,
   extras: Map<Piece, Count>,
 ) -> Furniture {
-  // Every guest has a place, and nothing that was asked for is left out.
-  claim seating is :reception or result.count(:chair) >= guests
-  claim if seating.tables is some((kind, guests_per_table)) {
-    result.count(kind) * guests_per_table >= guests
+  claim has_places_for(guests, seating, result)
+  claim every piece: Piece {
+    result.count(piece)
+      == usual_count(piece, guests, seating, style, bar) + (extras.get(piece) else 0)
   }
 
-  claim every piece: Piece { result.count(piece) >= (extras.get(piece) else 0) }
-
-  var setup = Furniture.empty()
-  for piece in Piece.all { setup.add(piece, extras.get(piece) else 0) }
-
+  var setup = Furniture.of_each(piece => extras.get(piece) else 0)
   if seating.has_chairs { setup.add(:chair, guests) }
   if seating.tables is some((kind, guests_per_table)) {
     setup.add(kind, guests.ceil_div(guests_per_table))
