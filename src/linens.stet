@@ -1,6 +1,7 @@
 // The linen that a function needs. It's always fresh, even on a table that stays.
 
 import ./day { Function }
+import ./furniture { Piece }
 
 pub table Linen  | label: Str {
   round_cloth    | "round cloths"
@@ -20,7 +21,25 @@ pub Linen is FromText {
   fn read(text: Str) -> Linen? { Linen.from_name(text) }
 }
 
+// There's no `else`, so that a new kind of table can't be added without a cloth.
+spec fn cloth_for(piece: Piece) -> Linen? {
+  match piece {
+    :round_table => :round_cloth
+    :trestle_table => :trestle_cloth
+    :cocktail_table => :cocktail_cloth
+    :chair | :bar_counter | :stage_deck | :dance_floor_panel | :lectern => none
+  }
+}
+
 pub fn Linen.needed(self, function: Function) -> Int {
+  claim every piece: Piece {
+    if cloth_for(piece) == self { result == function.setup.count(piece) }
+  }
+
+  claim if self is :napkin {
+    result == (function.meal?.headcount.guests else 0) + (function.meal?.headcount.spares else 0)
+  }
+
   match self {
     :round_cloth => function.setup.count(:round_table)
     :trestle_cloth => function.setup.count(:trestle_table)
