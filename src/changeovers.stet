@@ -4,6 +4,7 @@
 
 import ./day { Day }
 import ./furniture { Furniture, Piece }
+import ./rooms { Place }
 
 // What's done before a function. Its sections are treated as one room, so a chair that's in any of
 // them can stay.
@@ -35,23 +36,29 @@ pub spec fn left_in(day: Day, done: Int, room: Size, section: Int, piece: Piece)
   }
 }
 
+// What was left in the function's sections, plus what comes in, minus what goes out, is its setup.
+// Nothing is taken out that isn't there, or only to be brought back.
+pub spec fn leads_to_setup(day: Day, number: Int, changeover: Changeover) -> Bool {
+  function = day.functions.get(number) else return false
+  place = function.place
+  are_inside(changeover.walls_to_open, place) and every piece: Piece {
+    found = changeover.found.count(piece)
+    incoming = changeover.incoming.count(piece)
+    outgoing = changeover.outgoing.count(piece)
+    found == place.sections().sum(section => left_in(day, number, place.room, section, piece))
+      and found + incoming - outgoing == function.setup.count(piece)
+      and outgoing <= found
+      and (outgoing == 0 or incoming == 0)
+  }
+}
+
+// The function has the sections on both sides of each wall, so no other function's guests do.
+spec fn are_inside(walls: [Int], place: Place) -> Bool {
+  every wall in walls { place.first <= wall and wall + 1 < place.end }
+}
+
 pub fn before(day: Day, number: Size) -> Changeover {
-  claim every piece: Piece {
-    place = day.functions[number].place
-    result.found.count(piece)
-      == place.sections().sum(section => left_in(day, number, place.room, section, piece))
-  }
-
-  claim every piece: Piece {
-    result.found.count(piece) + result.incoming.count(piece) - result.outgoing.count(piece)
-      == day.functions[number].setup.count(piece)
-  }
-
-  // Nothing is taken out that isn't there, or only to be brought back.
-  claim every piece: Piece { result.outgoing.count(piece) <= result.found.count(piece) }
-  claim every piece: Piece {
-    result.outgoing.count(piece) == 0 or result.incoming.count(piece) == 0
-  }
+  claim leads_to_setup(day, number, result)
 
   function = day.functions[number]
   sections = function.place.sections()
@@ -84,12 +91,43 @@ pub fn before(day: Day, number: Size) -> Changeover {
   }
 }
 
+// The crew empties just those of the function's sections that no later one uses. So what `left_in`
+// counts is still there for the next function.
+pub spec fn clears_what_is_finished(day: Day, number: Int, breakdown: Breakdown) -> Bool {
+  function = day.functions.get(number) else return false
+  place = function.place
+  are_inside(breakdown.walls_to_close, place)
+    and breakdown.finished_sections
+      == place.sections().filter(section => not is_used_after(day, number, place.room, section))
+    and every piece: Piece {
+      breakdown.cleared.count(piece) == breakdown.finished_sections.sum(
+        section => left_in(day, number + 1, place.room, section, piece)
+      )
+    }
+}
+
+spec fn is_used_after(day: Day, number: Int, room: Int, section: Int) -> Bool {
+  any later in max(number + 1, 0)..day.functions.size {
+    place = day.functions[later].place
+    place.room == room and place.first <= section < place.end
+  }
+}
+
 pub fn after(day: Day, number: Size) -> Breakdown {
+  claim clears_what_is_finished(day, number, result)
+
   function = day.functions[number]
   sections = function.place.sections()
   users = sections.map(section => next_user(day, number, section))
   var cleared = Furniture.empty(), finished_sections = List<Int>()
   for at, section in sections {
+    invariant finished_sections
+      == sections[..at].filter(done => not is_used_after(day, number, function.place.room, done))
+    invariant every piece: Piece {
+      cleared.count(piece)
+        == finished_sections.sum(done => left_in(day, number + 1, function.place.room, done, piece))
+    }
+
     if users[at] is not none { continue }
     cleared = cleared.plus(function.furniture_in(section))
     finished_sections.push(section)
@@ -104,12 +142,19 @@ fn previous_user(day: Day, number: Size, section: Int) -> Size? {
 }
 
 fn next_user(day: Day, number: Size, section: Int) -> Size? {
+  claim (result is not none)
+    == is_used_after(day, number, day.functions[number].place.room, section)
+
   room = day.functions[number].place.room
   number + 1 + try day.functions[number + 1..].find_where(function => function.is_in(room, section))
 }
 
 // A wall is open only while one function has the sections on both sides of it.
 fn closed_walls(sections: [Int], users: [Size?]) -> List<Int> {
+  claim every wall in result {
+    any at in 1..sections.size { wall == sections[at - 1] }
+  }
+
   var walls = List<Int>()
   for at in 1..sections.size {
     if users[at] is none or users[at] != users[at - 1] { walls.push(sections[at - 1]) }

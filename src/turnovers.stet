@@ -37,6 +37,7 @@ pub fn Turnover.vacated(self) -> Time { @closing_walls.from }
 pub fn plan(hotel: Hotel, day: Day) -> List<Turnover> {
   claim result.size == day.functions.size
   claim every number, turnover in result { keeps_clear_of_guests(day, number, turnover) }
+  claim every number, turnover in result { does_the_work(day, number, turnover) }
 
   var turnovers = List<Turnover>()
   for number in 0..day.functions.size {
@@ -56,6 +57,21 @@ pub spec fn keeps_clear_of_guests(day: Day, number: Int, turnover: Turnover) -> 
       if day.functions[earlier].place.overlaps(day.functions[number].place) {
         day.functions[earlier].end <= turnover.taking_out.from
       }
+    }
+}
+
+// A job that takes no time is left off the sheets, so one with anything to move has to take some.
+pub spec fn does_the_work(day: Day, number: Int, turnover: Turnover) -> Bool {
+  changeover = turnover.changeover
+  breakdown = turnover.breakdown
+  changeovers.leads_to_setup(day, number, changeover)
+    and changeovers.clears_what_is_finished(day, number, breakdown)
+    and (changeover.walls_to_open.is_empty() or turnover.setting.is_needed())
+    and (breakdown.walls_to_close.is_empty() or turnover.closing_walls.is_needed())
+    and every piece: Piece {
+      (changeover.outgoing.count(piece) == 0 or turnover.taking_out.is_needed())
+        and (changeover.incoming.count(piece) == 0 or turnover.setting.is_needed())
+        and (breakdown.cleared.count(piece) == 0 or turnover.clearing.is_needed())
     }
 }
 
@@ -93,6 +109,7 @@ fn plan_one(
   crew_size: Positive,
   margin: Count,
 ) -> Turnover {
+  claim does_the_work(day, number, result)
   claim is_in_order(result, day.functions[number].end)
   claim if free_from is some(time) { result.taking_out.from == time }
 
