@@ -56,6 +56,16 @@ fn Hold.for_shift(number: Size, shift: Shift) -> Hold {
 }
 
 fn Supply.of_holds(label: Str, stock: Size, take holds: List<Hold>) -> Supply {
+  claim result.stock == stock and result.holds == old holds
+
+  // At every minute, what's out of stock is what the holds have between them.
+  claim if every hold in result.holds { hold.from <= (hold.until else hold.from) } {
+    every time: Time {
+      demand.needed_at(result.draws, time)
+        == result.holds.sum(hold => if hold.is_held_at(time) { hold.amount } else { 0 })
+    }
+  }
+
   var draws = List<Draw>()
   for hold in holds {
     draws.push(Draw { at: hold.from, amount: hold.amount })

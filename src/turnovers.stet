@@ -39,6 +39,14 @@ pub fn plan(hotel: Hotel, day: Day) -> List<Turnover> {
   claim every number, turnover in result { keeps_clear_of_guests(day, number, turnover) }
   claim every number, turnover in result { does_the_work(day, number, turnover) }
 
+  // A room misses its margin only if the crew works without a break from the moment that it's free.
+  claim every number, turnover in result {
+    if turnover.setting.until + hotel.margin_minutes > day.functions[number].start {
+      turnover.setting.from == turnover.taking_out.until
+        and follows_straight_on(day, result, number, turnover.taking_out.from)
+    }
+  }
+
   var turnovers = List<Turnover>()
   for number in 0..day.functions.size {
     free_from = when_free(day, turnovers)
@@ -81,6 +89,14 @@ pub spec fn is_in_order(turnover: Turnover, function_end: Time) -> Bool {
     and turnover.closing_walls.until <= turnover.clearing.from
 }
 
+// The time is when an earlier function gives up a section that this one needs.
+spec fn follows_straight_on(day: Day, turnovers: [Turnover], number: Int, time: Time) -> Bool {
+  0 <= number <= turnovers.size and number < day.functions.size and any earlier in 0..number {
+    day.functions[earlier].place.overlaps(day.functions[number].place)
+      and turnovers[earlier].closing_walls.until == time
+  }
+}
+
 // When the crew can start on the next function after those that are planned.
 fn when_free(day: Day, planned: [Turnover]) -> Time? {
   require planned.size < day.functions.size
@@ -89,6 +105,8 @@ fn when_free(day: Day, planned: [Turnover]) -> Time? {
       result is some(time) and turnover.closing_walls.until <= time
     }
   }
+
+  claim if result is some(time) { follows_straight_on(day, planned, planned.size, time) }
 
   place = day.functions[planned.size].place
   var free_from: Time? = none
@@ -112,8 +130,6 @@ fn plan_one(
   claim does_the_work(day, number, result)
   claim is_in_order(result, day.functions[number].end)
   claim if free_from is some(time) { result.taking_out.from == time }
-
-  // A room misses its margin only if the crew works without a break from the moment that it's free.
   claim if result.ready() > day.functions[number].start - margin {
     free_from == result.taking_out.from and result.setting.from == result.taking_out.until
   }

@@ -5,7 +5,7 @@ import /src/hotel { Hotel }
 import /src/setups
 import /src/sheet { Block, Entry }
 import /src/shortages { Shortage }
-import /src/times
+import /src/times { Time }
 import /src/turnovers { Turnover }
 
 pub fn blocks(hotel: Hotel, day: Day, plan: [Turnover]) -> List<Block> {
@@ -69,9 +69,22 @@ fn missing_dishes(day: Day) -> List<Entry> {
   entries
 }
 
+// The starts of those of the first `count` functions whose rooms are set inside the margin.
+spec fn tight_starts(hotel: Hotel, day: Day, plan: [Turnover], count: Int) -> [Time] {
+  if not 0 < count <= min(day.functions.size, plan.size) { return [] }
+  start = day.functions[count - 1].start
+  is_tight = plan[count - 1].setting.until + hotel.margin_minutes > start
+  tight_starts(hotel, day, plan, count - 1) + if is_tight { [start] } else { [] }
+}
+
 fn tight_turnovers(hotel: Hotel, day: Day, plan: [Turnover]) -> List<Entry> {
+  // There's a line at the start of each function whose room misses its margin, and no other.
+  claim result.map(entry => entry.at) == tight_starts(hotel, day, plan, day.functions.size)
+
   var entries = List<Entry>()
   for number, function in day.functions {
+    invariant entries.map(entry => entry.at) == tight_starts(hotel, day, plan, number)
+
     turnover = plan[number]
     spare = function.start - turnover.ready()
     if spare >= hotel.margin_minutes { continue }
