@@ -25,7 +25,8 @@ const weekdays = ["Monday", "Tuesday", "Wednesday", "Thursday", "Friday", "Satur
 pub fn render(hotel: Hotel, day: Day, recipients: [Recipient]) -> Text {
   date = "{weekdays[day.date.weekday() - 1]} {day.date}"
   plan = turnovers.plan(hotel, day)
-  pages = recipients.map(recipient => {
+  var pages = List<Text>()
+  for recipient in recipients {
     blocks = match recipient {
       :kitchen => kitchen.blocks(day)
       :bar => bar.blocks(day, plan)
@@ -35,8 +36,8 @@ pub fn render(hotel: Hotel, day: Day, recipients: [Recipient]) -> Text {
       :manager => manager.blocks(hotel, day, plan)
     }
 
-    sheet.render("{recipient.title} SHEET: {hotel.name}, {date}", blocks)
-  })
+    pages.push(sheet.render("{recipient.title} SHEET: {hotel.name}, {date}", blocks))
+  }
 
   pages.join("\n\n")
 }
