@@ -82,9 +82,7 @@ pub fn Day.new(hotel: Hotel, orders: Orders) -> Day {
   }
 
   var functions = List<Function>()
-  for at, order in orders.functions {
-    invariant functions.size == at
-
+  for order in orders.functions {
     function = check_order(hotel, order) catch e {
       fail Mistake { message: "{order.name}: {e.message}" }
     }
