@@ -29,6 +29,7 @@ lists in the hotel file.
 
 **Orders**
 - Names, colours and diets have to match exactly, case included. No number may be above a billion.
+- A field, a diet or a kind of furniture that's listed twice in one object is a mistake.
 - Only the first mistake is reported. A meal or a bar outside its function's hours is a mistake, and
   so are more special meals than guests, and a plated or family meal without seats at tables.
 - A double booking stops the sheets. Shortages and tight turnovers never do.

@@ -53,28 +53,51 @@ The orders have a `date` and a list of `functions`.
 [NOTES.md](NOTES.md) has the house rules that the sheets follow.
 
 ## What's proved
-These hold for the plan that the sheets are printed from. The printing is only tested.
-- Each course's standard and special portions add up to the order's guests plus its spares. A diet's
-  portions are of the dish that the menu gives for it, or are marked as having none. Copying the
-  number on each diet from the order is only tested.
-- Every order becomes a function with the same room and hours, and one that names no sections takes
-  them all. No section holds two functions at once. Finding sections by name is only tested, and so
-  is that a day with no clash is accepted.
-- For each kind of furniture, what the last functions left in a function's sections, plus what comes
-  in, minus what goes out, equals its setup. Nothing goes out that isn't there, or only to come
-  back, and the sections' shares add up to the setup.
-- A setup has a chair for every seated guest, enough tables for its seating, and its extras.
+These hold for the plan that the sheets are printed from, given the two files as they were read.
+Reading the files and printing the sheets are only tested.
+- Every order becomes a function with its name, hours, guests, seating, linen colour and bar, and
+  there are no other functions. It takes just the sections that it names, or all of its room if it
+  names none. No section holds two functions at once. That a good day is accepted is only tested.
+- A meal has each of its menu's courses once. A course's standard and special portions add up to the
+  order's guests plus its spares. Each diet has the number that was ordered, of the dish that the
+  menu gives for it, or marked as having none.
+- A function's setup is exactly what its seating, buffet, bar and extras call for, so every guest has
+  a place. Its sections' shares add up to it. Which section gets what is only tested.
+- A function's linen has a cloth for each table in its setup, and a napkin for each meal.
+- For each kind of furniture, what the last functions left in a function's sections, plus what its
+  turnover brings in, minus what it takes out, equals its setup. Nothing goes out that isn't there,
+  or only to come back. Afterwards the crew empties just the sections that aren't used again. A job
+  with anything to carry in or out, or a wall to move, always takes some time.
 - The setup crew's work before a function waits for the end of every earlier one in its sections,
-  and its work after a function waits for that one's own end.
+  and its work after a function waits for that one's own end. It only moves walls that are between
+  two of that function's sections. Which of those it moves is only tested. Work on a late room can
+  run past the start of the function that it's for.
 - No bar is stocked, opened or closed before the crew is due to finish setting its room, or before
   every earlier function in its sections has ended. Each of the three is at the first such minute
   from its usual time on. Listing them in order, and marking those that were held, is only tested.
+- The tight turnovers have an entry at the start of each function whose room is set inside the
+  margin, and no others. That happens only if the crew starts as an earlier function gives up the
+  room, and never pauses. How long the jobs take, and what the entry says, is only tested.
 - Given when something leaves stock and comes back, a shortage is found at exactly the minutes when
-  too much is out, with its true peak. Working out those times is only tested.
+  too much is out, with its true peak. Working out those times and amounts, and looking up the
+  hotel's stock, is only tested. So are shortages of space, and telling the manager of missing dishes.
 
 ## What's only tested
-Serving times, drink, linen, staff, floor space, how long jobs take and which turnovers are tight
-are tested by example. Generated days are carried out in a model of the rooms and the store, which
-checks the walls, the final clearing and the furniture shortages. The printed bar sheet is checked
-on generated days too. A script runs 10,000 functions, which takes under a second, and the largest
-numbers allowed. Indexes and overflow are checked at run time where they aren't proved.
+Besides examples, the tests in [src/readback/](src/readback) print the sheets for generated days and
+read the text back. The days vary the orders, the crew and the margin, in one small hotel with a
+ballroom of three sections, another room and two menus.
+- The kitchen and service sheets are compared with the orders, line for line: portions, diets,
+  serving times and servers. So are the bar's bottles, counters and bartenders.
+- The setup sheet is carried out in a model of the rooms, which checks the furniture, the walls, each
+  job's start and length, and that the rooms end the day empty.
+- The linen sheet is compared with the tables on the setup sheet.
+- The manager's shortages and tight turnovers are compared with what the other five sheets would
+  meet, in a hotel with just enough or too little furniture, linen, drink and staff. Space and
+  missing dishes are checked with them.
+
+src/walkthrough.tests follows the plan and the printed bar sheet's times through the same kind of
+day. A script runs 10,000 functions, which takes under a second, and the largest numbers allowed.
+
+## What's checked at run time
+The limits on names, numbers, times and rooms are checked as the files are read. Indexes and overflow
+are checked where they aren't proved, so it isn't proved that the program never stops with a panic.
