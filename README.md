@@ -61,8 +61,8 @@ Reading the files and printing the sheets are only tested.
 - A meal has each of its menu's courses once. A course's standard and special portions add up to the
   order's guests plus its spares. Each diet has the number that was ordered, of the dish that the
   menu gives for it, or marked as having none.
-- A function's setup is exactly what its seating, buffet, bar and extras call for, so every guest has
-  a place. Its sections' shares add up to it. Which section gets what is only tested.
+- A function's setup is exactly what its seating, buffet, bar and extras call for, so every guest
+  has a place. Its sections' shares add up to it. Which section gets what is only tested.
 - A function's linen has a cloth for each table in its setup, and a napkin for each meal.
 - For each kind of furniture, what the last functions left in a function's sections, plus what its
   turnover brings in, minus what it takes out, equals its setup. Nothing goes out that isn't there,
@@ -80,7 +80,7 @@ Reading the files and printing the sheets are only tested.
   room, and never pauses. How long the jobs take, and what the entry says, is only tested.
 - Given when something leaves stock and comes back, a shortage is found at exactly the minutes when
   too much is out, with its true peak. Working out those times and amounts, and looking up the
-  hotel's stock, is only tested. So are shortages of space, and telling the manager of missing dishes.
+  hotel's stock, is only tested. So are shortages of space, and the list of missing dishes.
 
 ## What's only tested
 Besides examples, the tests in [src/readback/](src/readback) print the sheets for generated days and

@@ -32,9 +32,16 @@ pub fn Room.label(self, sections: [Int]) -> Text {
 
 pub fn Place.has(self, section: Int) -> Bool { @first <= section < @end }
 
-pub fn Place.sections(self) -> List<Int> { List.filled_by(@end - @first, at => @first + at) }
+pub fn Place.sections(self) -> List<Int> {
+  claim result.size == @end - @first and every at, section in result { section == @first + at }
+
+  List.filled_by(@end - @first, at => @first + at)
+}
 
 pub fn Place.overlaps(self, other: Place) -> Bool {
+  // They share a section just if both have the later of their first sections.
+  claim result == (@room == other.room and max(@first, other.first) < min(@end, other.end))
+
   @room == other.room and @first < other.end and other.first < @end
 }
 
