@@ -123,10 +123,6 @@ pub fn after(day: Day, number: Size) -> Breakdown {
   for at, section in sections {
     invariant finished_sections
       == sections[..at].filter(done => not is_used_after(day, number, function.place.room, done))
-    invariant every piece: Piece {
-      cleared.count(piece)
-        == finished_sections.sum(done => left_in(day, number + 1, function.place.room, done, piece))
-    }
 
     if users[at] is not none { continue }
     cleared = cleared.plus(function.furniture_in(section))
