@@ -64,6 +64,18 @@ test "rows of chairs are shared out by area" {
   expect layout.map(share => listed(share)) == ["37 chairs", "75 chairs", "38 chairs"]
 }
 
+test "a fair's stalls are spread over the ballroom, however few tables its guests have" {
+  setup = furnish(8, :reception, none, none, Map.of_pairs([(Piece.trestle_table, 60)]))
+  expect lay_out(setup, :reception, [120, 160, 120]).map(share => listed(share))
+    == ["18 trestle tables", "24 trestle tables", "18 trestle tables, 1 cocktail tables"]
+}
+
+test "an audience's chairs aren't all put with the panel's table" {
+  setup = furnish(4, :boardroom, none, none, Map.of_pairs([(Piece.chair, 300)]))
+  expect lay_out(setup, :boardroom, [120, 160, 120]).map(share => listed(share))
+    == ["90 chairs", "120 chairs", "1 trestle tables, 94 chairs"]
+}
+
 test "a chair takes a guest's space even if nobody sits in it" {
   expect area_needed(furnish(100, :theatre, none, none, Map()), 100) == 70
   expect area_needed(furnish(100, :theatre, none, none, Map.of_pairs([(Piece.chair, 10)])), 100)
