@@ -1,6 +1,9 @@
 import ./bars { BarOrder }
+import ./bookings { Few }
+import ./hotel { Hotel }
 import ./orders { Order }
-import ./samples { dinner, listed, order, refusal }
+import ./rooms { Room, Section }
+import ./samples { day_of, dinner, listed, order, refusal, small_hotel }
 
 test "each seating has its own tables, rounded up" {
   (seating, expected) = each(
@@ -74,6 +77,71 @@ test "an audience's chairs aren't all put with the panel's table" {
   setup = furnish(4, :boardroom, none, none, Map.of_pairs([(Piece.chair, 300)]))
   expect lay_out(setup, :boardroom, [120, 160, 120]).map(share => listed(share))
     == ["90 chairs", "120 chairs", "1 trestle tables, 94 chairs"]
+}
+
+type Area = Int where 1 <= it <= 300
+type Areas = List<Area> where 1 <= it.size <= 8
+
+// Books a ballroom's sections, apart from one at each end, and returns what stands in them.
+fn layout_of(party: Order, areas: Areas) -> List<Furniture> {
+  sections = List.filled_by(areas.size + 2, at => {
+    Section { name: "S{at}", area: areas.get(at - 1) else 50 }
+  })
+
+  hotel = Hotel { ..small_hotel(), rooms: [Room { name: party.room, sections }] }
+  booked = Order { ..party, sections: sections[1..=areas.size].map(section => section.name) }
+  day_of([booked], hotel).functions[0].layout
+}
+
+table seats_per_table(seating: Seating) -> (Piece, Int)? {
+  :rounds                => (:round_table, 10)
+  :cabaret               => (:round_table, 6)
+  :classroom             => (:trestle_table, 3)
+  :boardroom             => (:trestle_table, 4)
+  :theatre or :reception => none
+}
+
+// The shares add up, so if no section has too little, none has much too much.
+test "each section has its floor's share of the tables and chairs" (
+  areas: Areas,
+  seating: Seating,
+  other_guests: Few,
+  extras: Map<Piece, Few>,
+  has_buffet: Bool,
+) {
+  party = Order {
+    ..order("Party", "Grand", "19:00", "21:00"),
+    guests: other_guests + 1,
+    seating,
+    extras: Map.of(Piece.all, piece => (piece, Count(extras.get(piece) else 0))),
+    meal: if has_buffet { dinner(:buffet, "19:00") } else { none },
+  }
+
+  layout = layout_of(party, areas)
+  first = layout[0]
+  taken = 8 * first.count(:bar_counter)
+    + 2 * first.count(:stage_deck)
+    + first.count(:dance_floor_panel)
+    + first.count(:lectern)
+  var floors = areas.map(area => Int(area))
+  if floors.size > 1 { floors[0] = max(floors[0] - taken, 0) }
+
+  seats = seats_per_table(seating)
+  for piece in [Piece.round_table, :trestle_table, :cocktail_table, :chair] {
+    total: Int = layout.sum(share => share.count(piece))
+
+    // A section that's short of part of a table is short of that table's chairs too.
+    leeway = if piece is :chair { seats?.1 else 0 } else { 0 }
+    for at, share in layout {
+      expect share.count(piece) >= total * floors[at] / floors.sum() - leeway
+    }
+  }
+
+  // No section has more chairs than its tables seat while another's tables lack some.
+  if seats is some((kind, per_table)) {
+    over = layout.map(share => share.count(:chair) - share.count(kind) * per_table)
+    expect over.all(count => count >= 0) or over.all(count => count <= 0)
+  }
 }
 
 test "a chair takes a guest's space even if nobody sits in it" {
