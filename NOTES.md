@@ -65,8 +65,9 @@ lists in the hotel file.
 - Every room begins and ends the day empty, with its walls closed. Nothing is checked against another
   day's orders.
 - A buffet has three trestle tables for every 75 guests.
-- Bars, stage, dance floor and lecterns go in a function's first section. Tables are shared out by
-  the floor that's left, and chairs follow them.
+- Bars, stage, dance floor and lecterns go in a function's first section. Each kind of table is
+  shared out by the floor that's left, and what doesn't divide evenly goes in the later sections.
+- Chairs follow the seating's own tables. Those that it has no seats for are shared out by the floor.
 - When a function ends, the crew closes the walls that no next function wants open, and then clears
   the sections that aren't used again.
 - What a function can't use goes out once all of its sections are free. The rest is set so as to

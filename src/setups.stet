@@ -141,20 +141,35 @@ pub fn lay_out(setup: Furniture, seating: Seating, areas: [Positive]) -> List<Fu
   layout
 }
 
-// The seating's tables are shared out by area, and the rest follows them, so that a section doesn't
-// get chairs for half a table.
+// What goes in the next section, which has `area` of the floor that's left.
 fn share_of(left: Furniture, seating: Seating, area: Size, area_left: Int) -> Furniture {
   require area < area_left
   claim every piece: Piece { result.count(piece) <= left.count(piece) }
 
-  tables = if seating.tables is some((kind, _)) { left.count(kind) } else { 0 }
-  (part, whole) = if tables > 0 {
-    (tables * area / area_left, Int(tables))
-  } else {
-    (Int(area), area_left)
+  Furniture.of_each(piece => {
+    if piece is :chair {
+      share_of_chairs(left, seating, area, area_left)
+    } else if piece.is_spread {
+      left.count(piece) * area / area_left
+    } else {
+      left.count(piece)
+    }
+  })
+}
+
+// Chairs follow the seating's tables, so that a section doesn't get chairs for half a table. Those
+// that the tables have no seats for are shared out by area.
+fn share_of_chairs(left: Furniture, seating: Seating, area: Size, area_left: Int) -> Size {
+  require area < area_left
+  claim result <= left.count(:chair)
+
+  chairs = left.count(:chair)
+  if seating.has_chairs and seating.tables is some((kind, seats)) and left.count(kind) > 0 {
+    tables = left.count(kind)
+    tables_here = tables * area / area_left
+    at_tables = min(chairs, tables * seats)
+    return at_tables * tables_here / tables + (chairs - at_tables) * area / area_left
   }
 
-  Furniture.of_each(piece => {
-    if piece.is_spread { left.count(piece) * part / whole } else { left.count(piece) }
-  })
+  chairs * area / area_left
 }
