@@ -30,3 +30,13 @@ test "servers see each course's time and its special meals" {
     22:00  See the guests out of Gala (Grand)
     """
 }
+
+test "the standard dish is served only if the kitchen makes some" {
+  (vegans, spares, dish) = each((40, 0, ""), (39, 0, ": Bisque"), (40, 1, ": Bisque"))
+  special = Map<Name, Count>.of_pairs([("vegan", Count(vegans))])
+  meal = MealOrder { ..dinner(:buffet, "19:30"), special, spares }
+  day = day_of([Order { ..order("Gala", "Grand", "19:00", "22:00"), meal }])
+
+  expect blocks(day)[0].lines[3..5]
+    == ["19:30  Put out Starter at Gala (Grand){dish}", "         {vegans}  Gazpacho (vegan)"]
+}
