@@ -120,3 +120,26 @@ test "the service sheet has each function's servers, courses and special meals" 
   expect timeline(print(:service, hotel, orders))
     == by_time(by_start(orders).flat_map(order => service_lines(order, hotel)))
 }
+
+// The two sheets are compared with each other, so this doesn't depend on the models above.
+test "the servers are told of just the dishes that the kitchen makes" (scene: Scene) {
+  hotel = scene.hotel()
+  orders = scene.orders()
+  kitchen = timeline(print(:kitchen, hotel, orders))
+  service = timeline(print(:service, hotel, orders))
+
+  for order in orders {
+    meal = order.meal else continue
+    for (course, _) in courses_of(meal, hotel) {
+      made = line_with(" {course.name} for {title_of(order)}", kitchen)
+      served = line_with(" {course.name} at {title_of(order)}", service)
+      var dishes = counts(served.details).keys()
+      if served.heading.cut_text(": ").1 is some(standard) { dishes.insert(0, standard) }
+      expect dishes == counts(made.details).keys()
+    }
+  }
+}
+
+fn line_with(words: Str, lines: [Line]) -> Line {
+  lines.first_where(line => line.heading.contains(words)) else panic("no line has{words}")
+}
