@@ -37,7 +37,8 @@ lists in the hotel file.
 - A time on the evening before the day is printed as `23:30-1`.
 
 **Kitchen and service**
-- A special meal replaces a standard one, and spares are standard meals.
+- A special meal replaces a standard one, and spares are standard meals. If that leaves no standard
+  meals, no sheet names the standard dish.
 - A course has to name a dish for each diet, even if it's the standard dish. Otherwise the sheets say
   NO DISH ON THE MENU, and the manager is told.
 - Courses follow one another from the time to serve. A buffet puts them all out then, and stays for

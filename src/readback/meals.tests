@@ -101,9 +101,11 @@ fn service_lines(order: Order, hotel: Hotel) -> List<Line> {
   if order.meal is some(meal) {
     lines[0].details.push("{meal.menu}, {meal.style.name}")
     verb = if meal.style is :buffet { "Put out" } else { "Serve" }
+    has_standard = order.guests + meal.spares > meal.special.values().sum()
     var over = meal.serve.time
     for (course, at) in courses_of(meal, hotel) {
-      heading: Text = "{verb} {course.name} at {title}: {course.dish}"
+      var heading = "{verb} {course.name} at {title}"
+      if has_standard { heading.add(": {course.dish}") }
       lines.push(Line { at, heading, details: special_rows(meal, course) })
       over += course.minutes
     }

@@ -28,14 +28,15 @@ pub fn blocks(day: Day) -> List<Block> {
   [sheet.timeline("Schedule", entries)]
 }
 
-// Servers need only the special meals, since everyone else has the standard dish.
+// Servers need numbers only for the special meals, since anyone else has the standard dish.
 fn meal_entries(title: Str, meal: Meal) -> List<Entry> {
   var entries = meal.servings.map(serving => {
     special = serving.course.portions(meal.headcount).filter(portions => portions.diet is not none)
     verb = if meal.style is :buffet { "Put out" } else { "Serve" }
+    dish: Text = if meal.headcount.standard > 0 { ": {serving.course.dish}" } else { "" }
     Entry {
       at: serving.at,
-      heading: "{verb} {serving.course.name} at {title}: {serving.course.dish}",
+      heading: "{verb} {serving.course.name} at {title}{dish}",
       details: sheet.counts(special.map(portions => (portions.label(), portions.count))),
     }
   })
