@@ -32,6 +32,19 @@ test "--sheet chooses a sheet" with scenarios {
   })
 }
 
+const example_hotel: [u8] = embed "../example/hotel.json"
+const example_orders: [u8] = embed "../example/orders.json"
+const example_sheets: [u8] = embed "../example/sheets.txt"
+
+// A thorough run also damages these files, to look for a panic.
+test "the example's files give the example's sheets" with scenarios {
+  files: [(Str, [u8])] = [("hotel", example_hotel), ("orders", example_orders)]
+  scenarios.run(main, autostart: false, files: files, () => {
+    expect run_command("hotel orders")
+      == CommandResult { exit_code: 0, stdout: example_sheets.utf8_lossy() }
+  })
+}
+
 fn mistake(message: Str) -> CommandResult {
   CommandResult { exit_code: 1, stderr: "banquet: {message}\n" }
 }
