@@ -1,14 +1,20 @@
 # Notes
 
 ## Open questions
+- **Should the kitchen and service sheets wait for a late room, as the bar's does?** They keep the
+  ordered times, and say nothing of the delay. If a lunch for 100 follows straight on from a talk in
+  the Garden Room at 12:00, the doors open and the main course is served at 12:00, while the crew
+  changes the tables until 12:28. The manager is told that it's late, but unless they step in, rule 5
+  is broken. The alternative is to hold the doors and the meal until the room is ready.
+- **What if the bars, stage and dance floor don't fit in the first section?** They're all listed there
+  anyway, and space is checked only for a function's sections together. So 150 m² of dance floor goes
+  in the example's section A, which has 120, with no shortage, and the next function in B is expected
+  to find none of it. They could run on into the next section, or the manager could be told.
 - **Do bartenders stay on duty for a held close?** If a room is ready only after its bar should have
   closed, the bar is stocked, opened and closed at one minute. That's counted as taking none of their
   time, since the manager's sheet was to stay as it is. So the manager hears that the room is late,
   but not of a shortage if every bartender is at another bar at that minute. If rule 7 is meant to
   cover that, their duty should run until the held close.
-- **Should the kitchen and service sheets wait for a late room too?** They keep the ordered times, so
-  they can send food, open the doors and serve before the room is set. The manager is told that it's
-  late.
 
 ## Rules that must always hold
 1. Standard and special meals add up exactly to the guest count plus the stated spares.
@@ -29,6 +35,7 @@ lists in the hotel file.
 
 **Orders**
 - Names, colours and diets have to match exactly, case included. No number may be above a billion.
+- A name can't have a tab, a line break, or an invisible mark that sets the direction of its text.
 - A field, a diet or a kind of furniture that's listed twice in one object is a mistake.
 - Only the first mistake is reported. A meal or a bar outside its function's hours is a mistake, and
   so are more special meals than guests, and a plated or family meal without seats at tables.

@@ -60,7 +60,7 @@ Reading the files and printing the sheets are only tested.
   names none. No section holds two functions at once. That a good day is accepted is only tested.
 - A meal has each of its menu's courses once. A course's standard and special portions add up to the
   order's guests plus its spares. Each diet has the number that was ordered, of the dish that the
-  menu gives for it, or marked as having none.
+  menu gives for it, or marked as having none. When it's cooked and served is only tested.
 - A function's setup is exactly what its seating, buffet, bar and extras call for, so every guest
   has a place. Its sections' shares add up to it. Which section gets what is only tested.
 - A function's linen has a cloth for each table in its setup, and a napkin for each meal.
@@ -70,8 +70,8 @@ Reading the files and printing the sheets are only tested.
   with anything to carry in or out, or a wall to move, always takes some time.
 - The setup crew's work before a function waits for the end of every earlier one in its sections,
   and its work after a function waits for that one's own end. It only moves walls that are between
-  two of that function's sections. Which of those it moves is only tested. Work on a late room can
-  run past the start of the function that it's for.
+  two of that function's sections. Which of those it moves is only tested. Nothing keeps the next
+  function's guests out: in a late room, the service sheet opens the doors while the crew is at work.
 - No bar is stocked, opened or closed before the crew is due to finish setting its room, or before
   every earlier function in its sections has ended. Each of the three is at the first such minute
   from its usual time on. Listing them in order, and marking those that were held, is only tested.
@@ -87,7 +87,8 @@ Besides examples, the tests in [src/readback/](src/readback) print the sheets fo
 read the text back. The days vary the orders, the crew and the margin, in one small hotel with a
 ballroom of three sections, another room and two menus.
 - The kitchen and service sheets are compared with the orders, line for line: portions, diets,
-  serving times and servers. So are the bar's bottles, counters and bartenders.
+  serving times and servers. So are the bar's bottles, counters and bartenders. The servers' dishes
+  are also compared with the kitchen's.
 - The setup sheet is carried out in a model of the rooms, which checks the furniture, the walls, each
   job's start and length, and that the rooms end the day empty.
 - The linen sheet is compared with the tables on the setup sheet.
@@ -96,7 +97,8 @@ ballroom of three sections, another room and two menus.
   missing dishes are checked with them.
 
 src/walkthrough.tests follows the plan and the printed bar sheet's times through the same kind of
-day. A script runs 10,000 functions, which takes under a second, and the largest numbers allowed.
+day. src/setups.tests checks each section's share of the tables and chairs, in generated ballrooms.
+A script runs 10,000 functions, which takes under a second, and the largest numbers allowed.
 
 ## What's checked at run time
 The limits on names, numbers, times and rooms are checked as the files are read. Indexes and overflow
