@@ -1,4 +1,4 @@
-// A small hotel and an order, for tests to vary.
+// Two hotels and an order, for tests to vary.
 
 import time
 import ./bars { Drink }
@@ -10,6 +10,7 @@ import ./linens { Linen }
 import ./meals { MealOrder, Style }
 import ./menus { Course, Menu }
 import ./orders { Order, Orders }
+import ./report { Recipient }
 import ./rooms { Room, Section }
 import ./sheet { Block }
 import ./times { WrittenTime }
@@ -44,6 +45,32 @@ pub fn small_hotel() -> Hotel {
   }
 }
 
+pub fn large_hotel() -> Hotel {
+  input.decode<Hotel>(`
+    {
+      "name": "Harbour Hotel",
+      "rooms": [
+        {"name": "Grand Ballroom", "sections": [
+          {"name": "A", "area": 120}, {"name": "B", "area": 160}, {"name": "C", "area": 120}
+        ]},
+        {"name": "Garden Room", "area": 180}
+      ],
+      "menus": [{"name": "Lunch", "courses": [
+        {"name": "Main", "dish": "Chicken pie", "special": {"vegan": "Lentil pie"}, "minutes": 40},
+        {"name": "Dessert", "dish": "Trifle", "prep_minutes": 30, "minutes": 20}
+      ]}],
+      "furniture": {
+        "round_table": 40, "trestle_table": 60, "cocktail_table": 40, "chair": 500,
+        "bar_counter": 4, "stage_deck": 20, "dance_floor_panel": 200, "lectern": 2
+      },
+      "linen": {"white": {"round_cloth": 60, "trestle_cloth": 80, "cocktail_cloth": 60, "napkin": 500}},
+      "cellar": {"soft": 500, "beer": 600, "wine": 200},
+      "staff": {"porters": 12, "servers": 20, "bartenders": 6},
+      "crew_size": 4
+    }
+    `)
+}
+
 pub fn at(text: Str) -> WrittenTime { WrittenTime.read(text) else panic("not a time: {text}") }
 
 // The place is written as on the sheets, such as "Grand" or "Grand A+B".
@@ -68,6 +95,11 @@ pub fn day_of(functions: [Order], hotel: Hotel = small_hotel()) -> Day {
 
 // The blocks as they're printed, without the sheet's title.
 pub fn page(blocks: [Block]) -> Text { sheet.render("", blocks).trim() }
+
+// A sheet as it's printed, without its title.
+pub fn printed(recipient: Recipient, orders: [Order], hotel: Hotel) -> Text {
+  report.render(hotel, day_of(orders, hotel), [recipient]).lines()[3..].join("\n")
+}
 
 pub fn refusal(functions: [Order], hotel: Hotel = small_hotel()) -> Text {
   _ = day_of(functions, hotel) catch e { return e.message }

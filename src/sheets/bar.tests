@@ -2,8 +2,7 @@ import /src/bars { BarOrder }
 import /src/hotel { Hotel }
 import /src/input
 import /src/orders { Order }
-import /src/report { Recipient }
-import /src/samples { at, day_of, order, page, small_hotel }
+import /src/samples { at, day_of, order, page, printed, small_hotel }
 
 test "each bar is stocked before it opens" {
   day = day_of([
@@ -75,11 +74,6 @@ fn drinks(start: Str, bar: BarOrder) -> Order {
     seating: :reception,
     bar,
   }
-}
-
-// A sheet as it's printed, without its title.
-fn printed(recipient: Recipient, orders: [Order], hotel: Hotel) -> Text {
-  report.render(hotel, day_of(orders, hotel), [recipient]).lines()[3..].join("\n")
 }
 
 test "a bar isn't stocked until its room is ready" {
