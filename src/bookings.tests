@@ -34,13 +34,14 @@ type HalfHours = Int where 0 <= it <= 30
 type Length = Int where 1 <= it <= 6
 pub type Few = Int where 0 <= it <= 400
 type Minutes = Int where 0 <= it < 15  // Two of these leave some of the shortest booking.
+type Wait = Int where 0 <= it <= 120    // The longest booking has this long to spare at dinner.
 type Diners = Int where 0 <= it <= 40
 
 type Colour = white | navy
 
 data Catering {
   style: Style,
-  is_served_after: Minutes,
+  is_served_after: Wait,
   spares: Few,
   vegan: Diners,
   halal: Diners,
@@ -77,10 +78,11 @@ fn Booking.meal(self, start: Time) -> MealOrder? {
   catering = try @catering
   has_no_seats_at_tables = @seating is :theatre | :reception
   is_brought_to_tables = catering.style is :plated | :family
+  (menu, minutes) = if @length > 2 { ("Dinner", 60) } else { ("Tea", 16) }
   MealOrder {
-    menu: if @length > 2 { "Dinner" } else { "Tea" },
+    menu,
     style: if has_no_seats_at_tables and is_brought_to_tables { :passed } else { catering.style },
-    serve: WrittenTime { time: start + catering.is_served_after },
+    serve: WrittenTime { time: start + min(catering.is_served_after, @length * 30 - minutes) },
     spares: catering.spares,
     special: Map<Name, Count>.of_pairs([
       ("vegan", Count(catering.vegan)),

@@ -10,7 +10,7 @@ import /src/linens { Linen }
 import /src/orders { Order }
 import /src/times { Time, show }
 import ./meals { courses_of }
-import ./printout { Line, by_start, counts, number, print, read_time, timeline }
+import ./printout { Line, by_start, counts, line_for, number, print, read_time, timeline }
 import ./setup { CrewJob, crew_jobs, setting_for }
 
 // What one function has of something, for good if there's no end.
@@ -51,11 +51,6 @@ fn Needs.add_crew_jobs(edit self, order: Order, jobs: [CrewJob], crew_size: Int)
       need.uses.push(Use { title, amount: row.total, from: job.from, until })
     }
   }
-}
-
-fn line_for(order: Order, verb: Str, lines: [Line]) -> Line? {
-  title = " {title_of(order)}"
-  lines.first_where(line => line.heading.starts_with(verb) and line.heading.contains(title))
 }
 
 // Bartenders and drink keep to a bar's usual times, even if its lines are held.

@@ -1,6 +1,7 @@
 // Reads a sheet back from its printed text, as the person who's handed it would. The tests in this
 // folder compare what they read with the orders, and never look at the program's plan.
 
+import /src/bookings { title_of }
 import /src/hotel { Hotel }
 import /src/orders { Order }
 import /src/report { Recipient }
@@ -34,6 +35,12 @@ pub fn timeline(printed: Str, title: Str = "Schedule") -> List<Line> {
 
   expect lines.map(line => line.at).is_sorted()
   lines
+}
+
+// A function's first line that begins with the verb.
+pub fn line_for(order: Order, verb: Str, lines: [Line]) -> Line? {
+  title = " {title_of(order)}"
+  lines.first_where(line => line.heading.starts_with(verb) and line.heading.contains(title))
 }
 
 fn unpadded(row: Str) -> Text { row.words().list().join(" ") }

@@ -1,0 +1,63 @@
+// Follows each function's guests through the service sheet, beside the other departments' sheets.
+// It knows nothing of how a time is worked out, only what must never happen to them.
+
+import /src/bookings { Scene, space_of, title_of }
+import /src/orders { Order }
+import /src/times { Time }
+import ./printout { Line, line_for, print, timeline }
+import ./setup { crew_jobs, setting_for }
+
+// When the doors open, and when the guests are seen out.
+fn stay_of(order: Order, service: [Line]) -> (Time, Time) {
+  doors = line_for(order, "Open the doors", service) else panic("{order.name} never begins")
+  leaving = line_for(order, "See the guests out", service) else panic("{order.name} never ends")
+  (doors.at, leaving.at)
+}
+
+test "guests have their room to themselves, from when it's ready until they're seen out" (
+  scene: Scene,
+) {
+  hotel = scene.hotel()
+  orders = scene.orders()
+  jobs = crew_jobs(hotel, orders)
+  service = timeline(print(:service, hotel, orders))
+
+  for order in orders {
+    (arrive, leave) = stay_of(order, service)
+    expect setting_for(order, jobs).until <= arrive <= leave
+
+    space = space_of(order.name)
+    for section in space.first..space.end {
+      for job in jobs.filter(one => one.sections.has(section)) {
+        expect job.until <= arrive or leave <= job.from
+      }
+
+      for other in orders.filter(one => one.name != order.name) {
+        if not space_of(other.name).first <= section < space_of(other.name).end { continue }
+        (other_arrive, other_leave) = stay_of(other, service)
+        expect other_leave <= arrive or leave <= other_arrive
+      }
+    }
+  }
+}
+
+test "guests are there for all of their meal and their bar, and the linen stays until they go" (
+  scene: Scene,
+) {
+  hotel = scene.hotel()
+  orders = scene.orders()
+  service = timeline(print(:service, hotel, orders))
+  bar = timeline(print(:bar, hotel, orders))
+  linen = timeline(print(:linen, hotel, orders))
+
+  for order in orders {
+    (arrive, leave) = stay_of(order, service)
+
+    // These are the lines that serve a course, clear the meal, and open or close the bar.
+    for line in (service + bar).filter(one => one.heading.contains(" at {title_of(order)}")) {
+      expect arrive <= line.at <= leave
+    }
+
+    if line_for(order, "Collect", linen) is some(collecting) { expect collecting.at == leave }
+  }
+}
