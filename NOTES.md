@@ -1,11 +1,6 @@
 # Notes
 
 ## Open questions
-- **Should the kitchen and service sheets wait for a late room, as the bar's does?** They keep the
-  ordered times, and say nothing of the delay. If a lunch for 100 follows straight on from a talk in
-  the Garden Room at 12:00, the doors open and the main course is served at 12:00, while the crew
-  changes the tables until 12:28. The manager is told that it's late, but unless they step in, rule 5
-  is broken. The alternative is to hold the doors and the meal until the room is ready.
 - **What if the bars, stage and dance floor don't fit in the first section?** They're all listed there
   anyway, and space is checked only for a function's sections together. So 150 m² of dance floor goes
   in the example's section A, which has 120, with no shortage, and the next function in B is expected
@@ -28,6 +23,10 @@
 8. The bar sheet never sends anyone into a room before it's set for their function, or while an
    earlier function is still in any of its sections.
 9. A bar's line is never held longer than that needs.
+10. Doors never open, and no course is served, before the room is ready. Nothing is held longer than
+    the rules for late rooms need.
+11. The crew is never sent into a room before its guests are seen out, and they're never seen out
+    before their meal is cleared.
 
 ## Other rules
 The figures below are the house standards. They're fixed in the code, apart from those that README.md
@@ -54,16 +53,30 @@ lists in the hotel file.
 - There's a server for every 16 guests if plated, 20 if family, 25 if passed, 30 at a buffet and 100
   with no meal. Servers and bartenders are on duty from 30 minutes before they begin.
 
+**Late rooms**
+- The doors open at the later of the function's start and the time that its room is ready.
+- Guests keep the time that the order gave them between the start and the meal, up to 15 minutes. The
+  meal begins at the later of its ordered time and that long after the doors open.
+- The whole meal moves by the same minutes: each course, the kitchen's starting and sending of it,
+  the clearing, and the manager's line for a missing dish.
+- A function is over at the latest of its ordered end, the opening of its doors and the clearing of
+  its meal. Only then are its guests seen out and its linen collected, and may the crew begin.
+- Servers are briefed as ordered, and stay on duty until the function is over.
+- A kitchen, service or bar line that moved ends with its usual time, as in `(held from 15:50)`.
+  Lines are listed by their new times. Those at the same minute go in the order of their functions
+  (by start, and then as in the orders file), and within a function in the order of its steps.
+- A tight turnover says when each function that it follows is over. If its own is over after the
+  ordered end, its last line is `It runs over until 13:30`.
+- Mistakes in the orders, double bookings included, go by the ordered hours. So do the list of
+  functions, and the times at which a tight turnover or a shortage of space is listed.
+
 **Bar and linen**
 - A guest has two drinks in the first hour, and one in each hour after. Beer and wine is 25% soft
   drinks, 30% beer and 45% wine. A full bar is 25%, 20% and 30%, and 25% spirits.
 - A bottle holds 4 soft drinks, 1 beer, 5 glasses of wine or 16 of spirits.
 - There's a bartender for every 75 guests, and a counter for every two bartenders.
 - A bar is usually stocked 30 minutes before its ordered opening. Each of its three lines (stock,
-  open and close) is at the later of its usual time and the time that its room is ready. One that
-  moved ends with its usual time, as in `(held from 15:50)`.
-- The bar's lines are listed by their new times. Those at the same minute go in the order of their
-  functions (by start, and then as in the orders file), and within a function as stock, open, close.
+  open and close) is at the later of its usual time and the time that its room is ready.
 - Bottles follow the hours that were ordered, even if the bar is held. Bartenders come on duty, and
   drink leaves the cellar, 30 minutes before the ordered opening. Duty ends at the ordered close.
 - Every function has fresh cloths, and a napkin for each meal, spares included.
@@ -76,8 +89,8 @@ lists in the hotel file.
 - Bars, stage, dance floor and lecterns go in a function's first section. Each kind of table is
   shared out by the floor that's left, and what doesn't divide evenly goes in the later sections.
 - Chairs follow the seating's own tables. Those that it has no seats for are shared out by the floor.
-- When a function ends, the crew closes the walls that no next function wants open, and then clears
-  the sections that aren't used again.
+- When a function is over, the crew closes the walls that no next function wants open, and then
+  clears the sections that aren't used again.
 - What a function can't use goes out once all of its sections are free. The rest is set so as to
   finish at the margin, or as soon after as it can. A late room delays the ones that follow it.
 - A wall takes 10 minutes. Other work is shared by the crew, at the seconds for each piece in

@@ -34,7 +34,7 @@ type HalfHours = Int where 0 <= it <= 30
 type Length = Int where 1 <= it <= 6
 pub type Few = Int where 0 <= it <= 400
 type Minutes = Int where 0 <= it < 15  // Two of these leave some of the shortest booking.
-type Wait = Int where 0 <= it <= 120    // The longest booking has this long to spare at dinner.
+type Wait = Int where 0 <= it <= 120   // The longest booking has this long to spare at dinner.
 type Diners = Int where 0 <= it <= 40
 
 type Colour = white | navy

@@ -28,11 +28,11 @@ pub fn render(hotel: Hotel, day: Day, recipients: [Recipient]) -> Text {
   var pages = List<Text>()
   for recipient in recipients {
     blocks = match recipient {
-      :kitchen => kitchen.blocks(day)
+      :kitchen => kitchen.blocks(day, plan)
       :bar => bar.blocks(day, plan)
       :setup => setup.blocks(hotel, day, plan)
       :linen => linen.blocks(day, plan)
-      :service => service.blocks(day)
+      :service => service.blocks(day, plan)
       :manager => manager.blocks(hotel, day, plan)
     }
 

@@ -6,6 +6,14 @@ import ./times { Time }
 // Something to do at a certain time. The details are indented below the heading.
 pub data Entry { at: Time, heading: Text, details: List<Text> = [] }
 
+// An entry that has to wait says when it would have been.
+pub fn Entry.held_until(self, time: Time) -> Entry {
+  if time <= @at { return self }
+  Entry { ..self, at: time, heading: "{@heading} (held from {times.show(@at)})" }
+}
+
+pub fn Entry.held_for(self, minutes: Int) -> Entry { @held_until(@at + minutes) }
+
 pub data Block { title: Text, lines: List<Text> }
 
 // Lists entries by time. Those at the same time stay in the order given.

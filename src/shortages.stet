@@ -89,7 +89,7 @@ fn furniture_supply(hotel: Hotel, day: Day, plan: [Turnover], piece: Piece) -> S
     })
 
     amount = day.functions[number].setup.count(piece)
-    holds.push(Hold { number, amount, from: turnover.setting.from, until: turnover.vacated() })
+    holds.push(Hold { number, amount, from: turnover.setting.from, until: turnover.timing.over })
   }
 
   Supply { label: piece.label, stock: hotel.furniture.get(piece) else 0, holds, draws }
@@ -122,7 +122,7 @@ fn staff_supplies(hotel: Hotel, day: Day, plan: [Turnover]) -> List<Supply> {
       porters.push(Hold { number, amount: hotel.crew_size, from: job.from, until: job.until })
     }
 
-    servers.push(Hold.for_shift(number, staff.servers(function)))
+    servers.push(Hold.for_shift(number, staff.servers(function, plan[number].timing)))
     if function.bar is some(bar) {
       bartenders.push(Hold.for_shift(number, staff.bartenders(bar)))
     }

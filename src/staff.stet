@@ -3,20 +3,21 @@
 import ./bars { Bar }
 import ./day { Function }
 import ./times { Time }
+import ./timings { Timing }
 
-// Staff report this many minutes before the guests can reach them.
+// Staff report this many minutes before the guests are due to reach them, even if the room is late.
 const briefing_minutes = 30
 
 const guests_per_server_without_meal = 100
 
 pub data Shift { people: Int, from: Time, until: Time }
 
-pub fn servers(function: Function) -> Shift {
+pub fn servers(function: Function, timing: Timing) -> Shift {
   guests_per_server = function.meal?.style.guests_per_server else guests_per_server_without_meal
   Shift {
     people: function.guests.ceil_div(guests_per_server),
     from: function.start - briefing_minutes,
-    until: function.end,
+    until: timing.over,
   }
 }
 

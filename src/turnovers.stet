@@ -7,6 +7,7 @@ import ./furniture { Furniture, Piece }
 import ./hotel { Hotel }
 import ./input { Count, Positive }
 import ./times { Time }
+import ./timings { Timing }
 
 // A larger crew doesn't move a wall any faster.
 const minutes_per_wall = 10
@@ -14,11 +15,12 @@ const minutes_per_wall = 10
 // A stretch of work for one crew. It takes no time if there's nothing to do.
 pub data Job { from: Time, until: Time } where from <= until
 
-// All of the crew's work for one function, in the order that it's done.
+// All of the crew's work for one function, and the function itself, in the order that they happen.
 pub data Turnover {
   changeover: Changeover,
   taking_out: Job,
   setting: Job,
+  timing: Timing,
   breakdown: Breakdown,
   closing_walls: Job,
   clearing: Job,
@@ -29,9 +31,6 @@ pub fn Turnover.jobs(self) -> List<Job> {
 }
 
 pub fn Turnover.ready(self) -> Time { @setting.until }
-
-// When the function is over. That's its end, unless the room wasn't even ready by then.
-pub fn Turnover.vacated(self) -> Time { @closing_walls.from }
 
 // Returns a turnover for each of the day's functions, in the same order.
 pub fn plan(hotel: Hotel, day: Day) -> List<Turnover> {
@@ -147,11 +146,10 @@ fn plan_one(
   taking_out = job(free_from else (latest_setting - taking_out_minutes), taking_out_minutes)
   setting = job(max(taking_out.until, latest_setting), setting_minutes)
 
-  // A room that's very late may not even be set by the time that its function should have ended.
-  closing_walls =
-    job(max(function.end, setting.until), breakdown.walls_to_close.size * minutes_per_wall)
+  timing = Timing(function, setting.until)
+  closing_walls = job(timing.over, breakdown.walls_to_close.size * minutes_per_wall)
   clearing = job(closing_walls.until, minutes_for(carrying_seconds(breakdown.cleared), crew_size))
-  Turnover { changeover, taking_out, setting, breakdown, closing_walls, clearing }
+  Turnover { changeover, taking_out, setting, timing, breakdown, closing_walls, clearing }
 }
 
 fn job(from: Time, minutes: Int) -> Job { Job { from, until: from + minutes } }

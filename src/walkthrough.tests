@@ -124,7 +124,7 @@ fn can_go_in(functions: [Function], plan: [Turnover], number: Size, time: Time) 
   place = functions[number].place
   for section in place.sections() {
     for earlier, other in functions[..number] {
-      is_gone = other.end <= time and plan[earlier].vacated() <= time
+      is_gone = other.end <= time and plan[earlier].timing.over <= time
       if other.is_in(place.room, section) and not is_gone { return false }
     }
   }

@@ -9,6 +9,7 @@ import /src/input { Count }
 import /src/linens { Linen }
 import /src/orders { Order }
 import /src/times { Time, show }
+import ./delays { meal_delay, when_over }
 import ./meals { courses_of }
 import ./printout { Line, by_start, counts, line_for, number, print, read_time, timeline }
 import ./setup { CrewJob, crew_jobs, setting_for }
@@ -36,10 +37,10 @@ type Needs { by_name: Map<Text, Need> = Map() }
 
 fn Needs.add(edit self, name: Str, use: Use) { @by_name.get_or_insert(name, Need {}).add(use) }
 
-fn Needs.add_crew_jobs(edit self, order: Order, jobs: [CrewJob], crew_size: Int) {
+fn Needs.add_crew_jobs(edit self, order: Order, jobs: [CrewJob], hotel: Hotel) {
   title = title_of(order)
   for job in jobs.filter(one => one.function == order.name) {
-    @add("porters", Use { title, amount: crew_size, from: job.from, until: job.until })
+    @add("porters", Use { title, amount: hotel.crew_size, from: job.from, until: job.until })
     for label, count in job.removed {
       @by_name.get_or_insert(label, Need {}).moves.push((job.until, -count))
     }
@@ -47,7 +48,7 @@ fn Needs.add_crew_jobs(edit self, order: Order, jobs: [CrewJob], crew_size: Int)
     for label, row in job.rows {
       edit need = @by_name.get_or_insert(label, Need {})
       need.moves.push((job.from, row.incoming))
-      until = max(job.until, order.end.time)
+      until = when_over(order, hotel, job.until)
       need.uses.push(Use { title, amount: row.total, from: job.from, until })
     }
   }
@@ -68,7 +69,7 @@ fn needs_of(hotel: Hotel, orders: [Order]) -> Map<Text, Need> {
   var needs = Needs {}
   for order in by_start(orders) {
     title = title_of(order)
-    needs.add_crew_jobs(order, jobs, hotel.crew_size)
+    needs.add_crew_jobs(order, jobs, hotel)
 
     if line_for(order, "Lay", linen) is some(laying) {
       for name, amount in counts(laying.details) {
@@ -188,7 +189,7 @@ fn space_lines(order: Order, setting: CrewJob) -> List<Line> {
   [Line { at: order.start.time, heading }]
 }
 
-fn dish_lines(order: Order, hotel: Hotel) -> List<Line> {
+fn dish_lines(order: Order, hotel: Hotel, ready: Time) -> List<Line> {
   meal = order.meal else return []
   var lines = List<Line>()
   for (course, at) in courses_of(meal, hotel) {
@@ -196,7 +197,7 @@ fn dish_lines(order: Order, hotel: Hotel) -> List<Line> {
       if count == 0 or course.special.has(diet) { continue }
       heading = "No {diet} {course.name} on the menu for {title_of(order)}: "
         + count.with_noun("guest", "guests")
-      lines.push(Line { at, heading })
+      lines.push(Line { at: at + meal_delay(order, ready), heading })
     }
   }
 
@@ -227,7 +228,8 @@ test "the manager hears of just the shortages that the other sheets lead to" (
 
   jobs = crew_jobs(hotel, orders)
   for order in orders {
-    expected.append(space_lines(order, setting_for(order, jobs)) + dish_lines(order, hotel))
+    setting = setting_for(order, jobs)
+    expected.append(space_lines(order, setting) + dish_lines(order, hotel, setting.until))
   }
 
   printed = timeline(print(:manager, hotel, orders), "Shortages")
@@ -236,11 +238,11 @@ test "the manager hears of just the shortages that the other sheets lead to" (
 
 fn minutes(count: Int) -> Text { count.with_noun("minute", "minutes") }
 
-fn turnover_lines(order: Order, orders: [Order], jobs: [CrewJob], margin: Int) -> List<Line> {
+fn turnover_lines(order: Order, orders: [Order], jobs: [CrewJob], hotel: Hotel) -> List<Line> {
   setting = setting_for(order, jobs)
   start = order.start.time
   ready = setting.until
-  if ready + margin <= start { return [] }
+  if ready + hotel.margin_minutes <= start { return [] }
 
   var details = List<Text>()
   for section in setting.sections {
@@ -250,7 +252,8 @@ fn turnover_lines(order: Order, orders: [Order], jobs: [CrewJob], margin: Int) -
     })
 
     last = earlier.max_by(other => other.end.time) else continue
-    details.push_unique("Follows {title_of(last)}, which ends at {show(last.end.time)}")
+    ends = when_over(last, hotel, setting_for(last, jobs).until)
+    details.push_unique("Follows {title_of(last)}, which ends at {show(ends)}")
   }
 
   // The first function in a room is never tight, since the crew can start as early as it needs to.
@@ -258,6 +261,9 @@ fn turnover_lines(order: Order, orders: [Order], jobs: [CrewJob], margin: Int) -
 
   begun = jobs.first_where(job => job.function == order.name)?.from else setting.from
   details.push("The crew can start at {show(begun)}, and needs {minutes(ready - begun)}")
+  over = when_over(order, hotel, ready)
+  if over != order.end.time { details.push("It runs over until {show(over)}") }
+
   verdict: Text = if ready > start {
     "{minutes(ready - start)} LATE"
   } else {
@@ -274,5 +280,5 @@ test "the manager hears of just the rooms that the setup sheet finishes inside t
   orders = scene.orders()
   jobs = crew_jobs(hotel, orders)
   expect timeline(print(:manager, hotel, orders), "Tight turnovers")
-    == by_start(orders).flat_map(order => turnover_lines(order, orders, jobs, hotel.margin_minutes))
+    == by_start(orders).flat_map(order => turnover_lines(order, orders, jobs, hotel))
 }

@@ -5,8 +5,10 @@ import /src/hotel { Hotel }
 import /src/meals { MealOrder, Style }
 import /src/menus { Course }
 import /src/orders { Order }
-import /src/times { Time }
+import /src/times { Time, show }
+import ./delays { meal_delay, menu_of, when_over }
 import ./printout { Line, by_start, by_time, counts, print, timeline, totals }
+import ./setup { CrewJob, crew_jobs, setting_for }
 
 table minutes_to_send(style: Style) -> Int {
   :plated or :family => 10
@@ -22,9 +24,9 @@ table guests_per_server(style: Style?) -> Int {
   none          => 100
 }
 
-// Each course, and when it's served.
+// Each course, and when it was ordered for.
 pub fn courses_of(meal: MealOrder, hotel: Hotel) -> List<(Course, Time)> {
-  menu = hotel.menus.first_where(menu => menu.name == meal.menu) else panic("no {meal.menu}")
+  menu = menu_of(meal, hotel)
   List.filled_by(menu.courses.size, at => {
     wait: Int = if meal.style is :buffet { 0 } else { menu.courses[..at].sum(done => done.minutes) }
     (menu.courses[at], meal.serve.time + wait)
@@ -41,7 +43,12 @@ fn special_rows(meal: MealOrder, course: Course) -> List<Text> {
   rows
 }
 
-fn kitchen_lines(order: Order, hotel: Hotel) -> List<Line> {
+fn moved(line: Line, minutes: Int) -> Line {
+  if minutes == 0 { return line }
+  Line { ..line, at: line.at + minutes, heading: "{line.heading} (held from {show(line.at)})" }
+}
+
+fn kitchen_lines(order: Order, hotel: Hotel, jobs: [CrewJob]) -> List<Line> {
   meal = order.meal else return []
   meals: Int = order.guests + meal.spares
   standard = meals - meal.special.values().sum()
@@ -61,7 +68,7 @@ fn kitchen_lines(order: Order, hotel: Hotel) -> List<Line> {
     })
   }
 
-  lines
+  lines.map(line => moved(line, meal_delay(order, setting_for(order, jobs).until)))
 }
 
 test "the kitchen sheet has a portion of each course for every guest and spare" (scene: Scene) {
@@ -80,11 +87,13 @@ test "the kitchen sheet has a portion of each course for every guest and spare" 
     }
   }
 
-  expect lines == by_time(by_start(orders).flat_map(order => kitchen_lines(order, hotel)))
+  jobs = crew_jobs(hotel, orders)
+  expect lines == by_time(by_start(orders).flat_map(order => kitchen_lines(order, hotel, jobs)))
   expect totals(printed, "Portions for the day") == counts(lines.flat_map(line => line.details))
 }
 
-fn service_lines(order: Order, hotel: Hotel) -> List<Line> {
+fn service_lines(order: Order, hotel: Hotel, jobs: [CrewJob]) -> List<Line> {
+  ready = setting_for(order, jobs).until
   title = title_of(order)
   servers = order.guests.ceil_div(guests_per_server(order.meal?.style))
   var lines: List<Line> = [
@@ -97,8 +106,10 @@ fn service_lines(order: Order, hotel: Hotel) -> List<Line> {
       heading: "Open the doors for {title}: {order.guests.with_noun("guest", "guests")}",
     },
   ]
+  lines[1] = moved(lines[1], max(ready - order.start.time, 0))
 
   if order.meal is some(meal) {
+    delay = meal_delay(order, ready)
     lines[0].details.push("{meal.menu}, {meal.style.name}")
     verb = if meal.style is :buffet { "Put out" } else { "Serve" }
     has_standard = order.guests + meal.spares > meal.special.values().sum()
@@ -106,21 +117,23 @@ fn service_lines(order: Order, hotel: Hotel) -> List<Line> {
     for (course, at) in courses_of(meal, hotel) {
       var heading = "{verb} {course.name} at {title}"
       if has_standard { heading.add(": {course.dish}") }
-      lines.push(Line { at, heading, details: special_rows(meal, course) })
+      lines.push(moved(Line { at, heading, details: special_rows(meal, course) }, delay))
       over += course.minutes
     }
 
-    lines.push(Line { at: over, heading: "Clear the meal at {title}" })
+    lines.push(moved(Line { at: over, heading: "Clear the meal at {title}" }, delay))
   }
 
-  lines + [Line { at: order.end.time, heading: "See the guests out of {title}" }]
+  leaving = Line { at: order.end.time, heading: "See the guests out of {title}" }
+  lines + [moved(leaving, when_over(order, hotel, ready) - order.end.time)]
 }
 
 test "the service sheet has each function's servers, courses and special meals" (scene: Scene) {
   hotel = scene.hotel()
   orders = scene.orders()
+  jobs = crew_jobs(hotel, orders)
   expect timeline(print(:service, hotel, orders))
-    == by_time(by_start(orders).flat_map(order => service_lines(order, hotel)))
+    == by_time(by_start(orders).flat_map(order => service_lines(order, hotel, jobs)))
 }
 
 // The two sheets are compared with each other, so this doesn't depend on the models above.
@@ -136,7 +149,10 @@ test "the servers are told of just the dishes that the kitchen makes" (scene: Sc
       made = line_with(" {course.name} for {title_of(order)}", kitchen)
       served = line_with(" {course.name} at {title_of(order)}", service)
       var dishes = counts(served.details).keys()
-      if served.heading.cut_text(": ").1 is some(standard) { dishes.insert(0, standard) }
+      if served.heading.cut_text(": ").1 is some(standard) {
+        dishes.insert(0, standard.cut_text(" (held from ").0)
+      }
+
       expect dishes == counts(made.details).keys()
     }
   }

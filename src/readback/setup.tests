@@ -6,6 +6,7 @@ import /src/furniture { Piece }
 import /src/hotel { Hotel }
 import /src/orders { Order }
 import /src/times { Time }
+import ./delays { when_over }
 import ./printout { Line, by_start, counts, number, print, read_time, timeline }
 
 pub type Task = take_out | set | divide | clear
@@ -161,11 +162,11 @@ fn Rooms.count(self, sections: [Int], piece: Piece) -> Int {
   sections.sum(section => @sections[section].furniture[Int(piece)])
 }
 
-fn Rooms.carry_out(edit self, job: CrewJob, order: Order, margin: Int) {
+fn Rooms.carry_out(edit self, job: CrewJob, order: Order, hotel: Hotel) {
   // Nobody is in the job's sections, and it waits no longer than that, unless it's a setting that
   // can wait and still finish at the margin.
   free_from = job.sections.filter_map(section => @sections[section].free_from).max()
-  just_in_time = order.start.time - margin - (job.until - job.from)
+  just_in_time = order.start.time - hotel.margin_minutes - (job.until - job.from)
   if job.task is :set {
     expect job.from == max(just_in_time, free_from else just_in_time)
   } else {
@@ -188,7 +189,7 @@ fn Rooms.carry_out(edit self, job: CrewJob, order: Order, margin: Int) {
     }
   }
 
-  gone = if job.task is :set { max(job.until, order.end.time) } else { job.until }
+  gone = if job.task is :set { when_over(order, hotel, job.until) } else { job.until }
   for section in job.sections { @sections[section].free_from = gone }
 }
 
@@ -230,7 +231,7 @@ test "following the setup sheet gives each function its setup, and disturbs no g
   for job in jobs {
     order = orders.first_where(one => one.name == job.function) else panic("no {job.function}")
     expect job.until - job.from == minutes_for(job, hotel.crew_size)
-    rooms.carry_out(job, order, hotel.margin_minutes)
+    rooms.carry_out(job, order, hotel)
   }
 
   // Each section is set for its functions in their order.

@@ -3,12 +3,14 @@
 
 import /src/bars { Package }
 import /src/bookings { Scene, title_of }
+import /src/hotel { Hotel }
 import /src/orders { Order }
+import ./delays { when_over }
 import ./printout { Line, by_start, by_time, counts, print, timeline, totals }
 import ./setup { CrewJob, crew_jobs, setting_for }
 
 // A cloth for each of whatever the setup sheet calls a table, and a napkin for each meal.
-fn linen_lines(order: Order, setting: CrewJob) -> List<Line> {
+fn linen_lines(order: Order, hotel: Hotel, setting: CrewJob) -> List<Line> {
   var details = List<Text>(), pieces = 0
   for label, row in setting.rows {
     shape = label.strip_suffix(" tables") else continue
@@ -25,7 +27,7 @@ fn linen_lines(order: Order, setting: CrewJob) -> List<Line> {
   [
     Line { at: setting.until, heading: "Lay {title_of(order)}", details },
     Line {
-      at: max(setting.until, order.end.time),
+      at: when_over(order, hotel, setting.until),
       heading: "Collect from {title_of(order)}: {pieces.with_noun("piece", "pieces")}",
     },
   ]
@@ -38,8 +40,8 @@ test "the linen sheet has a cloth for every table on the setup sheet" (scene: Sc
   printed = print(:linen, hotel, orders)
   lines = timeline(printed)
 
-  expect lines
-    == by_time(by_start(orders).flat_map(order => linen_lines(order, setting_for(order, jobs))))
+  expected = by_start(orders).flat_map(order => linen_lines(order, hotel, setting_for(order, jobs)))
+  expect lines == by_time(expected)
   expect totals(printed, "Linen for the day") == counts(lines.flat_map(line => line.details))
 }
 

@@ -68,10 +68,5 @@ fn bar_entries(
     Entry { at: bar.close, heading: "Close the bar at {title}" },
   ]
 
-  usual_entries.map(entry => held_until(entry, plan[number].ready()))
-}
-
-fn held_until(entry: Entry, ready: Time) -> Entry {
-  if ready <= entry.at { return entry }
-  Entry { ..entry, at: ready, heading: "{entry.heading} (held from {times.show(entry.at)})" }
+  usual_entries.map(entry => entry.held_until(plan[number].ready()))
 }

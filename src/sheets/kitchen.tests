@@ -1,7 +1,7 @@
 import /src/input { Count, Name }
 import /src/meals { MealOrder }
 import /src/orders { Order }
-import /src/samples { day_of, dinner, order, page }
+import /src/samples { day_of, dinner, order, page, small_hotel }
 
 test "courses are timed back from their serving, and added up over the day" {
   special = Map<Name, Count>.of_pairs([("vegan", 3)])
@@ -14,7 +14,7 @@ test "courses are timed back from their serving, and added up over the day" {
     },
   ])
 
-  expect page(blocks(day)) == """
+  expect page(blocks(day, turnovers.plan(small_hotel(), day))) == """
     Schedule
     --------
     10:10  Start Main for Lunch (Garden): 40 + 0 spare

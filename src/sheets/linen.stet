@@ -20,7 +20,7 @@ pub fn blocks(day: Day, plan: [Turnover]) -> List<Block> {
     })
 
     entries.push(Entry {
-      at: plan[number].vacated(),
+      at: plan[number].timing.over,
       heading: "Collect from {function.title()}: "
         + items.sum(((_, count)) => count).with_noun("piece", "pieces"),
     })

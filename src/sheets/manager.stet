@@ -11,7 +11,7 @@ import /src/turnovers { Turnover }
 pub fn blocks(hotel: Hotel, day: Day, plan: [Turnover]) -> List<Block> {
   short_stock = shortages.find(hotel, day, plan).map(shortage => shortage_entry(shortage))
   [
-    sheet.timeline("Shortages", short_stock + crowded_rooms(day) + missing_dishes(day)),
+    sheet.timeline("Shortages", short_stock + crowded_rooms(day) + missing_dishes(day, plan)),
     sheet.timeline("Tight turnovers", tight_turnovers(hotel, day, plan)),
     running_order(day),
   ]
@@ -49,15 +49,15 @@ fn crowded_rooms(day: Day) -> List<Entry> {
   entries
 }
 
-fn missing_dishes(day: Day) -> List<Entry> {
+fn missing_dishes(day: Day, plan: [Turnover]) -> List<Entry> {
   var entries = List<Entry>()
-  for function in day.functions {
+  for number, function in day.functions {
     meal = function.meal else continue
     for serving in meal.servings {
       for portions in serving.course.portions(meal.headcount) {
         if portions.dish is none and portions.diet is some(diet) {
           entries.push(Entry {
-            at: serving.at,
+            at: serving.at + plan[number].timing.meal_delay,
             heading: "No {diet} {serving.course.name} on the menu for {function.title()}: "
               + portions.count.with_noun("guest", "guests"),
           })
@@ -92,13 +92,16 @@ fn tight_turnovers(hotel: Hotel, day: Day, plan: [Turnover]) -> List<Entry> {
     verdict: Text = if spare < 0 { "{minutes(-spare)} LATE" } else { "{minutes(spare)} to spare" }
     var details = turnover.changeover.follows.map(earlier => {
       previous = day.functions[earlier]
-      "Follows {previous.title()}, which ends at {times.show(previous.end)}"
+      "Follows {previous.title()}, which ends at {times.show(plan[earlier].timing.over)}"
     })
 
     details.push(
       "The crew can start at {times.show(turnover.taking_out.from)}, "
         + "and needs {minutes(turnover.ready() - turnover.taking_out.from)}"
     )
+    over = turnover.timing.over
+    if over > function.end { details.push("It runs over until {times.show(over)}") }
+
     entries.push(Entry {
       at: function.start,
       heading: "{function.title()} is ready at {times.show(turnover.ready())}: {verdict}",

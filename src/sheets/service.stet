@@ -1,31 +1,45 @@
 // The servers' sheet: when to report, and when to serve what.
 
-import /src/day { Day }
+import /src/day { Day, Function }
 import /src/meals { Meal }
 import /src/sheet { Block, Entry }
 import /src/staff
+import /src/timings { Timing }
+import /src/turnovers { Turnover }
 
-pub fn blocks(day: Day) -> List<Block> {
+pub fn blocks(day: Day, plan: [Turnover]) -> List<Block> {
   var entries = List<Entry>()
-  for function in day.functions {
-    title = function.title()
-    shift = staff.servers(function)
+  for number, function in day.functions {
+    timing = plan[number].timing
+    shift = staff.servers(function, timing)
     entries.push(Entry {
       at: shift.from,
-      heading: "Brief {shift.people.with_noun("server", "servers")} for {title}",
+      heading: "Brief {shift.people.with_noun("server", "servers")} for {function.title()}",
       details: if function.meal is some(meal) { ["{meal.menu}, {meal.style.name}"] } else { [] },
     })
 
-    entries.push(Entry {
-      at: function.start,
-      heading: "Open the doors for {title}: {function.guests.with_noun("guest", "guests")}",
-    })
-
-    if function.meal is some(meal) { entries.append(meal_entries(title, meal)) }
-    entries.push(Entry { at: function.end, heading: "See the guests out of {title}" })
+    entries.append(guest_entries(function, timing))
   }
 
   [sheet.timeline("Schedule", entries)]
+}
+
+// The lines from opening the doors to seeing the guests out.
+fn guest_entries(function: Function, timing: Timing) -> List<Entry> {
+  title = function.title()
+  opening = Entry {
+    at: function.start,
+    heading: "Open the doors for {title}: {function.guests.with_noun("guest", "guests")}",
+  }
+
+  var entries: List<Entry> = [opening.held_until(timing.doors)]
+  if function.meal is some(meal) {
+    entries.append(meal_entries(title, meal).map(entry => entry.held_for(timing.meal_delay)))
+  }
+
+  leaving = Entry { at: function.end, heading: "See the guests out of {title}" }
+  entries.push(leaving.held_until(timing.over))
+  entries
 }
 
 // Servers need numbers only for the special meals, since anyone else has the standard dish.
