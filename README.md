@@ -2,7 +2,8 @@
 
 Expands a day's event orders into a timed sheet for the **kitchen**, **bar**, **setup** crew,
 **linen** room and **service** staff. It compares consecutive setups to see what stays in each room
-and what must be moved. The **manager** gets a list of shortages and tight turnovers.
+and what must be moved. If a room is late, its doors, meal and bar are held until it's ready. The
+**manager** gets a list of shortages and tight turnovers.
 
     stet build
     tmp/main example/hotel.json example/orders.json
@@ -60,7 +61,8 @@ Reading the files and printing the sheets are only tested.
   names none. No section holds two functions at once. That a good day is accepted is only tested.
 - A meal has each of its menu's courses once. A course's standard and special portions add up to the
   order's guests plus its spares. Each diet has the number that was ordered, of the dish that the
-  menu gives for it, or marked as having none. When it's cooked and served is only tested.
+  menu gives for it, or marked as having none. Working out the usual times of its courses from the
+  order and the menu is only tested.
 - A function's setup is exactly what its seating, buffet, bar and extras call for, so every guest
   has a place. Its sections' shares add up to it. Which section gets what is only tested.
 - A function's linen has a cloth for each table in its setup, and a napkin for each meal.
@@ -68,12 +70,17 @@ Reading the files and printing the sheets are only tested.
   turnover brings in, minus what it takes out, equals its setup. Nothing goes out that isn't there,
   or only to come back. Afterwards the crew empties just the sections that aren't used again. A job
   with anything to carry in or out, or a wall to move, always takes some time.
-- The setup crew's work before a function waits for the end of every earlier one in its sections,
-  and its work after a function waits for that one's own end. It only moves walls that are between
-  two of that function's sections. Which of those it moves is only tested. Nothing keeps the next
-  function's guests out: in a late room, the service sheet opens the doors while the crew is at work.
+- A function's doors open at the later of its start and the time that its room is set. Its meal is
+  held just long enough to leave the guests the time that they had before it, up to 15 minutes. It's
+  over at the latest of its ordered end, its doors and the clearing of its meal.
+- The service sheet's lines for the doors, each course, the clearing and seeing the guests out are
+  at those times. So none comes before the room is set, or after the guests have gone. The kitchen's
+  times, the order of the lines and the marks on those that were held are only tested.
+- The setup crew's work before a function waits until every earlier one in its sections is over, and
+  its work after a function waits until that one is. It only moves walls that are between two of
+  that function's sections. Which of those it moves is only tested.
 - No bar is stocked, opened or closed before the crew is due to finish setting its room, or before
-  every earlier function in its sections has ended. Each of the three is at the first such minute
+  every earlier function in its sections is over. Each of the three is at the first such minute
   from its usual time on. Listing them in order, and marking those that were held, is only tested.
 - The tight turnovers have an entry at the start of each function whose room is set inside the
   margin, and no others. That happens only if the crew starts as an earlier function gives up the
@@ -86,9 +93,11 @@ Reading the files and printing the sheets are only tested.
 Besides examples, the tests in [src/readback/](src/readback) print the sheets for generated days and
 read the text back. The days vary the orders, the crew and the margin, in one small hotel with a
 ballroom of three sections, another room and two menus.
-- The kitchen and service sheets are compared with the orders, line for line: portions, diets,
-  serving times and servers. So are the bar's bottles, counters and bartenders. The servers' dishes
-  are also compared with the kitchen's.
+- The kitchen and service sheets are compared with the orders and the time that each room is ready,
+  line for line: portions, diets, serving times and servers. So are the bar's bottles, counters and
+  bartenders. The servers' dishes are also compared with the kitchen's.
+- The guests are followed from the doors until they're seen out. They never meet the crew or another
+  function, and they're there for all of their meal and their bar.
 - The setup sheet is carried out in a model of the rooms, which checks the furniture, the walls, each
   job's start and length, and that the rooms end the day empty.
 - The linen sheet is compared with the tables on the setup sheet.
@@ -101,5 +110,6 @@ day. src/setups.tests checks each section's share of the tables and chairs, in g
 A script runs 10,000 functions, which takes under a second, and the largest numbers allowed.
 
 ## What's checked at run time
-The limits on names, numbers, times and rooms are checked as the files are read. Indexes and overflow
-are checked where they aren't proved, so it isn't proved that the program never stops with a panic.
+The limits on names, numbers, times and rooms are checked as the files are read, and so is that each
+meal is ordered for within its function's hours. Indexes and overflow are checked where they aren't
+proved, so it isn't proved that the program never stops with a panic.

@@ -25,7 +25,7 @@ pub data Function {
   linen_colour: Name,
   meal: Meal?,
   bar: Bar?,
-} where start < end
+} where start < end, if meal is some(planned) { start <= planned.start and planned.end <= end }
 
 pub fn Function.title(self) -> Text { "{@name} ({@place_label})" }
 

@@ -29,7 +29,7 @@ pub data Meal {
   servings: List<Serving>,
   start: Time,
   end: Time,
-}
+} where start < end, every serving in servings { start <= serving.at < end }
 
 pub spec fn is_as_ordered(order: MealOrder, guests: Int, menus: [Menu], meal: Meal) -> Bool {
   meal.style == order.style

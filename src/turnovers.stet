@@ -2,12 +2,12 @@
 // comes in as late as is safe, so that it's free for other rooms for as long as possible.
 
 import ./changeovers { Breakdown, Changeover }
-import ./day { Day }
+import ./day { Day, Function }
 import ./furniture { Furniture, Piece }
 import ./hotel { Hotel }
 import ./input { Count, Positive }
 import ./times { Time }
-import ./timings { Timing }
+import ./timings { Timing, waits_just_enough }
 
 // A larger crew doesn't move a wall any faster.
 const minutes_per_wall = 10
@@ -35,7 +35,7 @@ pub fn Turnover.ready(self) -> Time { @setting.until }
 // Returns a turnover for each of the day's functions, in the same order.
 pub fn plan(hotel: Hotel, day: Day) -> List<Turnover> {
   claim result.size == day.functions.size
-  claim every number, turnover in result { keeps_clear_of_guests(day, number, turnover) }
+  claim every number in 0..result.size { keeps_clear_of_guests(day, result, number) }
   claim every number, turnover in result { does_the_work(day, number, turnover) }
 
   // A room misses its margin only if the crew works without a break from the moment that it's free.
@@ -55,14 +55,14 @@ pub fn plan(hotel: Hotel, day: Day) -> List<Turnover> {
   turnovers
 }
 
-// Work before a function waits for the end of every earlier one that shares a section with it, and
-// work after a function waits for its own end.
-pub spec fn keeps_clear_of_guests(day: Day, number: Int, turnover: Turnover) -> Bool {
-  0 <= number < day.functions.size
-    and is_in_order(turnover, day.functions[number].end)
+// Work before a function waits until every earlier one that shares a section with it is over, and
+// work after a function waits until it's over itself.
+pub spec fn keeps_clear_of_guests(day: Day, turnovers: [Turnover], number: Int) -> Bool {
+  0 <= number < min(day.functions.size, turnovers.size)
+    and is_in_order(turnovers[number], day.functions[number])
     and every earlier in 0..number {
       if day.functions[earlier].place.overlaps(day.functions[number].place) {
-        day.functions[earlier].end <= turnover.taking_out.from
+        turnovers[earlier].timing.over <= turnovers[number].taking_out.from
       }
     }
 }
@@ -82,9 +82,10 @@ pub spec fn does_the_work(day: Day, number: Int, turnover: Turnover) -> Bool {
     }
 }
 
-pub spec fn is_in_order(turnover: Turnover, function_end: Time) -> Bool {
+pub spec fn is_in_order(turnover: Turnover, function: Function) -> Bool {
   turnover.taking_out.until <= turnover.setting.from
-    and max(turnover.setting.until, function_end) <= turnover.closing_walls.from
+    and waits_just_enough(function, turnover.setting.until, turnover.timing)
+    and turnover.timing.over == turnover.closing_walls.from
     and turnover.closing_walls.until <= turnover.clearing.from
 }
 
@@ -127,7 +128,7 @@ fn plan_one(
   margin: Count,
 ) -> Turnover {
   claim does_the_work(day, number, result)
-  claim is_in_order(result, day.functions[number].end)
+  claim is_in_order(result, day.functions[number])
   claim if free_from is some(time) { result.taking_out.from == time }
   claim if result.ready() > day.functions[number].start - margin {
     free_from == result.taking_out.from and result.setting.from == result.taking_out.until

@@ -9,7 +9,7 @@ import /src/turnovers { Turnover, keeps_clear_of_guests }
 
 pub fn blocks(day: Day, plan: [Turnover]) -> List<Block> {
   proved require plan.size == day.functions.size
-  proved require every number, turnover in plan { keeps_clear_of_guests(day, number, turnover) }
+  proved require every number in 0..plan.size { keeps_clear_of_guests(day, plan, number) }
 
   var entries = List<Entry>(), totals = Map<Text, Int>()
   for number, function in day.functions {
@@ -28,11 +28,11 @@ pub fn blocks(day: Day, plan: [Turnover]) -> List<Block> {
   [sheet.timeline("Schedule", entries), sheet.totals("From the cellar", totals)]
 }
 
-// The function's room is set, and every earlier function in any of its sections has ended.
+// The function's room is set, and every earlier function in any of its sections is over.
 spec fn may_enter(day: Day, plan: [Turnover], number: Int, time: Time) -> Bool {
   plan[number].setting.until <= time and every earlier in 0..number {
     if day.functions[earlier].place.overlaps(day.functions[number].place) {
-      day.functions[earlier].end <= time
+      plan[earlier].timing.over <= time
     }
   }
 }
@@ -45,7 +45,7 @@ fn bar_entries(
   bar: Bar,
   stock: [(Text, Int)],
 ) -> List<Entry> {
-  proved require number < plan.size and keeps_clear_of_guests(day, number, plan[number])
+  proved require keeps_clear_of_guests(day, plan, number)
   claim result.size == 3
   claim every entry in result { may_enter(day, plan, number, entry.at) }
 

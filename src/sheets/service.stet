@@ -4,28 +4,48 @@ import /src/day { Day, Function }
 import /src/meals { Meal }
 import /src/sheet { Block, Entry }
 import /src/staff
-import /src/timings { Timing }
-import /src/turnovers { Turnover }
+import /src/turnovers { Turnover, is_in_order, keeps_clear_of_guests }
 
 pub fn blocks(day: Day, plan: [Turnover]) -> List<Block> {
+  proved require plan.size == day.functions.size
+  proved require every number in 0..plan.size { keeps_clear_of_guests(day, plan, number) }
+
   var entries = List<Entry>()
   for number, function in day.functions {
-    timing = plan[number].timing
-    shift = staff.servers(function, timing)
+    shift = staff.servers(function, plan[number].timing)
     entries.push(Entry {
       at: shift.from,
       heading: "Brief {shift.people.with_noun("server", "servers")} for {function.title()}",
       details: if function.meal is some(meal) { ["{meal.menu}, {meal.style.name}"] } else { [] },
     })
 
-    entries.append(guest_entries(function, timing))
+    entries.append(guest_entries(function, plan[number]))
   }
 
   [sheet.timeline("Schedule", entries)]
 }
 
 // The lines from opening the doors to seeing the guests out.
-fn guest_entries(function: Function, timing: Timing) -> List<Entry> {
+fn guest_entries(function: Function, turnover: Turnover) -> List<Entry> {
+  proved require is_in_order(turnover, function)
+
+  // Nothing happens before the room is set, or after the guests are seen out and the crew goes in.
+  claim every entry in result {
+    turnover.setting.until <= entry.at <= turnover.closing_walls.from
+  }
+
+  // The doors come first, then each course and the clearing, and the guests leave last.
+  claim result.size >= 2 and result[0].at == turnover.timing.doors
+  claim result[result.size - 1].at == turnover.timing.over
+  claim if function.meal is some(meal) {
+    result.size == meal.servings.size + 3
+      and result[result.size - 2].at == meal.end + turnover.timing.meal_delay
+      and every course, serving in meal.servings {
+        result[course + 1].at == serving.at + turnover.timing.meal_delay
+      }
+  }
+
+  timing = turnover.timing
   title = function.title()
   opening = Entry {
     at: function.start,
