@@ -110,6 +110,15 @@ pub fn area_needed(setup: Furniture, guests: Count) -> Int {
   (places * guest_footprint + furniture_tenths).ceil_div(10)
 }
 
+// Stage, lecterns, dance floor and bars take this many square metres. The figures are from
+// NOTES.md, and not from the code that they check.
+pub spec fn floor_for_fixtures(share: Furniture) -> Int {
+  2 * share.count(:stage_deck)
+    + share.count(:lectern)
+    + share.count(:dance_floor_panel)
+    + 8 * share.count(:bar_counter)
+}
+
 // Says what stands in each of a function's sections, which matters when the next function takes
 // only some of them.
 pub fn lay_out(setup: Furniture, seating: Seating, areas: [Positive]) -> List<Furniture> {
@@ -118,6 +127,9 @@ pub fn lay_out(setup: Furniture, seating: Seating, areas: [Positive]) -> List<Fu
   claim every piece: Piece {
     result.sum(share => share.count(piece)) == setup.count(piece)
   }
+
+  // No section but the last is given more than its floor holds.
+  claim every at in 0..areas.size - 1 { floor_for_fixtures(result[at]) <= areas[at] }
 
   // The pieces that stand together leave less of the first section for the rest.
   together = Furniture.of_each(piece => if piece.is_spread { 0 } else { setup.count(piece) })

@@ -101,6 +101,34 @@ table seats_per_table(seating: Seating) -> (Piece, Int)? {
   :theatre or :reception => none
 }
 
+// The square metres that each takes, in the order that they're placed.
+const fixtures = [
+  (Piece.stage_deck, 2),
+  (Piece.lectern, 1),
+  (Piece.dance_floor_panel, 1),
+  (Piece.bar_counter, 8),
+]
+
+test "each section but the last has all the stage, lecterns, dance floor and bars that fit" (
+  areas: Areas,
+  extras: Map<Piece, Few>,
+) {
+  party = Order {
+    ..order("Party", "Grand", "19:00", "21:00"),
+    extras: Map.of(Piece.all, piece => (piece, Count(extras.get(piece) else 0))),
+  }
+
+  layout = layout_of(party, areas)
+  for at in 0..areas.size - 1 {
+    var floor: Int = areas[at]
+    for (piece, size) in fixtures {
+      floor -= layout[at].count(piece) * size
+      expect floor >= 0
+      expect floor < size or layout[at + 1..].all(share => share.count(piece) == 0)
+    }
+  }
+}
+
 // The shares add up, so if no section has too little, none has much too much.
 test "each section has its floor's share of the tables and chairs" (
   areas: Areas,
