@@ -1,10 +1,6 @@
 # Notes
 
 ## Open questions
-- **What if the bars, stage and dance floor don't fit in the first section?** They're all listed there
-  anyway, and space is checked only for a function's sections together. So 150 m² of dance floor goes
-  in the example's section A, which has 120, with no shortage, and the next function in B is expected
-  to find none of it. They could run on into the next section, or the manager could be told.
 - **Do bartenders stay on duty for a held close?** If a room is ready only after its bar should have
   closed, the bar is stocked, opened and closed at one minute. That's counted as taking none of their
   time, since the manager's sheet was to stay as it is. So the manager hears that the room is late,
@@ -27,6 +23,8 @@
     the rules for late rooms need.
 11. The crew is never sent into a room before its guests are seen out, and they're never seen out
     before their meal is cleared.
+12. No section but a function's last is given more stage, lecterns, dance floor and bars than its
+    floor holds.
 
 ## Other rules
 The figures below are the house standards. They're fixed in the code, apart from those that README.md
@@ -86,8 +84,12 @@ lists in the hotel file.
 - Every room begins and ends the day empty, with its walls closed. Nothing is checked against another
   day's orders.
 - A buffet has three trestle tables for every 75 guests.
-- Bars, stage, dance floor and lecterns go in a function's first section. Each kind of table is
-  shared out by the floor that's left, and what doesn't divide evenly goes in the later sections.
+- Each of a function's sections in turn, from its first, takes as many whole pieces as still fit its
+  floor: stage decks, then lecterns, then dance floor panels, then bar counters. Its last section
+  takes whatever remains.
+- Each kind of table is shared out by the floor that this leaves in each section, which is never
+  below nothing. What doesn't divide evenly goes in the later sections that have some. If none has
+  any left, the tables and chairs go in the last.
 - Chairs follow the seating's own tables. Those that it has no seats for are shared out by the floor.
 - When a function is over, the crew closes the walls that no next function wants open, and then
   clears the sections that aren't used again.
@@ -98,4 +100,4 @@ lists in the hotel file.
 - Each job has a crew of its own. Jobs aren't moved to suit the porters or the stock: the manager is
   told of the shortage, and of any furniture that's idle in another room.
 - A guest or a chair needs 0.7 m², and other furniture what src/setups.stet gives. A setup that
-  needs more than its sections have is a shortage of space.
+  needs more than its sections have between them is a shortage of space.

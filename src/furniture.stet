@@ -1,17 +1,16 @@
 // The kinds of furniture, and a count of each.
 
-// Some pieces are spread over all of a function's sections. The rest stand together in its first.
 // The seconds are one person's: to carry a piece in or out, or to put one that stays in its new
 // spot.
-pub table Piece     | label: Str           | is_spread: Bool | carry_seconds: Int | reset_seconds: Int {
-  round_table       | "round tables"       | true            | 240                | 60
-  trestle_table     | "trestle tables"     | true            | 120                | 30
-  cocktail_table    | "cocktail tables"    | true            | 60                 | 20
-  chair             | "chairs"             | true            | 15                 | 5
-  bar_counter       | "bar counters"       | false           | 600                | 120
-  stage_deck        | "stage decks"        | false           | 360                | 90
-  dance_floor_panel | "dance floor panels" | false           | 90                 | 30
-  lectern           | "lecterns"           | false           | 120                | 30
+pub table Piece     | label: Str           | carry_seconds: Int | reset_seconds: Int {
+  round_table       | "round tables"       | 240                | 60
+  trestle_table     | "trestle tables"     | 120                | 30
+  cocktail_table    | "cocktail tables"    | 60                 | 20
+  chair             | "chairs"             | 15                 | 5
+  bar_counter       | "bar counters"       | 600                | 120
+  stage_deck        | "stage decks"        | 360                | 90
+  dance_floor_panel | "dance floor panels" | 90                 | 30
+  lectern           | "lecterns"           | 120                | 30
 }
 
 // These let the files count furniture in a JSON object, as in {"chair": 12}.

@@ -110,6 +110,9 @@ pub fn area_needed(setup: Furniture, guests: Count) -> Int {
   (places * guest_footprint + furniture_tenths).ceil_div(10)
 }
 
+// These fill a function's sections from its first, in this order. The rest are spread over them.
+const fixture_kinds = [Piece.stage_deck, :lectern, :dance_floor_panel, :bar_counter]
+
 // Stage, lecterns, dance floor and bars take this many square metres. The figures are from
 // NOTES.md, and not from the code that they check.
 pub spec fn floor_for_fixtures(share: Furniture) -> Int {
@@ -131,40 +134,64 @@ pub fn lay_out(setup: Furniture, seating: Seating, areas: [Positive]) -> List<Fu
   // No section but the last is given more than its floor holds.
   claim every at in 0..areas.size - 1 { floor_for_fixtures(result[at]) <= areas[at] }
 
-  // The pieces that stand together leave less of the first section for the rest.
-  together = Furniture.of_each(piece => if piece.is_spread { 0 } else { setup.count(piece) })
-  var free_areas: List<Size> = areas.map(area => Size(area))
-  free_areas[0] = max(areas[0] - area_needed(together, 0), 0)
+  fixtures =
+    Furniture.of_each(piece => if fixture_kinds.has(piece) { setup.count(piece) } else { 0 })
+  var layout = place_fixtures(fixtures, areas)
+  free_areas =
+    List.filled_by(areas.size, at => Size(max(areas[at] - area_needed(layout[at], 0), 0)))
 
-  var layout = List<Furniture>(), left = setup, area_left: Int = free_areas.sum()
-  for area in free_areas[..areas.size - 1] {
+  var left = setup.beyond(fixtures), area_left: Int = free_areas.sum()
+  last = areas.size - 1
+  for at, area in free_areas[..last] {
     // Each piece is either placed or still left, and the last section takes what's left.
     invariant every piece: Piece {
       layout.sum(share => share.count(piece)) + left.count(piece) == setup.count(piece)
     }
 
+    if area == 0 { continue }
     share = share_of(left, seating, area, area_left)
-    layout.push(share)
+    layout[at] = layout[at].plus(share)
     left = left.beyond(share)
     area_left -= area
+  }
+
+  layout[last] = layout[last].plus(left)
+  layout
+}
+
+fn place_fixtures(fixtures: Furniture, areas: [Positive]) -> List<Furniture> {
+  var layout = List<Furniture>(), left = fixtures
+  for area in areas[..areas.size - 1] {
+    share = fixtures_that_fit(left, area)
+    layout.push(share)
+    left = left.beyond(share)
   }
 
   layout.push(left)
   layout
 }
 
-// What goes in the next section, which has `area` of the floor that's left.
+fn fixtures_that_fit(left: Furniture, area: Positive) -> Furniture {
+  var share = Furniture.empty(), tenths_left = area * 10
+  for piece in fixture_kinds {
+    count = min(left.count(piece), tenths_left / footprint(piece))
+    share.add(piece, count)
+    tenths_left -= count * footprint(piece)
+  }
+
+  share
+}
+
+// The tables and chairs that go in the next section, which has `area` of the floor that's left.
 fn share_of(left: Furniture, seating: Seating, area: Size, area_left: Int) -> Furniture {
-  require area < area_left
+  require 0 < area <= area_left
   claim every piece: Piece { result.count(piece) <= left.count(piece) }
 
   Furniture.of_each(piece => {
     if piece is :chair {
       share_of_chairs(left, seating, area, area_left)
-    } else if piece.is_spread {
-      left.count(piece) * area / area_left
     } else {
-      left.count(piece)
+      left.count(piece) * area / area_left
     }
   })
 }
@@ -172,7 +199,7 @@ fn share_of(left: Furniture, seating: Seating, area: Size, area_left: Int) -> Fu
 // Chairs follow the seating's tables, so that a section doesn't get chairs for half a table. Those
 // that the tables have no seats for are shared out by area.
 fn share_of_chairs(left: Furniture, seating: Seating, area: Size, area_left: Int) -> Size {
-  require area < area_left
+  require 0 < area <= area_left
   claim result <= left.count(:chair)
 
   chairs = left.count(:chair)

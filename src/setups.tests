@@ -62,6 +62,12 @@ test "a dance floor pushes the tables into the other sections" {
   expect lay_out(setup, :rounds, [50, 150]).map(share => share.count(:round_table)) == [0, 10]
 }
 
+test "tables go where a bar counter didn't fit, if the bars fill the last section" {
+  setup = furnish(10, :rounds, none, none, Map.of_pairs([(Piece.bar_counter, 2)]))
+  expect lay_out(setup, :rounds, [15, 8]).map(share => listed(share))
+    == ["1 round tables, 10 chairs, 1 bar counters", "1 bar counters"]
+}
+
 test "rows of chairs are shared out by area" {
   layout = lay_out(furnish(150, :theatre, none, none, Map()), :theatre, [100, 200, 100])
   expect layout.map(share => listed(share)) == ["37 chairs", "75 chairs", "38 chairs"]
@@ -146,13 +152,12 @@ test "each section has its floor's share of the tables and chairs" (
   }
 
   layout = layout_of(party, areas)
-  first = layout[0]
-  taken = 8 * first.count(:bar_counter)
-    + 2 * first.count(:stage_deck)
-    + first.count(:dance_floor_panel)
-    + first.count(:lectern)
-  var floors = areas.map(area => Int(area))
-  if floors.size > 1 { floors[0] = max(floors[0] - taken, 0) }
+  var floors = List.filled_by(areas.size, at => {
+    max(areas[at] - fixtures.sum(((piece, size)) => layout[at].count(piece) * size), 0)
+  })
+
+  // If no section has any floor left, the last takes everything.
+  if floors.sum() == 0 { floors[floors.size - 1] = 1 }
 
   seats = seats_per_table(seating)
   for piece in [Piece.round_table, :trestle_table, :cocktail_table, :chair] {
@@ -162,6 +167,7 @@ test "each section has its floor's share of the tables and chairs" (
     leeway = if piece is :chair { seats?.1 else 0 } else { 0 }
     for at, share in layout {
       expect share.count(piece) >= total * floors[at] / floors.sum() - leeway
+      if floors[at] == 0 { expect share.count(piece) == 0 }
     }
   }
 

@@ -12,7 +12,7 @@ import /src/times { Time, show }
 import ./delays { meal_delay, when_over }
 import ./meals { courses_of }
 import ./printout { Line, by_start, counts, line_for, number, print, read_time, timeline }
-import ./setup { CrewJob, crew_jobs, setting_for }
+import ./setup { CrewJob, crew_jobs, floors, footprints, setting_for }
 
 // What one function has of something, for good if there's no end.
 data Use { title: Text, amount: Int, from: Time, until: Time? = none }
@@ -164,19 +164,6 @@ fn stock_lines(name: Str, need: Need, stock: Int) -> List<Line> {
 
   lines
 }
-
-// The small hotel's floors, in m², and what each piece takes of them, in tenths.
-const floors = [100, 200, 100, 100]
-
-const footprints = [
-  (Piece.round_table, 50),
-  (Piece.trestle_table, 30),
-  (Piece.cocktail_table, 15),
-  (Piece.bar_counter, 80),
-  (Piece.stage_deck, 20),
-  (Piece.dance_floor_panel, 10),
-  (Piece.lectern, 10),
-]
 
 fn space_lines(order: Order, setting: CrewJob) -> List<Line> {
   floor = setting.sections.sum(section => floors[section])

@@ -34,6 +34,19 @@ pub fn CrewJob.row(self, piece: Piece) -> Row {
 
 const section_names: List<Text> = ["A", "B", "C"]
 
+// The small hotel's floors, in m², and what each piece takes of them, in tenths.
+pub const floors = [100, 200, 100, 100]
+
+pub const footprints = [
+  (Piece.round_table, 50),
+  (Piece.trestle_table, 30),
+  (Piece.cocktail_table, 15),
+  (Piece.bar_counter, 80),
+  (Piece.stage_deck, 20),
+  (Piece.dance_floor_panel, 10),
+  (Piece.lectern, 10),
+]
+
 fn sections_in(place: Str) -> List<Int> {
   if place == "Garden" { return [3] }
   if place == "Grand" { return [0, 1, 2] }
@@ -212,11 +225,23 @@ fn Rooms.set(edit self, job: CrewJob, order: Order) {
     expect row.found + row.incoming - row.out == row.total
     expect row.total == ordered(order, piece)
     expect row.shares.size == job.sections.size and row.shares.sum() == row.total
-    if piece is :bar_counter | :stage_deck | :dance_floor_panel | :lectern {
-      expect row.shares[0] == row.total
-    }
 
     for at, section in job.sections { @sections[section].furniture[Int(piece)] = row.shares[at] }
+  }
+
+  var room_for = job.sections.map(section => floors[section] * 10)
+  for piece in [Piece.stage_deck, :lectern, :dance_floor_panel, :bar_counter] {
+    (_, size) = footprints.first_where(((kind, _)) => kind == piece) else panic("no {piece}")
+
+    // Each piece goes in the first section that has room for it, or else in the last.
+    var shares = job.sections.map(_ => 0)
+    for _ in 0..job.row(piece).total {
+      at = room_for.find_where(tenths => tenths >= size) else room_for.size - 1
+      shares[at] += 1
+      room_for[at] -= size
+    }
+
+    expect job.row(piece).shares == shares
   }
 }
 
