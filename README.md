@@ -64,7 +64,9 @@ Reading the files and printing the sheets are only tested.
   menu gives for it, or marked as having none. Working out the usual times of its courses from the
   order and the menu is only tested.
 - A function's setup is exactly what its seating, buffet, bar and extras call for, so every guest
-  has a place. Its sections' shares add up to it. Which section gets what is only tested.
+  has a place. Its sections' shares add up to it, and no section but its last has more stage,
+  lecterns, dance floor and bars than its floor holds. That each takes all that fit, and how the
+  tables and chairs are shared, is only tested.
 - A function's linen has a cloth for each table in its setup, and a napkin for each meal.
 - For each kind of furniture, what the last functions left in a function's sections, plus what its
   turnover brings in, minus what it takes out, equals its setup. Nothing goes out that isn't there,
@@ -106,7 +108,7 @@ ballroom of three sections, another room and two menus.
   missing dishes are checked with them.
 
 src/walkthrough.tests follows the plan and the printed bar sheet's times through the same kind of
-day. src/setups.tests checks each section's share of the tables and chairs, in generated ballrooms.
+day. src/setups.tests checks each section's share of the furniture, in generated ballrooms.
 A script runs 10,000 functions, which takes under a second, and the largest numbers allowed.
 
 ## What's checked at run time

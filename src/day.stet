@@ -115,6 +115,7 @@ pub spec fn is_as_ordered(hotel: Hotel, order: Order, function: Function) -> Boo
     and has_its_meal(hotel, order, function)
     and has_its_bar(order, function)
     and has_its_setup(order, function)
+    and fits_its_floors(hotel, function)
 }
 
 spec fn has_its_meal(hotel: Hotel, order: Order, function: Function) -> Bool {
@@ -141,6 +142,15 @@ spec fn has_its_setup(order: Order, function: Function) -> Bool {
       function.setup.count(piece) == usual + (order.extras.get(piece) else 0)
         and function.layout.sum(share => share.count(piece)) == function.setup.count(piece)
     }
+}
+
+// Only the last section can have more stage, lecterns, dance floor and bars than it holds.
+spec fn fits_its_floors(hotel: Hotel, function: Function) -> Bool {
+  room = hotel.rooms.get(function.place.room) else return false
+  every at in 0..function.layout.size - 1 {
+    room.sections.get(function.place.first + at) is some(section)
+      and setups.floor_for_fixtures(function.layout[at]) <= section.area
+  }
 }
 
 fn check_order(hotel: Hotel, order: Order) -> Function {

@@ -148,6 +148,9 @@ pub fn lay_out(setup: Furniture, seating: Seating, areas: [Positive]) -> List<Fu
       layout.sum(share => share.count(piece)) + left.count(piece) == setup.count(piece)
     }
 
+    invariant floor_for_fixtures(left) == 0
+    invariant every section in 0..last { floor_for_fixtures(layout[section]) <= areas[section] }
+
     if area == 0 { continue }
     share = share_of(left, seating, area, area_left)
     layout[at] = layout[at].plus(share)
@@ -160,8 +163,20 @@ pub fn lay_out(setup: Furniture, seating: Seating, areas: [Positive]) -> List<Fu
 }
 
 fn place_fixtures(fixtures: Furniture, areas: [Positive]) -> List<Furniture> {
+  require not areas.is_empty()
+  claim result.size == areas.size
+  claim every piece: Piece {
+    result.sum(share => share.count(piece)) == fixtures.count(piece)
+  }
+
+  claim every at in 0..areas.size - 1 { floor_for_fixtures(result[at]) <= areas[at] }
+
   var layout = List<Furniture>(), left = fixtures
   for area in areas[..areas.size - 1] {
+    invariant every piece: Piece {
+      layout.sum(share => share.count(piece)) + left.count(piece) == fixtures.count(piece)
+    }
+
     share = fixtures_that_fit(left, area)
     layout.push(share)
     left = left.beyond(share)
@@ -172,6 +187,9 @@ fn place_fixtures(fixtures: Furniture, areas: [Positive]) -> List<Furniture> {
 }
 
 fn fixtures_that_fit(left: Furniture, area: Positive) -> Furniture {
+  claim every piece: Piece { result.count(piece) <= left.count(piece) }
+  claim floor_for_fixtures(result) <= area
+
   var share = Furniture.empty(), tenths_left = area * 10
   for piece in fixture_kinds {
     count = min(left.count(piece), tenths_left / footprint(piece))
