@@ -1,5 +1,6 @@
 // Whole sheets for days on which the Garden Room isn't ready when its next function should start.
 
+import ./bars { BarOrder }
 import ./input { Count, Name }
 import ./meals { MealOrder, Style }
 import ./orders { Order }
@@ -223,5 +224,76 @@ test "a function that runs over keeps its room, linen and servers, and makes the
     10:00 to 12:00  Talk     Garden Room  100 guests
     12:00 to 13:00  Lunch    Garden Room  100 guests
     13:45 to 15:00  Meeting  Garden Room  20 guests
+    """
+}
+
+test "bartenders stay for a held close, and are missed at the next bar" {
+  var hotel = large_hotel()
+  hotel.staff.bartenders = 2
+  toast = Order {
+    ..in_garden("Toast", "12:00", "12:15", :reception),
+    bar: BarOrder { package: :soft },
+  }
+
+  drinks = Order {
+    ..toast,
+    name: "Drinks",
+    room: "Grand Ballroom",
+    start: at("12:45"),
+    end: at("14:00"),
+  }
+
+  orders = [talk(), toast, drinks]
+
+  expect printed(:bar, orders, hotel) == """
+    Schedule
+    --------
+    12:15  Stock 1 counter for Drinks (Grand Ballroom): 2 bartenders
+             57  bottles of soft drinks
+    12:30  Stock 1 counter for Toast (Garden Room): 2 bartenders (held from 11:30)
+             13  bottles of soft drinks
+    12:30  Open the bar at Toast (Garden Room): soft drinks (held from 12:00)
+    12:30  Close the bar at Toast (Garden Room) (held from 12:15)
+    12:45  Open the bar at Drinks (Grand Ballroom): soft drinks
+    14:00  Close the bar at Drinks (Grand Ballroom)
+
+    From the cellar
+    ---------------
+    70  bottles of soft drinks
+    """
+
+  expect printed(:service, orders, hotel) == """
+    Schedule
+    --------
+    09:30  Brief 1 server for Talk (Garden Room)
+    10:00  Open the doors for Talk (Garden Room): 100 guests
+    11:30  Brief 1 server for Toast (Garden Room)
+    12:00  See the guests out of Talk (Garden Room)
+    12:15  Brief 1 server for Drinks (Grand Ballroom)
+    12:30  Open the doors for Toast (Garden Room): 100 guests (held from 12:00)
+    12:30  See the guests out of Toast (Garden Room) (held from 12:15)
+    12:45  Open the doors for Drinks (Grand Ballroom): 100 guests
+    14:00  See the guests out of Drinks (Grand Ballroom)
+    """
+
+  expect printed(:manager, orders, hotel) == """
+    Shortages
+    ---------
+    12:15  Short of bartenders by 2 until 12:30: 4 needed at 12:15, and the hotel has 2
+             2  Toast (Garden Room)
+             2  Drinks (Grand Ballroom)
+
+    Tight turnovers
+    ---------------
+    12:00  Toast (Garden Room) is ready at 12:30: 30 minutes LATE
+             Follows Talk (Garden Room), which ends at 12:00
+             The crew can start at 12:00, and needs 30 minutes
+             It runs over until 12:30
+
+    Functions
+    ---------
+    10:00 to 12:00  Talk    Garden Room     100 guests
+    12:00 to 12:15  Toast   Garden Room     100 guests
+    12:45 to 14:00  Drinks  Grand Ballroom  100 guests
     """
 }
