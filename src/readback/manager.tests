@@ -54,7 +54,7 @@ fn Needs.add_crew_jobs(edit self, order: Order, jobs: [CrewJob], hotel: Hotel) {
   }
 }
 
-// Bartenders and drink keep to a bar's usual times, even if its lines are held.
+// Bartenders and drink are called for at a bar's usual time, even if its stocking is held.
 fn usual_time(line: Line) -> Time {
   held_from = line.heading.cut_text(" (held from ").1 else return line.at
   read_time(held_from.trim_suffix(")"))
@@ -83,7 +83,7 @@ fn needs_of(hotel: Hotel, orders: [Order]) -> Map<Text, Need> {
 
       closing = line_for(order, "Close", bar) else panic("{title}'s bar never closes")
       amount = first_number(stocking.heading.cut(':').1 else "")
-      needs.add("bartenders", Use { title, amount, from, until: usual_time(closing) })
+      needs.add("bartenders", Use { title, amount, from, until: closing.at })
     }
 
     briefing = line_for(order, "Brief", service) else panic("{title} has no servers")
