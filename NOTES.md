@@ -1,11 +1,10 @@
 # Notes
 
 ## Open questions
-- **Do bartenders stay on duty for a held close?** If a room is ready only after its bar should have
-  closed, the bar is stocked, opened and closed at one minute. That's counted as taking none of their
-  time, since the manager's sheet was to stay as it is. So the manager hears that the room is late,
-  but not of a shortage if every bartender is at another bar at that minute. If rule 7 is meant to
-  cover that, their duty should run until the held close.
+- **Is this what the ticket on late rooms means by "ties in today's order"?** It's taken to mean the
+  rule that ties already had: lines at the same minute go in the order of their functions, as the
+  bar's do. So a held line doesn't go ahead of an earlier function's just because it was due sooner.
+  None of the ticket's cases tells the two readings apart.
 
 ## Rules that must always hold
 1. Standard and special meals add up exactly to the guest count plus the stated spares.
@@ -76,7 +75,8 @@ lists in the hotel file.
 - A bar is usually stocked 30 minutes before its ordered opening. Each of its three lines (stock,
   open and close) is at the later of its usual time and the time that its room is ready.
 - Bottles follow the hours that were ordered, even if the bar is held. Bartenders come on duty, and
-  drink leaves the cellar, 30 minutes before the ordered opening. Duty ends at the ordered close.
+  drink leaves the cellar, 30 minutes before the ordered opening. Duty ends when the bar really
+  closes.
 - Every function has fresh cloths, and a napkin for each meal, spares included.
 - Linen and drink aren't used twice in a day. The hotel has none of what its file doesn't list.
 

@@ -83,7 +83,8 @@ Reading the files and printing the sheets are only tested.
   that function's sections. Which of those it moves is only tested.
 - No bar is stocked, opened or closed before the crew is due to finish setting its room, or before
   every earlier function in its sections is over. Each of the three is at the first such minute
-  from its usual time on. Listing them in order, and marking those that were held, is only tested.
+  from its usual time on, and the bartenders' shift ends at the close. Listing the lines in order,
+  and marking those that were held, is only tested.
 - The tight turnovers have an entry at the start of each function whose room is set inside the
   margin, and no others. That happens only if the crew starts as an earlier function gives up the
   room, and never pauses. How long the jobs take, and what the entry says, is only tested.

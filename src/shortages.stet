@@ -31,7 +31,7 @@ pub fn find(hotel: Hotel, day: Day, plan: [Turnover]) -> List<Shortage> {
     for linen in Linen.all { supplies.push(linen_supply(hotel, day, plan, colour, linen)) }
   }
 
-  for drink in Drink.all { supplies.push(drink_supply(hotel, day, drink)) }
+  for drink in Drink.all { supplies.push(drink_supply(hotel, day, plan, drink)) }
   supplies.append(staff_supplies(hotel, day, plan))
 
   var shortages = List<Shortage>()
@@ -105,11 +105,12 @@ fn linen_supply(hotel: Hotel, day: Day, plan: [Turnover], colour: Str, linen: Li
   Supply.of_holds(linen.in_colour(colour), hotel.linen.get(colour)?.get(linen) else 0, holds)
 }
 
-fn drink_supply(hotel: Hotel, day: Day, drink: Drink) -> Supply {
+fn drink_supply(hotel: Hotel, day: Day, plan: [Turnover], drink: Drink) -> Supply {
   var holds = List<Hold>()
   for number, function in day.functions {
     bar = function.bar else continue
-    holds.push(Hold { number, amount: bar.bottles(drink), from: staff.bartenders(bar).from })
+    shift = staff.bartenders(bar, plan[number].ready())
+    holds.push(Hold { number, amount: bar.bottles(drink), from: shift.from })
   }
 
   Supply.of_holds(drink.label, hotel.cellar.get(drink) else 0, holds)
@@ -124,7 +125,7 @@ fn staff_supplies(hotel: Hotel, day: Day, plan: [Turnover]) -> List<Supply> {
 
     servers.push(Hold.for_shift(number, staff.servers(function, plan[number].timing)))
     if function.bar is some(bar) {
-      bartenders.push(Hold.for_shift(number, staff.bartenders(bar)))
+      bartenders.push(Hold.for_shift(number, staff.bartenders(bar, plan[number].ready())))
     }
   }
 

@@ -21,6 +21,11 @@ pub fn servers(function: Function, timing: Timing) -> Shift {
   }
 }
 
-pub fn bartenders(bar: Bar) -> Shift {
-  Shift { people: bar.bartenders(), from: bar.open - briefing_minutes, until: bar.close }
+// A bar can't close before its room is ready, and its bartenders stay until it does.
+pub fn bartenders(bar: Bar, ready: Time) -> Shift {
+  Shift {
+    people: bar.bartenders(),
+    from: bar.open - briefing_minutes,
+    until: max(bar.close, ready),
+  }
 }

@@ -55,8 +55,12 @@ fn bar_entries(
       and every time in usual..result[line].at { not may_enter(day, plan, number, time) }
   }
 
+  // The bartenders are counted as on duty until the line that closes the bar.
+  claim result[2].at == staff.bartenders(bar, plan[number].ready()).until
+
   title = day.functions[number].title()
-  shift = staff.bartenders(bar)
+  ready = plan[number].ready()
+  shift = staff.bartenders(bar, ready)
   usual_entries = [
     Entry {
       at: shift.from,
@@ -68,5 +72,5 @@ fn bar_entries(
     Entry { at: bar.close, heading: "Close the bar at {title}" },
   ]
 
-  usual_entries.map(entry => entry.held_until(plan[number].ready()))
+  usual_entries.map(entry => entry.held_until(ready))
 }

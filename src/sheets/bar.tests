@@ -216,11 +216,11 @@ test "a held bar takes its bartenders and its drink at the usual time" {
     """
 }
 
-test "a held close leaves the bartenders' hours as ordered, and the manager hears of the late room" {
+test "a held close keeps the bartenders on duty, and the manager hears of the late room" {
   var hotel = harbour()
   hotel.staff.bartenders = 1
   orders = [ceremony(), drinks("16:00", BarOrder { package: :soft, close: at("16:10") })]
   manager = printed(:manager, orders, hotel)
-  expect manager.contains("15:30  Short of bartenders by 1 until 16:10:")
+  expect manager.contains("15:30  Short of bartenders by 1 until 16:13:")
   expect manager.contains("16:00  Drinks (Garden Room) is ready at 16:13: 13 minutes LATE")
 }
