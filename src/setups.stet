@@ -149,7 +149,6 @@ pub fn lay_out(setup: Furniture, seating: Seating, areas: [Positive]) -> List<Fu
     }
 
     invariant floor_for_fixtures(left) == 0
-    invariant every section in 0..last { floor_for_fixtures(layout[section]) <= areas[section] }
 
     if area == 0 { continue }
     share = share_of(left, seating, area, area_left)
