@@ -48,7 +48,7 @@ lists in the hotel file.
   their total minutes.
 - The kitchen sends a course 10 minutes before it's served, 20 for a buffet and 5 if it's passed.
 - There's a server for every 16 guests if plated, 20 if family, 25 if passed, 30 at a buffet and 100
-  with no meal. Servers and bartenders are on duty from 30 minutes before they begin.
+  with no meal. Servers and bartenders are on duty from 30 minutes before they're due to begin.
 
 **Late rooms**
 - The doors open at the later of the function's start and the time that its room is ready.

@@ -113,6 +113,6 @@ day. src/setups.tests checks each section's share of the furniture, in generated
 A script runs 10,000 functions, which takes under a second, and the largest numbers allowed.
 
 ## What's checked at run time
-The limits on names, numbers, times and rooms are checked as the files are read, and so is that each
-meal is ordered for within its function's hours. Indexes and overflow are checked where they aren't
+The limits on names, numbers, times and rooms are checked as the files are read, and so is the rule that
+a meal's ordered times are within its function's. Indexes and overflow are checked where they aren't
 proved, so it isn't proved that the program never stops with a panic.
