@@ -1,10 +1,7 @@
 # Notes
 
 ## Open questions
-- **Is this what the ticket on late rooms means by "ties in today's order"?** It's taken to mean the
-  rule that ties already had: lines at the same minute go in the order of their functions, as the
-  bar's do. So a held line doesn't go ahead of an earlier function's just because it was due sooner.
-  None of the ticket's cases tells the two readings apart.
+None.
 
 ## Rules that must always hold
 1. Standard and special meals add up exactly to the guest count plus the stated spares.
@@ -24,6 +21,9 @@
     before their meal is cleared.
 12. No section but a function's last is given more stage, lecterns, dance floor and bars than its
     floor holds.
+13. With `--crews`, every job is done whole by exactly one crew that the hotel has, and no crew has
+    two jobs at once. All the rules above hold with it too.
+14. With `--crews`, a day that the porters can already do keeps all its times.
 
 ## Other rules
 The figures below are the house standards. They're fixed in the code, apart from those that README.md
@@ -97,7 +97,37 @@ lists in the hotel file.
   finish at the margin, or as soon after as it can. A late room delays the ones that follow it.
 - A wall takes 10 minutes. Other work is shared by the crew, at the seconds for each piece in
   src/furniture.stet. A piece that stays takes a little time too, to put in its new spot.
-- Each job has a crew of its own. Jobs aren't moved to suit the porters or the stock: the manager is
-  told of the shortage, and of any furniture that's idle in another room.
+- Those are the usual times, at which each job has a crew of its own. Only `--crews` moves jobs to
+  suit the porters, and nothing moves them to suit the stock. The manager is told of a shortage, and
+  of any furniture that's idle in another room.
 - A guest or a chair needs 0.7 m², and other furniture what src/setups.stet gives. A setup that
   needs more than its sections have between them is a shortage of space.
+
+**With `--crews`**
+- The number of crews is the porters divided by the crew size, rounded down. If that's none, it's a
+  mistake in the hotel file, whichever sheets are asked for and whatever is in the orders.
+- Jobs (take out, set, divide, clear) keep their contents and lengths, and are never split. One with
+  nothing to do takes no time and no crew. A job fits at a time if, with the others booked so far, no
+  minute of it has more jobs than crews.
+- If the usual times never have more jobs at once than crews, they stand. Otherwise all jobs are
+  booked afresh in three rounds, with the functions in their usual order.
+  1. From the first function to the last, these go at the earliest time that fits: any unbooked
+     divides of earlier functions in its sections, in order, then its take-out, then its set. A divide
+     waits until its function is over, a take-out for those divides, and a set for the take-out. A
+     function that's the first in all its sections is skipped, since it's always ready in time.
+  2. From the last to the first, each set goes at the latest time that fits and ends by the margin,
+     however early that is. A set that already ends after the margin stays.
+  3. From the first to the last, each function's take-out, divide and clear go, in turn, at the
+     earliest time that fits, booked already or not. A clear waits for its divide.
+- Crews are numbered from 1. Going down the setup schedule, each job goes to the crew that last worked
+  for its function if that one is free, and otherwise to the lowest-numbered free crew. A crew is free
+  from the minute that its job ends. A take-out is work for the function that it comes before.
+- Each job's line ends like `(crew 1, by 08:12)`. After the schedule, each crew that has work gets a
+  list, in number order, headed like `Crew 1: 08:06 to 12:24, 48 minutes of work`. It has the first
+  line of each of its jobs, without the crew's number.
+- The other sheets and the shortages follow the new times. Guests leave and linen is collected when
+  the function is over, even if the crew comes later.
+- In a tight turnover, `The crew can start at` gives the start of its take-out, or of its set if
+  nothing goes out, and `needs` gives those two jobs' minutes without any waiting. If the room would
+  be ready sooner at the usual times, the next line is like
+  `With enough crews it would be ready at 12:29`.
