@@ -30,7 +30,34 @@ pub fn Turnover.jobs(self) -> List<Job> {
   [@taking_out, @setting, @closing_walls, @clearing].filter(work => work.is_needed())
 }
 
+pub type Task = take_out | set | divide | clear
+
+pub fn Turnover.job(self, task: Task) -> Job {
+  match task {
+    :take_out => @taking_out
+    :set => @setting
+    :divide => @closing_walls
+    :clear => @clearing
+  }
+}
+
 pub fn Turnover.ready(self) -> Time { @setting.until }
+
+// A line of the setup schedule, for the function at this position in the day.
+pub data Duty { number: Size, task: Task, job: Job }
+
+// Lists the jobs that have something to do by time, then by function, and then by task.
+pub fn schedule(turnovers: [Turnover]) -> List<Duty> {
+  var duties = List<Duty>()
+  for number, turnover in turnovers {
+    for task in Task.all {
+      work = turnover.job(task)
+      if work.is_needed() { duties.push(Duty { number, task, job: work }) }
+    }
+  }
+
+  duties.sorted_by(duty => duty.job.from)
+}
 
 // Returns a turnover for each of the day's functions, in the same order.
 pub fn plan(hotel: Hotel, day: Day) -> List<Turnover> {

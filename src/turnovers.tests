@@ -64,3 +64,16 @@ test "a whole ballroom waits for the last of its sections" {
 }
 
 expect jobs_for([talk("00:15", "01:00")]) == ["set 23:17-1 to 23:45-1, clear 01:00 to 01:28"]
+
+test "the schedule goes by time and then by function, and leaves out jobs with nothing to do" {
+  day = day_of([talk("09:00", "10:00"), order("Joined", "Grand A+B", "08:45", "10:00")])
+  expect schedule(plan(small_hotel(), day))
+      .map(duty => "{times.show(duty.job.from)} {duty.task.name} {day.functions[duty.number].name}")
+    == [
+      "07:52 set Joined",
+      "08:02 set Talk",
+      "10:00 divide Joined",
+      "10:00 clear Talk",
+      "10:10 clear Joined",
+    ]
+}

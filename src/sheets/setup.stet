@@ -8,50 +8,45 @@ import /src/hotel { Hotel }
 import /src/rooms { Room }
 import /src/sheet { Block, Entry }
 import /src/times
-import /src/turnovers { Job, Turnover }
+import /src/turnovers { Task, Turnover }
 
 pub fn blocks(hotel: Hotel, day: Day, plan: [Turnover]) -> List<Block> {
-  var entries = List<Entry>()
-  for number, function in day.functions {
-    turnover = plan[number]
-    changeover = turnover.changeover
-    breakdown = turnover.breakdown
-    room = hotel.rooms[function.place.room]
-    guests = function.guests.with_noun("guest", "guests")
-
-    add_job(
-      edit entries,
-      turnover.taking_out,
-      "Take out of {function.place_label}, before {function.name}",
-      listed(changeover.outgoing),
-    )
-    add_job(
-      edit entries,
-      turnover.setting,
-      "Set {function.place_label} for {function.name}: {function.seating.name}, {guests}",
-      changeover.walls_to_open.map(wall => "Open the wall {between(room, wall)}")
-        + setting_table(room, function, changeover),
-    )
-    add_job(
-      edit entries,
-      turnover.closing_walls,
-      "Divide {function.place_label}, after {function.name}",
-      breakdown.walls_to_close.map(wall => "Close the wall {between(room, wall)}"),
-    )
-    add_job(
-      edit entries,
-      turnover.clearing,
-      "Clear {room.label(breakdown.finished_sections)}, after {function.name}",
-      listed(breakdown.cleared),
-    )
-  }
+  entries = turnovers.schedule(plan).map(duty => {
+    (heading, details) =
+      instructions(hotel, day.functions[duty.number], plan[duty.number], duty.task)
+    Entry { at: duty.job.from, heading: "{heading} (by {times.show(duty.job.until)})", details }
+  })
 
   [sheet.timeline("Schedule", entries)]
 }
 
-fn add_job(edit entries: List<Entry>, job: Job, heading: Str, details: [Text]) {
-  if job.is_needed() {
-    entries.push(Entry { at: job.from, heading: "{heading} (by {times.show(job.until)})", details })
+// What a job is called, and the lines below that.
+fn instructions(
+  hotel: Hotel,
+  function: Function,
+  turnover: Turnover,
+  task: Task,
+) -> (Text, List<Text>) {
+  changeover = turnover.changeover
+  breakdown = turnover.breakdown
+  room = hotel.rooms[function.place.room]
+  guests = function.guests.with_noun("guest", "guests")
+  match task {
+    :take_out =>
+      ("Take out of {function.place_label}, before {function.name}", listed(changeover.outgoing))
+    :set => (
+      "Set {function.place_label} for {function.name}: {function.seating.name}, {guests}",
+      changeover.walls_to_open.map(wall => "Open the wall {between(room, wall)}")
+        + setting_table(room, function, changeover),
+    )
+    :divide => (
+      "Divide {function.place_label}, after {function.name}",
+      breakdown.walls_to_close.map(wall => "Close the wall {between(room, wall)}"),
+    )
+    :clear => (
+      "Clear {room.label(breakdown.finished_sections)}, after {function.name}",
+      listed(breakdown.cleared),
+    )
   }
 }
 
