@@ -171,16 +171,16 @@ fn plan_one(
     crew_size,
   )
   latest_setting = function.start - margin - setting_minutes
-  taking_out = job(free_from else (latest_setting - taking_out_minutes), taking_out_minutes)
-  setting = job(max(taking_out.until, latest_setting), setting_minutes)
+  taking_out = Job(free_from else (latest_setting - taking_out_minutes), taking_out_minutes)
+  setting = Job(max(taking_out.until, latest_setting), setting_minutes)
 
   timing = Timing(function, setting.until)
-  closing_walls = job(timing.over, breakdown.walls_to_close.size * minutes_per_wall)
-  clearing = job(closing_walls.until, minutes_for(carrying_seconds(breakdown.cleared), crew_size))
+  closing_walls = Job(timing.over, breakdown.walls_to_close.size * minutes_per_wall)
+  clearing = Job(closing_walls.until, minutes_for(carrying_seconds(breakdown.cleared), crew_size))
   Turnover { changeover, taking_out, setting, timing, breakdown, closing_walls, clearing }
 }
 
-fn job(from: Time, minutes: Int) -> Job { Job { from, until: from + minutes } }
+pub fn Job.new(from: Time, minutes: Int) -> Job { Job { from, until: from + minutes } }
 
 fn minutes_for(seconds: Int, crew_size: Positive) -> Int { seconds.ceil_div(60 * crew_size) }
 
@@ -193,3 +193,5 @@ fn resetting_seconds(furniture: Furniture) -> Int {
 }
 
 pub fn Job.is_needed(self) -> Bool { @from < @until }
+
+pub fn Job.minutes(self) -> Int { @until - @from }
