@@ -125,7 +125,7 @@ spec fn follows_straight_on(day: Day, turnovers: [Turnover], number: Int, time: 
 }
 
 // When the crew can start on the next function after those that are planned.
-fn when_free(day: Day, planned: [Turnover]) -> Time? {
+pub fn when_free(day: Day, planned: [Turnover]) -> Time? {
   require planned.size < day.functions.size
   claim every earlier, turnover in planned {
     if day.functions[earlier].place.overlaps(day.functions[planned.size].place) {
