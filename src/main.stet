@@ -1,11 +1,12 @@
-// banquet HOTEL ORDERS [--sheet NAME]...
+// banquet HOTEL ORDERS [--crews] [--sheet NAME]...
 
 import cli
 import io
 import system
+import ./crews
 import ./day { Day }
 import ./hotel { Hotel }
-import ./input { Mistake }
+import ./input { Mistake, Positive }
 import ./orders { Orders }
 import ./report { Recipient }
 
@@ -13,6 +14,7 @@ import ./report { Recipient }
 data Options {
   hotel: cli.File,          // a JSON file that describes the hotel
   orders: cli.File,         // a JSON file of the day's functions
+  crews: Bool,              // plan the setup work for the porters that the hotel has
   sheets: List<Recipient>,  // print only this sheet
 }
 
@@ -24,11 +26,18 @@ fn load<T: Owned>(file: cli.File, parse: fn(Str) -> T fails Mistake) -> T {
   parse(source) catch e { fail Mistake { message: "{file.text()}: {e.message}" } }
 }
 
+// Too few porters for a crew is only a mistake if the work is to be planned for them.
+fn read_hotel(source: Str, needs_crews: Bool) -> (Hotel, Positive?) {
+  hotel = input.decode<Hotel>(source)
+  crew_count: Positive? = if needs_crews { crews.count(hotel) } else { none }
+  (hotel, crew_count)
+}
+
 fn make_sheets(options: Options) -> Text {
-  hotel = load(options.hotel, source => input.decode<Hotel>(source))
+  (hotel, crew_count) = load(options.hotel, source => read_hotel(source, options.crews))
   day = load(options.orders, source => Day(hotel, input.decode<Orders>(source)))
-  if options.sheets.is_empty() { return report.render(hotel, day, Recipient.all) }
-  report.render(hotel, day, options.sheets)
+  if options.sheets.is_empty() { return report.render(hotel, day, Recipient.all, crew_count) }
+  report.render(hotel, day, options.sheets, crew_count)
 }
 
 fn main() -> u8 {

@@ -82,3 +82,22 @@ test "a wrong command line or a missing file exits with 2" with scenarios {
     expect run_lunch(`"room": "Hall", "guests": 1`, "--sheet spa").exit_code == 2
   })
 }
+
+test "--crews names a crew for each job, and lists each crew's work" with scenarios {
+  with_tool(() => {
+    result = run_lunch(`"room": "Hall", "guests": 1`, "--crews")
+    expect result.exit_code == 0
+    expect result.stdout.contains("14:00  Clear Hall, after Lunch (crew 1, by 14:03)\n")
+    expect result.stdout.contains("\nCrew 1: 11:27 to 14:03, 6 minutes of work\n")
+  })
+}
+
+test "only --crews refuses a hotel with too few porters for a crew" with scenarios {
+  with_tool(() => {
+    write_file("hotel", inn.replace(`"porters": 2`, `"porters": 1`))
+    refusal = mistake("hotel: too few porters for --crews: a crew is 2, and the hotel has 1")
+    expect run_lunch(`"room": "Hall", "guests": 1`, "--crews --sheet kitchen") == refusal
+    expect run_lunch(`"room": "Attic", "guests": 1`, "--crews") == refusal
+    expect run_lunch(`"room": "Hall", "guests": 1`).exit_code == 0
+  })
+}

@@ -2,6 +2,8 @@
 
 import ./day { Day }
 import ./hotel { Hotel }
+import ./input { Positive }
+import ./rebooking
 import ./sheet
 import ./sheets/bar
 import ./sheets/kitchen
@@ -22,15 +24,17 @@ pub table Recipient | title: Str {
 
 const weekdays = ["Monday", "Tuesday", "Wednesday", "Thursday", "Friday", "Saturday", "Sunday"]
 
-pub fn render(hotel: Hotel, day: Day, recipients: [Recipient]) -> Text {
+// Without a number of crews, each setup job has one of its own.
+pub fn render(hotel: Hotel, day: Day, recipients: [Recipient], crews: Positive? = none) -> Text {
   date = "{weekdays[day.date.weekday() - 1]} {day.date}"
-  plan = turnovers.plan(hotel, day)
+  usual = turnovers.plan(hotel, day)
+  plan = if crews is some(count) { rebooking.plan(hotel, day, usual, count) } else { usual }
   var pages = List<Text>()
   for recipient in recipients {
     blocks = match recipient {
       :kitchen => kitchen.blocks(day, plan)
       :bar => bar.blocks(day, plan)
-      :setup => setup.blocks(hotel, day, plan)
+      :setup => setup.blocks(hotel, day, plan, names_crews: crews is not none)
       :linen => linen.blocks(day, plan)
       :service => service.blocks(day, plan)
       :manager => manager.blocks(hotel, day, plan)

@@ -2,22 +2,44 @@
 
 import unicode
 import /src/changeovers { Changeover }
+import /src/crews
 import /src/day { Day, Function }
 import /src/furniture { Furniture }
 import /src/hotel { Hotel }
 import /src/rooms { Room }
 import /src/sheet { Block, Entry }
 import /src/times
-import /src/turnovers { Task, Turnover }
+import /src/turnovers { Job, Task, Turnover }
 
-pub fn blocks(hotel: Hotel, day: Day, plan: [Turnover]) -> List<Block> {
-  entries = turnovers.schedule(plan).map(duty => {
+pub fn blocks(hotel: Hotel, day: Day, plan: [Turnover], names_crews: Bool = false) -> List<Block> {
+  duties = turnovers.schedule(plan)
+  assigned: List<Size>? = if names_crews { crews.assign(duties) } else { none }
+  var entries = List<Entry>(), by_crew = List<List<(Job, Text)>>()
+  for at, duty in duties {
     (heading, details) =
       instructions(hotel, day.functions[duty.number], plan[duty.number], duty.task)
-    Entry { at: duty.job.from, heading: "{heading} (by {times.show(duty.job.until)})", details }
-  })
+    var note = "by {times.show(duty.job.until)}"
+    if assigned is some(all_crews) {
+      crew = all_crews[at]
+      if crew == by_crew.size { by_crew.push([]) }
+      by_crew[crew].push((duty.job, "{heading} ({note})"))
+      note = "crew {crew + 1}, {note}"
+    }
 
-  [sheet.timeline("Schedule", entries)]
+    entries.push(Entry { at: duty.job.from, heading: "{heading} ({note})", details })
+  }
+
+  var all_blocks: List<Block> = [sheet.timeline("Schedule", entries)]
+  for crew, jobs in by_crew { all_blocks.push(crew_list(crew + 1, jobs)) }
+  all_blocks
+}
+
+// One crew's jobs, in order, each with its line.
+fn crew_list(number: Int, jobs: [(Job, Text)]) -> Block {
+  hours = times.show_span(jobs[0].0.from, jobs[jobs.size - 1].0.until)
+  work = jobs.sum(((job, _)) => job.minutes()).with_noun("minute", "minutes")
+  entries = jobs.map(((job, heading)) => Entry { at: job.from, heading })
+  sheet.timeline("Crew {number}: {hours}, {work} of work", entries)
 }
 
 // What a job is called, and the lines below that.
