@@ -288,3 +288,170 @@ test "a function keeps its crew while that's free" {
     13:30 to 15:00  Lunch    Oak       60 guests
     """
 }
+
+test "a set goes earlier to make way for another room's take-out" {
+  hotel = harbour(4, [room("Oak"), room("Elm")])
+  orders = [
+    booked("Breakfast", "Oak", "08:00", "10:00", 60, :rounds),
+    booked("Class", "Elm", "09:00", "13:15", 90, :classroom),
+    booked("Workshop", "Oak", "14:00", "17:00", 90, :classroom),
+    booked("Tea", "Elm", "14:15", "17:00", 100, :rounds),
+  ]
+
+  expect sheets(hotel, orders, [:setup, :linen, :manager]) == """
+    SETUP SHEET: Harbour Hotel, Saturday 2027-06-12
+    ===============================================
+
+    Schedule
+    --------
+    07:20  Set Oak for Breakfast: rounds, 60 guests (crew 1, by 07:30)
+                           Found  Out  Stays  In  Total
+             round tables      0    0      0   6      6
+             chairs            0    0      0  60     60
+    08:09  Set Elm for Class: classroom, 90 guests (crew 1, by 08:30)
+                             Found  Out  Stays  In  Total
+             trestle tables      0    0      0  30     30
+             chairs              0    0      0  90     90
+    10:00  Take out of Oak, before Workshop (crew 1, by 10:06)
+             6  round tables
+    12:56  Set Oak for Workshop: classroom, 90 guests (crew 1, by 13:15)
+                             Found  Out  Stays  In  Total
+             round tables        6    6      0   0      0
+             trestle tables      0    0      0  30     30
+             chairs             60    0     60  30     90
+    13:15  Take out of Elm, before Tea (crew 1, by 13:30)
+             30  trestle tables
+    13:32  Set Elm for Tea: rounds, 100 guests (crew 1, by 13:45)
+                             Found  Out  Stays  In  Total
+             round tables        0    0      0  10     10
+             trestle tables     30   30      0   0      0
+             chairs             90    0     90  10    100
+    17:00  Clear Oak, after Workshop (crew 1, by 17:21)
+             30  trestle tables
+             90  chairs
+    17:21  Clear Elm, after Tea (crew 1, by 17:38)
+              10  round tables
+             100  chairs
+
+    Crew 1: 07:20 to 17:38, 122 minutes of work
+    -------------------------------------------
+    07:20  Set Oak for Breakfast: rounds, 60 guests (by 07:30)
+    08:09  Set Elm for Class: classroom, 90 guests (by 08:30)
+    10:00  Take out of Oak, before Workshop (by 10:06)
+    12:56  Set Oak for Workshop: classroom, 90 guests (by 13:15)
+    13:15  Take out of Elm, before Tea (by 13:30)
+    13:32  Set Elm for Tea: rounds, 100 guests (by 13:45)
+    17:00  Clear Oak, after Workshop (by 17:21)
+    17:21  Clear Elm, after Tea (by 17:38)
+
+
+    LINEN SHEET: Harbour Hotel, Saturday 2027-06-12
+    ===============================================
+
+    Schedule
+    --------
+    07:30  Lay Breakfast (Oak)
+             6  white round cloths
+    08:30  Lay Class (Elm)
+             30  white trestle cloths
+    10:00  Collect from Breakfast (Oak): 6 pieces
+    13:15  Collect from Class (Elm): 30 pieces
+    13:15  Lay Workshop (Oak)
+             30  white trestle cloths
+    13:45  Lay Tea (Elm)
+             10  white round cloths
+    17:00  Collect from Workshop (Oak): 30 pieces
+    17:00  Collect from Tea (Elm): 10 pieces
+
+    Linen for the day
+    -----------------
+    16  white round cloths
+    60  white trestle cloths
+
+
+    MANAGER SHEET: Harbour Hotel, Saturday 2027-06-12
+    =================================================
+
+    Shortages
+    ---------
+    None.
+
+    Tight turnovers
+    ---------------
+    None.
+
+    Functions
+    ---------
+    08:00 to 10:00  Breakfast  Oak  60 guests
+    09:00 to 13:15  Class      Elm  90 guests
+    14:00 to 17:00  Workshop   Oak  90 guests
+    14:15 to 17:00  Tea        Elm  100 guests
+    """
+}
+
+test "shortages go by the new times, and no job moves to suit the stock" {
+  var hotel = harbour(4, [room("Oak"), room("Elm"), room("Ash", 250)])
+  hotel.furniture[:chair] = 200
+  var orders = [
+    booked("Lecture", "Oak", "09:00", "11:25", 120, :theatre),
+    booked("Lunch", "Elm", "12:30", "14:00", 100, :rounds),
+    booked("Drinks", "Ash", "12:30", "14:00", 240, :reception),
+  ]
+  orders[2].extras[:bar_counter] = 4
+
+  expect sheets(hotel, orders, [:setup, :manager]) == """
+    SETUP SHEET: Harbour Hotel, Saturday 2027-06-12
+    ===============================================
+
+    Schedule
+    --------
+    08:22  Set Oak for Lecture: theatre, 120 guests (crew 1, by 08:30)
+                     Found  Out  Stays   In  Total
+             chairs      0    0      0  120    120
+    11:25  Set Elm for Lunch: rounds, 100 guests (crew 1, by 11:42)
+                           Found  Out  Stays   In  Total
+             round tables      0    0      0   10     10
+             chairs            0    0      0  100    100
+    11:42  Set Ash for Drinks: reception, 240 guests (crew 1, by 12:00)
+                              Found  Out  Stays  In  Total
+             cocktail tables      0    0      0  30     30
+             bar counters         0    0      0   4      4
+    12:00  Clear Oak, after Lecture (crew 1, by 12:08)
+             120  chairs
+    14:00  Clear Elm, after Lunch (crew 1, by 14:17)
+              10  round tables
+             100  chairs
+    14:17  Clear Ash, after Drinks (crew 1, by 14:35)
+             30  cocktail tables
+              4  bar counters
+
+    Crew 1: 08:22 to 14:35, 86 minutes of work
+    ------------------------------------------
+    08:22  Set Oak for Lecture: theatre, 120 guests (by 08:30)
+    11:25  Set Elm for Lunch: rounds, 100 guests (by 11:42)
+    11:42  Set Ash for Drinks: reception, 240 guests (by 12:00)
+    12:00  Clear Oak, after Lecture (by 12:08)
+    14:00  Clear Elm, after Lunch (by 14:17)
+    14:17  Clear Ash, after Drinks (by 14:35)
+
+
+    MANAGER SHEET: Harbour Hotel, Saturday 2027-06-12
+    =================================================
+
+    Shortages
+    ---------
+    11:25  Short of chairs by 20 until 12:08: 220 needed at 11:25, and the hotel has 200
+             100  Lunch (Elm)
+             120  in rooms between functions, and could be borrowed
+
+    Tight turnovers
+    ---------------
+    None.
+
+    Functions
+    ---------
+    09:00 to 11:25  Lecture  Oak  120 guests
+    12:30 to 14:00  Lunch    Elm  100 guests
+    12:30 to 14:00  Drinks   Ash  240 guests
+    """
+}
