@@ -1,12 +1,14 @@
 // Whole sheets for days that are planned with --crews.
 
+import ./bars { BarOrder }
 import ./crews
 import ./hotel { Hotel }
 import ./input { Count, Name, Positive }
+import ./meals { MealOrder }
 import ./orders { Order }
 import ./report { Recipient }
 import ./rooms { Room, Section }
-import ./samples { day_of, order }
+import ./samples { at, day_of, order }
 import ./setups { Seating }
 
 fn harbour(porters: Count, rooms: [Room]) -> Hotel {
@@ -454,4 +456,266 @@ test "shortages go by the new times, and no job moves to suit the stock" {
     12:30 to 14:00  Lunch    Elm  100 guests
     12:30 to 14:00  Drinks   Ash  240 guests
     """
+}
+
+test "a room that waits for the crew holds its doors, meal and bar" {
+  hotel = harbour(7, [room("Oak"), room("Elm")])
+  var orders = [
+    booked("Class", "Oak", "09:00", "12:00", 90, :classroom),
+    booked("Course", "Elm", "09:00", "12:00", 90, :classroom),
+    booked("Rotary lunch", "Oak", "12:45", "14:00", 90, :rounds),
+    booked("Club lunch", "Elm", "12:45", "13:45", 90, :rounds),
+  ]
+  orders[3].meal = MealOrder { menu: "Lunch", style: :plated, serve: at("13:00") }
+  orders[3].bar = BarOrder { package: :soft }
+
+  expect sheets(hotel, orders, [:setup, :kitchen, :bar, :service, :manager]) == """
+    SETUP SHEET: Harbour Hotel, Saturday 2027-06-12
+    ===============================================
+
+    Schedule
+    --------
+    07:48  Set Oak for Class: classroom, 90 guests (crew 1, by 08:09)
+                             Found  Out  Stays  In  Total
+             trestle tables      0    0      0  30     30
+             chairs              0    0      0  90     90
+    08:09  Set Elm for Course: classroom, 90 guests (crew 1, by 08:30)
+                             Found  Out  Stays  In  Total
+             trestle tables      0    0      0  30     30
+             chairs              0    0      0  90     90
+    12:00  Take out of Oak, before Rotary lunch (crew 1, by 12:15)
+             30  trestle tables
+    12:15  Set Oak for Rotary lunch: rounds, 90 guests (crew 1, by 12:26)
+                             Found  Out  Stays  In  Total
+             round tables        0    0      0   9      9
+             trestle tables     30   30      0   0      0
+             chairs             90    0     90   0     90
+    12:26  Take out of Elm, before Club lunch (crew 1, by 12:41)
+             30  trestle tables
+    12:41  Set Elm for Club lunch: rounds, 90 guests (crew 1, by 12:55)
+                             Found  Out  Stays  In  Total
+             round tables        0    0      0   9      9
+             trestle tables     30   30      0   0      0
+             chairs             90    0     90   0     90
+             bar counters        0    0      0   1      1
+    14:00  Clear Oak, after Rotary lunch (crew 1, by 14:15)
+              9  round tables
+             90  chairs
+    14:15  Clear Elm, after Club lunch (crew 1, by 14:33)
+              9  round tables
+             90  chairs
+              1  bar counters
+
+    Crew 1: 07:48 to 14:33, 130 minutes of work
+    -------------------------------------------
+    07:48  Set Oak for Class: classroom, 90 guests (by 08:09)
+    08:09  Set Elm for Course: classroom, 90 guests (by 08:30)
+    12:00  Take out of Oak, before Rotary lunch (by 12:15)
+    12:15  Set Oak for Rotary lunch: rounds, 90 guests (by 12:26)
+    12:26  Take out of Elm, before Club lunch (by 12:41)
+    12:41  Set Elm for Club lunch: rounds, 90 guests (by 12:55)
+    14:00  Clear Oak, after Rotary lunch (by 14:15)
+    14:15  Clear Elm, after Club lunch (by 14:33)
+
+
+    KITCHEN SHEET: Harbour Hotel, Saturday 2027-06-12
+    =================================================
+
+    Schedule
+    --------
+    12:00  Start Main for Club lunch (Elm): 90 + 0 spare (held from 11:50)
+             90  Chicken pie
+    13:00  Send Main to Club lunch (Elm): 90 portions, plated (held from 12:50)
+
+    Portions for the day
+    --------------------
+    90  Chicken pie
+
+
+    BAR SHEET: Harbour Hotel, Saturday 2027-06-12
+    =============================================
+
+    Schedule
+    --------
+    12:55  Stock 1 counter for Club lunch (Elm): 2 bartenders (held from 12:15)
+             45  bottles of soft drinks
+    12:55  Open the bar at Club lunch (Elm): soft drinks (held from 12:45)
+    13:45  Close the bar at Club lunch (Elm)
+
+    From the cellar
+    ---------------
+    45  bottles of soft drinks
+
+
+    SERVICE SHEET: Harbour Hotel, Saturday 2027-06-12
+    =================================================
+
+    Schedule
+    --------
+    08:30  Brief 1 server for Class (Oak)
+    08:30  Brief 1 server for Course (Elm)
+    09:00  Open the doors for Class (Oak): 90 guests
+    09:00  Open the doors for Course (Elm): 90 guests
+    12:00  See the guests out of Class (Oak)
+    12:00  See the guests out of Course (Elm)
+    12:15  Brief 1 server for Rotary lunch (Oak)
+    12:15  Brief 6 servers for Club lunch (Elm)
+             Lunch, plated
+    12:45  Open the doors for Rotary lunch (Oak): 90 guests
+    12:55  Open the doors for Club lunch (Elm): 90 guests (held from 12:45)
+    13:10  Serve Main at Club lunch (Elm): Chicken pie (held from 13:00)
+    13:55  Clear the meal at Club lunch (Elm) (held from 13:45)
+    13:55  See the guests out of Club lunch (Elm) (held from 13:45)
+    14:00  See the guests out of Rotary lunch (Oak)
+
+
+    MANAGER SHEET: Harbour Hotel, Saturday 2027-06-12
+    =================================================
+
+    Shortages
+    ---------
+    None.
+
+    Tight turnovers
+    ---------------
+    12:45  Rotary lunch (Oak) is ready at 12:26: 19 minutes to spare
+             Follows Class (Oak), which ends at 12:00
+             The crew can start at 12:00, and needs 26 minutes
+    12:45  Club lunch (Elm) is ready at 12:55: 10 minutes LATE
+             Follows Course (Elm), which ends at 12:00
+             The crew can start at 12:26, and needs 29 minutes
+             With enough crews it would be ready at 12:29
+             It runs over until 13:55
+
+    Functions
+    ---------
+    09:00 to 12:00  Class         Oak  90 guests
+    09:00 to 12:00  Course        Elm  90 guests
+    12:45 to 14:00  Rotary lunch  Oak  90 guests
+    12:45 to 13:45  Club lunch    Elm  90 guests
+    """
+}
+
+test "a divide waits for the crew, and its clear for the next function's set" {
+  hotel = harbour(4, [ballroom(), room("Oak")])
+  orders = [
+    booked("Class", "Oak", "09:00", "12:00", 90, :classroom),
+    booked("Plenary", "Ballroom", "09:30", "12:10", 200, :rounds),
+    booked("Lunch", "Oak", "13:00", "15:00", 90, :rounds),
+    booked("Panel", "Ballroom A", "13:15", "15:00", 60, :theatre),
+  ]
+
+  expect sheets(hotel, orders, [:setup, :linen, :manager]) == """
+    SETUP SHEET: Harbour Hotel, Saturday 2027-06-12
+    ===============================================
+
+    Schedule
+    --------
+    07:56  Set Oak for Class: classroom, 90 guests (crew 1, by 08:17)
+                             Found  Out  Stays  In  Total
+             trestle tables      0    0      0  30     30
+             chairs              0    0      0  90     90
+    08:17  Set Ballroom for Plenary: rounds, 200 guests (crew 1, by 09:00)
+             Open the wall between A and B
+                           Found  Out  Stays   In  Total  in A  in B
+             round tables      0    0      0   20     20    10    10
+             chairs            0    0      0  200    200   100   100
+    12:00  Take out of Oak, before Lunch (crew 1, by 12:15)
+             30  trestle tables
+    12:15  Set Oak for Lunch: rounds, 90 guests (crew 1, by 12:26)
+                             Found  Out  Stays  In  Total
+             round tables        0    0      0   9      9
+             trestle tables     30   30      0   0      0
+             chairs             90    0     90   0     90
+    12:26  Divide Ballroom, after Plenary (crew 1, by 12:36)
+             Close the wall between A and B
+    12:36  Take out of Ballroom A, before Panel (crew 1, by 12:49)
+             10  round tables
+             40  chairs
+    12:49  Set Ballroom A for Panel: theatre, 60 guests (crew 1, by 12:51)
+                           Found  Out  Stays  In  Total
+             round tables     10   10      0   0      0
+             chairs          100   40     60   0     60
+    12:51  Clear Ballroom B, after Plenary (crew 1, by 13:08)
+              10  round tables
+             100  chairs
+    15:00  Clear Oak, after Lunch (crew 1, by 15:15)
+              9  round tables
+             90  chairs
+    15:15  Clear Ballroom A, after Panel (crew 1, by 15:19)
+             60  chairs
+
+    Crew 1: 07:56 to 15:19, 151 minutes of work
+    -------------------------------------------
+    07:56  Set Oak for Class: classroom, 90 guests (by 08:17)
+    08:17  Set Ballroom for Plenary: rounds, 200 guests (by 09:00)
+    12:00  Take out of Oak, before Lunch (by 12:15)
+    12:15  Set Oak for Lunch: rounds, 90 guests (by 12:26)
+    12:26  Divide Ballroom, after Plenary (by 12:36)
+    12:36  Take out of Ballroom A, before Panel (by 12:49)
+    12:49  Set Ballroom A for Panel: theatre, 60 guests (by 12:51)
+    12:51  Clear Ballroom B, after Plenary (by 13:08)
+    15:00  Clear Oak, after Lunch (by 15:15)
+    15:15  Clear Ballroom A, after Panel (by 15:19)
+
+
+    LINEN SHEET: Harbour Hotel, Saturday 2027-06-12
+    ===============================================
+
+    Schedule
+    --------
+    08:17  Lay Class (Oak)
+             30  white trestle cloths
+    09:00  Lay Plenary (Ballroom)
+             20  white round cloths
+    12:00  Collect from Class (Oak): 30 pieces
+    12:10  Collect from Plenary (Ballroom): 20 pieces
+    12:26  Lay Lunch (Oak)
+             9  white round cloths
+    15:00  Collect from Lunch (Oak): 9 pieces
+
+    Linen for the day
+    -----------------
+    29  white round cloths
+    30  white trestle cloths
+
+
+    MANAGER SHEET: Harbour Hotel, Saturday 2027-06-12
+    =================================================
+
+    Shortages
+    ---------
+    None.
+
+    Tight turnovers
+    ---------------
+    13:15  Panel (Ballroom A) is ready at 12:51: 24 minutes to spare
+             Follows Plenary (Ballroom), which ends at 12:10
+             The crew can start at 12:36, and needs 15 minutes
+             With enough crews it would be ready at 12:45
+
+    Functions
+    ---------
+    09:00 to 12:00  Class    Oak         90 guests
+    09:30 to 12:10  Plenary  Ballroom    200 guests
+    13:00 to 15:00  Lunch    Oak         90 guests
+    13:15 to 15:00  Panel    Ballroom A  60 guests
+    """
+}
+
+test "if nothing goes out, the crew starts with the set, and its wait isn't counted" {
+  hotel = harbour(4, [room("Oak"), room("Elm")])
+  orders = [
+    booked("Class", "Oak", "09:00", "12:00", 90, :classroom),
+    booked("Talk", "Elm", "09:00", "12:00", 60, :theatre),
+    booked("Lunch", "Oak", "12:45", "14:00", 90, :rounds),
+    booked("Lecture", "Elm", "12:45", "14:00", 120, :theatre),
+  ]
+
+  expect sheets(hotel, orders, [:manager]).contains("""
+    12:45  Lecture (Elm) is ready at 12:31: 14 minutes to spare
+             Follows Talk (Elm), which ends at 12:00
+             The crew can start at 12:26, and needs 5 minutes
+             With enough crews it would be ready at 12:15
+    """)
 }

@@ -28,7 +28,8 @@ const weekdays = ["Monday", "Tuesday", "Wednesday", "Thursday", "Friday", "Satur
 pub fn render(hotel: Hotel, day: Day, recipients: [Recipient], crews: Positive? = none) -> Text {
   date = "{weekdays[day.date.weekday() - 1]} {day.date}"
   usual = turnovers.plan(hotel, day)
-  plan = if crews is some(count) { rebooking.plan(hotel, day, usual, count) } else { usual }
+  rebooked = crews.map(count => rebooking.plan(hotel, day, usual, count))
+  plan: [turnovers.Turnover] = if rebooked is some(for_crews) { for_crews } else { usual }
   var pages = List<Text>()
   for recipient in recipients {
     blocks = match recipient {
@@ -37,7 +38,7 @@ pub fn render(hotel: Hotel, day: Day, recipients: [Recipient], crews: Positive? 
       :setup => setup.blocks(hotel, day, plan, names_crews: crews is not none)
       :linen => linen.blocks(day, plan)
       :service => service.blocks(day, plan)
-      :manager => manager.blocks(hotel, day, plan)
+      :manager => manager.blocks(hotel, day, plan, usual)
     }
 
     pages.push(sheet.render("{recipient.title} SHEET: {hotel.name}, {date}", blocks))

@@ -8,11 +8,12 @@ import /src/shortages { Shortage }
 import /src/times { Time }
 import /src/turnovers { Turnover }
 
-pub fn blocks(hotel: Hotel, day: Day, plan: [Turnover]) -> List<Block> {
+// `usual` is what the plan would be with enough crews.
+pub fn blocks(hotel: Hotel, day: Day, plan: [Turnover], usual: [Turnover]) -> List<Block> {
   short_stock = shortages.find(hotel, day, plan).map(shortage => shortage_entry(shortage))
   [
     sheet.timeline("Shortages", short_stock + crowded_rooms(day) + missing_dishes(day, plan)),
-    sheet.timeline("Tight turnovers", tight_turnovers(hotel, day, plan)),
+    sheet.timeline("Tight turnovers", tight_turnovers(hotel, day, plan, usual)),
     running_order(day),
   ]
 }
@@ -77,7 +78,7 @@ spec fn tight_starts(hotel: Hotel, day: Day, plan: [Turnover], count: Int) -> [T
   tight_starts(hotel, day, plan, count - 1) + if is_tight { [start] } else { [] }
 }
 
-fn tight_turnovers(hotel: Hotel, day: Day, plan: [Turnover]) -> List<Entry> {
+fn tight_turnovers(hotel: Hotel, day: Day, plan: [Turnover], usual: [Turnover]) -> List<Entry> {
   // There's a line at the start of each function whose room misses its margin, and no other.
   claim result.map(entry => entry.at) == tight_starts(hotel, day, plan, day.functions.size)
 
@@ -95,10 +96,13 @@ fn tight_turnovers(hotel: Hotel, day: Day, plan: [Turnover]) -> List<Entry> {
       "Follows {previous.title()}, which ends at {times.show(plan[earlier].timing.over)}"
     })
 
-    details.push(
-      "The crew can start at {times.show(turnover.taking_out.from)}, "
-        + "and needs {minutes(turnover.ready() - turnover.taking_out.from)}"
-    )
+    first_job = if turnover.taking_out.is_needed() { turnover.taking_out } else { turnover.setting }
+    work = turnover.taking_out.minutes() + turnover.setting.minutes()
+    details.push("The crew can start at {times.show(first_job.from)}, and needs {minutes(work)}")
+    if usual[number].ready() < turnover.ready() {
+      details.push("With enough crews it would be ready at {times.show(usual[number].ready())}")
+    }
+
     over = turnover.timing.over
     if over > function.end { details.push("It runs over until {times.show(over)}") }
 

@@ -5,7 +5,8 @@ import /src/samples { day_of, dinner, order, small_hotel }
 
 fn lines_of(title: Str, orders: [Order], hotel: Hotel = small_hotel()) -> List<Text> {
   day = day_of(orders, hotel)
-  all_blocks = blocks(hotel, day, turnovers.plan(hotel, day))
+  plan = turnovers.plan(hotel, day)
+  all_blocks = blocks(hotel, day, plan, usual: plan)
   (all_blocks.first_where(block => block.title == title) else panic("no {title}")).lines
 }
 
