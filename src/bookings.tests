@@ -3,7 +3,7 @@
 import ./bars { BarOrder, Package }
 import ./furniture { Piece }
 import ./hotel { Hotel }
-import ./input { Count, Name }
+import ./input { Count, Name, Positive }
 import ./meals { MealOrder, Style }
 import ./menus { Course, Menu }
 import ./orders { Order }
@@ -129,8 +129,20 @@ fn Booking.collides_with(self, other: Booking) -> Bool {
 
 type Hour = Int where 0 <= it < 30  // The last booking still ends before a second midnight.
 type Crew = Int where 1 <= it <= 12
+type Crews = Int where 1 <= it <= 3  // More than this would seldom have to wait.
 
-pub data Scene { bookings: List<Booking>, first_hour: Hour, crew_size: Crew, margin: Few }
+pub data Scene {
+  bookings: List<Booking>,
+  first_hour: Hour,
+  crew_size: Crew,
+  margin: Few,
+  crews: Crews,
+}
+
+// A test that calls this runs twice on each day, without --crews and with it.
+pub fn Scene.each_crew_count(self) -> Positive? {
+  if each(false, true) { @crews } else { none }
+}
 
 // It has as much furniture, white linen, drink and staff as the small hotel.
 pub fn Scene.hotel(self) -> Hotel {

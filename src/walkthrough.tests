@@ -3,13 +3,21 @@
 // followed through the same kind of day.
 
 import ./bookings { Few, Scene, space_of }
-import ./day { Function }
+import ./day { Day, Function }
 import ./furniture { Piece }
+import ./hotel { Hotel }
+import ./input { Positive }
+import ./rebooking
 import ./report
 import ./samples { day_of }
 import ./shortages
 import ./times { Time }
 import ./turnovers { Turnover }
+
+fn plan_for(hotel: Hotel, day: Day, crews: Positive?) -> List<Turnover> {
+  usual = turnovers.plan(hotel, day)
+  if crews is some(count) { rebooking.plan(hotel, day, usual, count) } else { usual }
+}
 
 type Step = arrive | taken_out | fetch | set | guests_gone | divided | cleared
 
@@ -19,7 +27,7 @@ fn Step.time(self, turnover: Turnover) -> Time {
     :taken_out => turnover.taking_out.until
     :fetch => turnover.setting.from
     :set => turnover.setting.until
-    :guests_gone => turnover.closing_walls.from
+    :guests_gone => turnover.timing.over
     :divided => turnover.closing_walls.until
     :cleared => turnover.clearing.until
   }
@@ -93,7 +101,8 @@ test "the jobs fit together, and a shortage is reported just when the store is o
   var hotel = scene.hotel()
   hotel.furniture[piece] = stock
   day = day_of(scene.orders(), hotel)
-  plan = turnovers.plan(hotel, day)
+  crews = scene.each_crew_count()
+  plan = plan_for(hotel, day, crews)
   reported = shortages.find(hotel, day, plan).filter(shortage => shortage.label == piece.label)
   expect reported.all(shortage => shortage.idle() >= 0)
 
@@ -135,7 +144,8 @@ fn can_go_in(functions: [Function], plan: [Turnover], number: Size, time: Time) 
 test "each line on the bar sheet waits just until its room can be entered" (scene: Scene) {
   hotel = scene.hotel()
   day = day_of(scene.orders(), hotel)
-  plan = turnovers.plan(hotel, day)
+  crews = scene.each_crew_count()
+  plan = plan_for(hotel, day, crews)
 
   var expected = List<(Time, Int, Int, Time)>()
   for number, function in day.functions {
@@ -148,7 +158,7 @@ test "each line on the bar sheet waits just until its room can be entered" (scen
   }
 
   // Only the schedule's lines name a room, which they do in brackets.
-  printed = report.render(hotel, day, [:bar])
+  printed = report.render(hotel, day, [:bar], crews)
   lines = printed.lines().filter(line => line.contains("("))
   expect lines.size == expected.size
   for at, (time, number, step, usual) in expected.sorted() {

@@ -19,8 +19,9 @@ test "guests have their room to themselves, from when it's ready until they're s
 ) {
   hotel = scene.hotel()
   orders = scene.orders()
-  jobs = crew_jobs(hotel, orders)
-  service = timeline(print(:service, hotel, orders))
+  crews = scene.each_crew_count()
+  jobs = crew_jobs(hotel, orders, crews)
+  service = timeline(print(:service, hotel, orders, crews))
 
   for order in orders {
     (arrive, leave) = stay_of(order, service)
@@ -46,9 +47,10 @@ test "guests are there for all of their meal and their bar, and the linen stays 
 ) {
   hotel = scene.hotel()
   orders = scene.orders()
-  service = timeline(print(:service, hotel, orders))
-  bar = timeline(print(:bar, hotel, orders))
-  linen = timeline(print(:linen, hotel, orders))
+  crews = scene.each_crew_count()
+  service = timeline(print(:service, hotel, orders, crews))
+  bar = timeline(print(:bar, hotel, orders, crews))
+  linen = timeline(print(:linen, hotel, orders, crews))
 
   for order in orders {
     (arrive, leave) = stay_of(order, service)

@@ -5,7 +5,7 @@ import /src/bars { Drink }
 import /src/bookings { Scene, space_of, title_of }
 import /src/furniture { Piece }
 import /src/hotel { Hotel, Staff }
-import /src/input { Count }
+import /src/input { Count, Positive }
 import /src/linens { Linen }
 import /src/orders { Order }
 import /src/times { Time, show }
@@ -60,11 +60,11 @@ fn usual_time(line: Line) -> Time {
   read_time(held_from.trim_suffix(")"))
 }
 
-fn needs_of(hotel: Hotel, orders: [Order]) -> Map<Text, Need> {
-  jobs = crew_jobs(hotel, orders)
-  linen = timeline(print(:linen, hotel, orders))
-  bar = timeline(print(:bar, hotel, orders))
-  service = timeline(print(:service, hotel, orders))
+fn needs_of(hotel: Hotel, orders: [Order], crews: Positive?) -> Map<Text, Need> {
+  jobs = crew_jobs(hotel, orders, crews)
+  linen = timeline(print(:linen, hotel, orders, crews))
+  bar = timeline(print(:bar, hotel, orders, crews))
+  service = timeline(print(:service, hotel, orders, crews))
 
   var needs = Needs {}
   for order in by_start(orders) {
@@ -201,9 +201,16 @@ test "the manager hears of just the shortages that the other sheets lead to" (
   stocks: [Stock; 23],  // one for each kind of furniture, linen, drink and staff
 ) {
   orders = scene.orders()
-  needs = needs_of(scene.hotel(), orders)
+  crews = scene.each_crew_count()
+  needs = needs_of(scene.hotel(), orders, crews)
   var stock = Map<Text, Count>(), expected = List<Line>()
   for name, need in needs {
+    // With --crews the hotel has no porters to spare, and still it's never short of them.
+    if name == "porters" and crews is some(count) {
+      stock[name] = count * scene.crew_size
+      continue
+    }
+
     amount = stocks[stock.size].amount(need.peak())
     stock[name] = amount
     expected.append(stock_lines(name, need, amount))
@@ -211,21 +218,27 @@ test "the manager hears of just the shortages that the other sheets lead to" (
 
   // The work isn't moved to suit the stock.
   hotel = stocked(scene.hotel(), stock)
-  expect needs_of(hotel, orders) == needs
+  expect needs_of(hotel, orders, crews) == needs
 
-  jobs = crew_jobs(hotel, orders)
+  jobs = crew_jobs(hotel, orders, crews)
   for order in orders {
     setting = setting_for(order, jobs)
     expected.append(space_lines(order, setting) + dish_lines(order, hotel, setting.until))
   }
 
-  printed = timeline(print(:manager, hotel, orders), "Shortages")
+  printed = timeline(print(:manager, hotel, orders, crews), "Shortages")
   expect in_any_order(printed) == in_any_order(expected)
 }
 
 fn minutes(count: Int) -> Text { count.with_noun("minute", "minutes") }
 
-fn turnover_lines(order: Order, orders: [Order], jobs: [CrewJob], hotel: Hotel) -> List<Line> {
+fn turnover_lines(
+  order: Order,
+  orders: [Order],
+  jobs: [CrewJob],
+  usual_jobs: [CrewJob],
+  hotel: Hotel,
+) -> List<Line> {
   setting = setting_for(order, jobs)
   start = order.start.time
   ready = setting.until
@@ -247,7 +260,17 @@ fn turnover_lines(order: Order, orders: [Order], jobs: [CrewJob], hotel: Hotel) 
   expect not details.is_empty()
 
   begun = jobs.first_where(job => job.function == order.name)?.from else setting.from
-  details.push("The crew can start at {show(begun)}, and needs {minutes(ready - begun)}")
+  work = jobs
+    .filter(job => job.function == order.name and job.until <= ready)
+    .sum(job => job.until - job.from)
+  if setting.crew is none { expect work == ready - begun }
+  details.push("The crew can start at {show(begun)}, and needs {minutes(work)}")
+
+  usually_ready = setting_for(order, usual_jobs).until
+  if usually_ready < ready {
+    details.push("With enough crews it would be ready at {show(usually_ready)}")
+  }
+
   over = when_over(order, hotel, ready)
   if over != order.end.time { details.push("It runs over until {show(over)}") }
 
@@ -265,7 +288,9 @@ test "the manager hears of just the rooms that the setup sheet finishes inside t
 ) {
   hotel = scene.hotel()
   orders = scene.orders()
-  jobs = crew_jobs(hotel, orders)
-  expect timeline(print(:manager, hotel, orders), "Tight turnovers")
-    == by_start(orders).flat_map(order => turnover_lines(order, orders, jobs, hotel))
+  crews = scene.each_crew_count()
+  jobs = crew_jobs(hotel, orders, crews)
+  usual_jobs = crew_jobs(hotel, orders, none)
+  expect timeline(print(:manager, hotel, orders, crews), "Tight turnovers")
+    == by_start(orders).flat_map(order => turnover_lines(order, orders, jobs, usual_jobs, hotel))
 }

@@ -74,7 +74,8 @@ fn kitchen_lines(order: Order, hotel: Hotel, jobs: [CrewJob]) -> List<Line> {
 test "the kitchen sheet has a portion of each course for every guest and spare" (scene: Scene) {
   hotel = scene.hotel()
   orders = scene.orders()
-  printed = print(:kitchen, hotel, orders)
+  crews = scene.each_crew_count()
+  printed = print(:kitchen, hotel, orders, crews)
   lines = timeline(printed)
 
   for order in orders {
@@ -87,7 +88,7 @@ test "the kitchen sheet has a portion of each course for every guest and spare" 
     }
   }
 
-  jobs = crew_jobs(hotel, orders)
+  jobs = crew_jobs(hotel, orders, crews)
   expect lines == by_time(by_start(orders).flat_map(order => kitchen_lines(order, hotel, jobs)))
   expect totals(printed, "Portions for the day") == counts(lines.flat_map(line => line.details))
 }
@@ -131,8 +132,9 @@ fn service_lines(order: Order, hotel: Hotel, jobs: [CrewJob]) -> List<Line> {
 test "the service sheet has each function's servers, courses and special meals" (scene: Scene) {
   hotel = scene.hotel()
   orders = scene.orders()
-  jobs = crew_jobs(hotel, orders)
-  expect timeline(print(:service, hotel, orders))
+  crews = scene.each_crew_count()
+  jobs = crew_jobs(hotel, orders, crews)
+  expect timeline(print(:service, hotel, orders, crews))
     == by_time(by_start(orders).flat_map(order => service_lines(order, hotel, jobs)))
 }
 
@@ -140,8 +142,9 @@ test "the service sheet has each function's servers, courses and special meals" 
 test "the servers are told of just the dishes that the kitchen makes" (scene: Scene) {
   hotel = scene.hotel()
   orders = scene.orders()
-  kitchen = timeline(print(:kitchen, hotel, orders))
-  service = timeline(print(:service, hotel, orders))
+  crews = scene.each_crew_count()
+  kitchen = timeline(print(:kitchen, hotel, orders, crews))
+  service = timeline(print(:service, hotel, orders, crews))
 
   for order in orders {
     meal = order.meal else continue

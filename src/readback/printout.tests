@@ -3,13 +3,14 @@
 
 import /src/bookings { title_of }
 import /src/hotel { Hotel }
+import /src/input { Positive }
 import /src/orders { Order }
 import /src/report { Recipient }
 import /src/samples { day_of }
 import /src/times { Time }
 
-pub fn print(recipient: Recipient, hotel: Hotel, orders: [Order]) -> Text {
-  report.render(hotel, day_of(orders, hotel), [recipient])
+pub fn print(recipient: Recipient, hotel: Hotel, orders: [Order], crews: Positive?) -> Text {
+  report.render(hotel, day_of(orders, hotel), [recipient], crews)
 }
 
 // The lines under one of a sheet's titles.

@@ -4,6 +4,7 @@
 import /src/bookings { Scene, space_of }
 import /src/furniture { Piece }
 import /src/hotel { Hotel }
+import /src/input { Positive }
 import /src/orders { Order }
 import /src/times { Time }
 import ./delays { when_over }
@@ -20,6 +21,7 @@ pub data CrewJob {
   sections: List<Int>,
   from: Time,
   until: Time,
+  crew: Int?,
   walls: List<Int> = [],  // each has the number of the section before it
   removed: Map<Text, Int> = Map(),
   rows: Map<Text, Row> = Map(),
@@ -61,10 +63,10 @@ fn between(text: Str, before: Str, after: Str) -> Str {
 
 fn read_job(line: Line) -> CrewJob {
   (task, verb, link, end) = match line.heading.cut(' ').0 {
-    "Take" => (Task.take_out, "Take out of ", ", before ", " (by ")
+    "Take" => (Task.take_out, "Take out of ", ", before ", " (")
     "Set" => (Task.set, "Set ", " for ", ":")
-    "Divide" => (Task.divide, "Divide ", ", after ", " (by ")
-    "Clear" => (Task.clear, "Clear ", ", after ", " (by ")
+    "Divide" => (Task.divide, "Divide ", ", after ", " (")
+    "Clear" => (Task.clear, "Clear ", ", after ", " (")
     else => panic("{line.heading} isn't a job")
   }
 
@@ -73,7 +75,8 @@ fn read_job(line: Line) -> CrewJob {
     function: between(line.heading, link, end),
     sections: sections_in(between(line.heading, verb, link)),
     from: line.at,
-    until: read_time(between(line.heading, " (by ", ")")),
+    until: read_time(between(line.heading, "by ", ")")),
+    crew: line.heading.cut_text(" (crew ").1.map(rest => number(rest.cut(',').0)),
   }
 
   match task {
@@ -122,8 +125,8 @@ fn read_table(lines: [Text], sections: [Int]) -> Map<Text, Row> {
   rows
 }
 
-pub fn crew_jobs(hotel: Hotel, orders: [Order]) -> List<CrewJob> {
-  timeline(print(:setup, hotel, orders)).map(line => read_job(line))
+pub fn crew_jobs(hotel: Hotel, orders: [Order], crews: Positive?) -> List<CrewJob> {
+  timeline(print(:setup, hotel, orders, crews)).map(line => read_job(line))
 }
 
 pub fn setting_for(order: Order, jobs: [CrewJob]) -> CrewJob {
@@ -177,10 +180,13 @@ fn Rooms.count(self, sections: [Int], piece: Piece) -> Int {
 
 fn Rooms.carry_out(edit self, job: CrewJob, order: Order, hotel: Hotel) {
   // Nobody is in the job's sections, and it waits no longer than that, unless it's a setting that
-  // can wait and still finish at the margin.
+  // can wait and still finish at the margin. With --crews it may wait for a crew as well, and
+  // rebooking.tests checks for how long.
   free_from = job.sections.filter_map(section => @sections[section].free_from).max()
   just_in_time = order.start.time - hotel.margin_minutes - (job.until - job.from)
-  if job.task is :set {
+  if job.crew is not none {
+    expect (free_from else job.from) <= job.from
+  } else if job.task is :set {
     expect job.from == max(just_in_time, free_from else just_in_time)
   } else {
     expect free_from == job.from
@@ -250,11 +256,13 @@ test "following the setup sheet gives each function its setup, and disturbs no g
 ) {
   hotel = scene.hotel()
   orders = scene.orders()
-  jobs = crew_jobs(hotel, orders)
+  crews = scene.each_crew_count()
+  jobs = crew_jobs(hotel, orders, crews)
 
   var rooms = Rooms { sections: List.filled(4, Section {}) }
   for job in jobs {
     order = orders.first_where(one => one.name == job.function) else panic("no {job.function}")
+    expect (job.crew is none) == (crews is none)
     expect job.until - job.from == minutes_for(job, hotel.crew_size)
     rooms.carry_out(job, order, hotel)
   }

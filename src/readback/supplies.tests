@@ -36,8 +36,9 @@ fn linen_lines(order: Order, hotel: Hotel, setting: CrewJob) -> List<Line> {
 test "the linen sheet has a cloth for every table on the setup sheet" (scene: Scene) {
   hotel = scene.hotel()
   orders = scene.orders()
-  jobs = crew_jobs(hotel, orders)
-  printed = print(:linen, hotel, orders)
+  crews = scene.each_crew_count()
+  jobs = crew_jobs(hotel, orders, crews)
+  printed = print(:linen, hotel, orders, crews)
   lines = timeline(printed)
 
   expected = by_start(orders).flat_map(order => linen_lines(order, hotel, setting_for(order, jobs)))
@@ -68,7 +69,8 @@ fn bottle_rows(package: Package, guests: Int, minutes: Int) -> List<Text> {
 
 test "each bar has the drink, counters and bartenders for its guests and hours" (scene: Scene) {
   orders = scene.orders()
-  printed = print(:bar, scene.hotel(), orders)
+  crews = scene.each_crew_count()
+  printed = print(:bar, scene.hotel(), orders, crews)
   stockings = timeline(printed).filter(line => line.heading.starts_with("Stock"))
   expect stockings.size == orders.count(order => order.bar is not none)
 
