@@ -44,25 +44,38 @@ def make_function(room, turn, minutes, guests, extra):
     }
 
 
-def run(label, hotel, functions):
+def run(label, hotel, functions, options=()):
     with open("hotel.json", "w") as file:
         json.dump(hotel, file)
     with open("orders.json", "w") as file:
         json.dump({"date": "2027-06-12", "functions": functions}, file)
     began = time.monotonic()
-    command = [os.environ["PROGRAM"], "hotel.json", "orders.json"]
+    command = [os.environ["PROGRAM"], "hotel.json", "orders.json", *options]
     sheets = subprocess.run(command, check=True, stdout=subprocess.PIPE, encoding="utf-8").stdout
     print(f"{label}: {time.monotonic() - began:.1f} s")
-    assert sheets.count("  Set Room ") == len(functions)
+    copies = 2 if "--crews" in options else 1  # A job is on its crew's list as well as the schedule.
+    assert sheets.count("  Set Room ") == copies * len(functions)
     return sheets
 
 
-sheets = run("10,000 functions", make_hotel(500, 100, 4),
-             [make_function(room, turn, 90, 100, 1) for room in range(500) for turn in range(20)])
-assert "\n1010000  Pie\n" in sheets
+def run_with_crews(label, hotel, functions, crews):
+    staff = {**hotel["staff"], "porters": crews * hotel["crew_size"]}
+    sheets = run(f"{label}, crews: {crews:,}", {**hotel, "staff": staff}, functions, ["--crews"])
+    assert "Short of porters" not in sheets
+    assert "\nCrew 1: " in sheets and f"\nCrew {crews + 1}: " not in sheets
 
-sheets = run("the largest numbers", make_hotel(2, LARGEST, 1),
-             [make_function(room, turn, 720, LARGEST, LARGEST) for room in range(2) for turn in range(4)])
-assert "\n16000000000  Pie\n" in sheets
 
-assert run("no functions", make_hotel(0, 1, 1), []).count(" SHEET: ") == 6
+hotel = make_hotel(500, 100, 4)
+functions = [make_function(room, turn, 90, 100, 1) for room in range(500) for turn in range(20)]
+assert "\n1010000  Pie\n" in run("10,000 functions", hotel, functions)
+for crews in [1, 300]:
+    run_with_crews("10,000 functions", hotel, functions, crews)
+
+hotel = make_hotel(2, LARGEST, 1)
+functions = [make_function(room, turn, 720, LARGEST, LARGEST) for room in range(2) for turn in range(4)]
+assert "\n16000000000  Pie\n" in run("the largest numbers", hotel, functions)
+for crews in [1, LARGEST]:
+    run_with_crews("the largest numbers", hotel, functions, crews)
+
+for options in [[], ["--crews"]]:
+    assert run("no functions", make_hotel(0, 1, 1), [], options).count(" SHEET: ") == 6
