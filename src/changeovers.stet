@@ -57,8 +57,16 @@ spec fn are_inside(walls: [Int], place: Place) -> Bool {
   every wall in walls { place.first <= wall and wall + 1 < place.end }
 }
 
+// The function isn't the first in all of its sections.
+pub spec fn follows_another(day: Day, number: Int) -> Bool {
+  0 <= number < day.functions.size and any earlier in 0..number {
+    day.functions[earlier].place.overlaps(day.functions[number].place)
+  }
+}
+
 pub fn before(day: Day, number: Size) -> Changeover {
   claim leads_to_setup(day, number, result)
+  claim follows_another(day, number) or every piece: Piece { result.found.count(piece) == 0 }
 
   function = day.functions[number]
   sections = function.place.sections()

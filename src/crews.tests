@@ -19,7 +19,10 @@ test "porters who can't make up a whole crew aren't counted" {
 
 // Each job is its function's number, its start and its end.
 fn crews_for(jobs: [(Size, Time, Time)]) -> List<Size> {
-  assign(jobs.map(((number, from, until)) => Duty { number, task: :set, job: Job { from, until } }))
+  assign(
+    jobs.map(((number, from, until)) => Duty { number, task: :set, job: Job { from, until } }),
+    crews: 3,
+  )
 }
 
 test "a job goes to the lowest free crew, which is free from the minute that its job ends" {

@@ -1,16 +1,36 @@
 // Moves the setup jobs so that there are never more of them at once than there are crews. Until a
 // job is booked it takes no time, and stands at the time when it would be due.
 
+import ./changeovers { follows_another }
 import ./day { Day }
 import ./demand { Draw }
 import ./hotel { Hotel }
 import ./input { Positive }
-import ./timings { Timing }
-import ./turnovers { Job, Turnover, when_free }
+import ./times { Time }
+import ./timings { Timing, waits_just_enough }
+import ./turnovers {
+  Job, Task, Turnover, does_the_work, has_crews_for, jobs_at, keeps_clear_of_guests, when_free,
+}
 import ./workload { Workload }
 
 // `usual` is the plan in which each job has a crew of its own.
 pub fn plan(hotel: Hotel, day: Day, usual: [Turnover], crews: Positive) -> List<Turnover> {
+  proved require is_usual(day, usual)
+  proved require every number in 0..usual.size { keeps_clear_of_guests(day, usual, number) }
+  proved require every number, turnover in usual { does_the_work(day, number, turnover) }
+  claim result.size == day.functions.size
+  claim every number in 0..result.size { keeps_clear_of_guests(day, result, number) }
+  claim every number, turnover in result { does_the_work(day, number, turnover) }
+
+  // The same jobs are done, whole, and never more of them at once than there are crews.
+  claim every number, turnover in result {
+    is_same_work(usual[number], turnover)
+      and every task: Task { is_booked(usual[number], turnover, task) }
+  }
+
+  claim has_crews_for(result, crews)
+  claim if has_crews_for(usual, crews) { result == usual }
+
   if can_be_done(usual, crews) { return copy usual }
 
   var workload = Workload(crews)
@@ -20,16 +40,80 @@ pub fn plan(hotel: Hotel, day: Day, usual: [Turnover], crews: Positive) -> List<
   booked
 }
 
-fn can_be_done(usual: [Turnover], crews: Positive) -> Bool {
-  var draws = List<Draw>()
-  for turnover in usual {
-    for job in turnover.jobs() {
-      draws.push(Draw { at: job.from, amount: 1 })
-      draws.push(Draw { at: job.until, amount: -1 })
+spec fn is_usual(day: Day, usual: [Turnover]) -> Bool {
+  usual.size == day.functions.size and every number, turnover in usual {
+    follows_another(day, number) or not turnover.taking_out.is_needed()
+  }
+}
+
+spec fn is_same_work(usual: Turnover, turnover: Turnover) -> Bool {
+  turnover.changeover == usual.changeover and turnover.breakdown == usual.breakdown
+}
+
+spec fn is_booked(usual: Turnover, turnover: Turnover, task: Task) -> Bool {
+  turnover.job(task).until - turnover.job(task).from == usual.job(task).until - usual.job(task).from
+}
+
+spec fn is_tallied(booked: [Turnover], workload: Workload) -> Bool {
+  every time: Time { workload.jobs_at(time) == jobs_at(booked, time) }
+}
+
+// What the first round makes true of the functions that it has reached, and the others keep true.
+spec fn is_on_course(day: Day, usual: [Turnover], booked: [Turnover]) -> Bool {
+  booked.size <= usual.size == day.functions.size
+    and (every number, turnover in booked {
+      is_same_work(usual[number], turnover)
+        and waits_just_enough(day.functions[number], turnover.setting.until, turnover.timing)
+        and turnover.timing.over <= turnover.closing_walls.from
+        and (is_booked(usual[number], turnover, :divide) or not turnover.closing_walls.is_needed())
+        and if follows_another(day, number) {
+          is_booked(usual[number], turnover, :take_out)
+            and is_booked(usual[number], turnover, :set)
+            and turnover.taking_out.until <= turnover.setting.from
+        }
+    })
+    and every number in 0..booked.size {
+      every earlier in 0..number {
+        if day.functions[earlier].place.overlaps(day.functions[number].place) {
+          is_booked(usual[earlier], booked[earlier], :divide)
+            and booked[earlier].closing_walls.until <= booked[number].taking_out.from
+        }
+      }
     }
+}
+
+// A function that's the first in all of its sections is always ready in time.
+spec fn first_are_in_time(hotel: Hotel, day: Day, booked: [Turnover]) -> Bool {
+  booked.size <= day.functions.size and every number, turnover in booked {
+    follows_another(day, number)
+      or turnover.setting.until + hotel.margin_minutes <= day.functions[number].start
+  }
+}
+
+spec fn is_finished(usual: Turnover, turnover: Turnover) -> Bool {
+  (every task: Task { is_booked(usual, turnover, task) })
+    and turnover.taking_out.until <= turnover.setting.from
+    and turnover.closing_walls.until <= turnover.clearing.from
+}
+
+fn can_be_done(usual: [Turnover], crews: Positive) -> Bool {
+  claim result == has_crews_for(usual, crews)
+
+  duties = turnovers.schedule(usual)
+  var draws = List<Draw>()
+  for at, duty in duties {
+    invariant every time: Time {
+      demand.needed_at(draws, time) == duties[..at].sum(done => done.job.crews_at(time))
+    }
+
+    draws.push(Draw { at: duty.job.from, amount: 1 })
+    draws.push(Draw { at: duty.job.until, amount: -1 })
   }
 
-  demand.shortfalls(draws, crews).is_empty()
+  prove every time: Time { demand.needed_at(draws, time) == jobs_at(usual, time) }
+  shortfalls = demand.shortfalls(draws, crews)
+  prove shortfalls.is_empty() or jobs_at(usual, shortfalls[0].peak_at) > crews
+  shortfalls.is_empty()
 }
 
 // The first round gets each room ready as soon as it can be. That settles when each function is
@@ -40,9 +124,25 @@ fn book_changeovers(
   usual: [Turnover],
   edit workload: Workload,
 ) -> List<Turnover> {
+  proved require is_usual(day, usual) and every time: Time { workload.jobs_at(time) == 0 }
+  claim result.size == usual.size and is_on_course(day, usual, result)
+  claim first_are_in_time(hotel, day, result)
+  claim is_tallied(result, workload) and workload.crews == old workload.crews
+
   var booked = List<Turnover>()
   for number, function in day.functions {
+    invariant booked.size == number and is_on_course(day, usual, booked)
+    invariant is_tallied(booked, workload) and workload.crews == old workload.crews
+
     for earlier in 0..number {
+      invariant booked.size == number and is_on_course(day, usual, booked)
+      invariant is_tallied(booked, workload) and workload.crews == old workload.crews
+      invariant every done in 0..earlier {
+        if day.functions[done].place.overlaps(function.place) {
+          is_booked(usual[done], booked[done], :divide)
+        }
+      }
+
       if not day.functions[earlier].place.overlaps(function.place) { continue }
       if booked[earlier].closing_walls.is_needed() { continue }
       book_divide(usual[earlier], edit booked[earlier], edit workload)
@@ -78,7 +178,17 @@ fn put_sets_late(
   edit booked: List<Turnover>,
   edit workload: Workload,
 ) {
+  proved require booked.size == usual.size and is_on_course(day, usual, booked)
+  proved require is_tallied(booked, workload) and first_are_in_time(hotel, day, booked)
+  claim booked.size == usual.size and is_on_course(day, usual, booked)
+  claim is_tallied(booked, workload) and workload.crews == old workload.crews
+  claim every number, turnover in booked { is_booked(usual[number], turnover, :set) }
+
   for number in reverse 0..booked.size {
+    invariant booked.size == usual.size and is_on_course(day, usual, booked)
+    invariant is_tallied(booked, workload) and workload.crews == old workload.crews
+    invariant every done in number..booked.size { is_booked(usual[done], booked[done], :set) }
+
     margin = day.functions[number].start - hotel.margin_minutes
     setting = booked[number].setting
     if setting.until > margin { continue }
@@ -93,7 +203,20 @@ fn put_the_rest_early(
   edit booked: List<Turnover>,
   edit workload: Workload,
 ) {
+  proved require is_usual(day, usual)
+  proved require booked.size == usual.size and is_on_course(day, usual, booked)
+  proved require is_tallied(booked, workload)
+  proved require every number, turnover in booked { is_booked(usual[number], turnover, :set) }
+  claim booked.size == usual.size and is_on_course(day, usual, booked)
+  claim is_tallied(booked, workload) and workload.crews == old workload.crews
+  claim every number, turnover in booked { is_finished(usual[number], turnover) }
+
   for number in 0..booked.size {
+    invariant booked.size == usual.size and is_on_course(day, usual, booked)
+    invariant is_tallied(booked, workload) and workload.crews == old workload.crews
+    invariant every at, turnover in booked { is_booked(usual[at], turnover, :set) }
+    invariant every done in 0..number { is_finished(usual[done], booked[done]) }
+
     free_from = when_free(day, booked[..number])
     edit turnover = booked[number]
 

@@ -35,7 +35,7 @@ pub fn render(hotel: Hotel, day: Day, recipients: [Recipient], crews: Positive? 
     blocks = match recipient {
       :kitchen => kitchen.blocks(day, plan)
       :bar => bar.blocks(day, plan)
-      :setup => setup.blocks(hotel, day, plan, names_crews: crews is not none)
+      :setup => setup.blocks(hotel, day, plan, crews)
       :linen => linen.blocks(day, plan)
       :service => service.blocks(day, plan)
       :manager => manager.blocks(hotel, day, plan, usual)

@@ -1,7 +1,7 @@
 // When the setup crew does each part of a changeover. Furniture goes out as soon as it can, and
 // comes in as late as is safe, so that it's free for other rooms for as long as possible.
 
-import ./changeovers { Breakdown, Changeover }
+import ./changeovers { Breakdown, Changeover, follows_another }
 import ./day { Day, Function }
 import ./furniture { Furniture, Piece }
 import ./hotel { Hotel }
@@ -46,10 +46,58 @@ pub fn Turnover.ready(self) -> Time { @setting.until }
 // A line of the setup schedule, for the function at this position in the day.
 pub data Duty { number: Size, task: Task, job: Job }
 
+pub spec fn is_in_time_order(duties: [Duty]) -> Bool {
+  (every duty in duties { duty.job.is_needed() }) and every later in 0..duties.size {
+    every earlier in 0..later { duties[earlier].job.from <= duties[later].job.from }
+  }
+}
+
+pub spec fn jobs_at(turnovers: [Turnover], time: Time) -> Int {
+  turnovers.sum(turnover => {
+    turnover.taking_out.crews_at(time)
+      + turnover.setting.crews_at(time)
+      + turnover.closing_walls.crews_at(time)
+      + turnover.clearing.crews_at(time)
+  })
+}
+
+pub spec fn has_crews_for(turnovers: [Turnover], crews: Int) -> Bool {
+  every time: Time { jobs_at(turnovers, time) <= crews }
+}
+
 // Lists the jobs that have something to do by time, then by function, and then by task.
 pub fn schedule(turnovers: [Turnover]) -> List<Duty> {
+  claim is_in_time_order(result)
+  claim every duty in result {
+    duty.number < turnovers.size and duty.job == turnovers[duty.number].job(duty.task)
+  }
+
+  // Each job that has something to do is listed once.
+  claim every number, turnover in turnovers {
+    every task: Task {
+      result.count(duty => duty.number == number and duty.task == task)
+        == if turnover.job(task).is_needed() { 1 } else { 0 }
+    }
+  }
+
+  claim every time: Time {
+    result.sum(duty => duty.job.crews_at(time)) == jobs_at(turnovers, time)
+  }
+
   var duties = List<Duty>()
   for number, turnover in turnovers {
+    invariant every duty in duties { duty.number < number }
+    invariant every done in 0..number {
+      every task: Task {
+        duties.count(duty => duty.number == done and duty.task == task)
+          == if turnovers[done].job(task).is_needed() { 1 } else { 0 }
+      }
+    }
+
+    invariant every time: Time {
+      duties.sum(duty => duty.job.crews_at(time)) == jobs_at(turnovers[..number], time)
+    }
+
     for task in Task.all {
       work = turnover.job(task)
       if work.is_needed() { duties.push(Duty { number, task, job: work }) }
@@ -64,6 +112,10 @@ pub fn plan(hotel: Hotel, day: Day) -> List<Turnover> {
   claim result.size == day.functions.size
   claim every number in 0..result.size { keeps_clear_of_guests(day, result, number) }
   claim every number, turnover in result { does_the_work(day, number, turnover) }
+  claim every turnover in result { turnover.closing_walls.from == turnover.timing.over }
+  claim every number, turnover in result {
+    follows_another(day, number) or not turnover.taking_out.is_needed()
+  }
 
   // A room misses its margin only if the crew works without a break from the moment that it's free.
   claim every number, turnover in result {
@@ -112,7 +164,7 @@ pub spec fn does_the_work(day: Day, number: Int, turnover: Turnover) -> Bool {
 pub spec fn is_in_order(turnover: Turnover, function: Function) -> Bool {
   turnover.taking_out.until <= turnover.setting.from
     and waits_just_enough(function, turnover.setting.until, turnover.timing)
-    and turnover.timing.over == turnover.closing_walls.from
+    and turnover.timing.over <= turnover.closing_walls.from
     and turnover.closing_walls.until <= turnover.clearing.from
 }
 
@@ -156,6 +208,8 @@ fn plan_one(
 ) -> Turnover {
   claim does_the_work(day, number, result)
   claim is_in_order(result, day.functions[number])
+  claim result.closing_walls.from == result.timing.over
+  claim follows_another(day, number) or not result.taking_out.is_needed()
   claim if free_from is some(time) { result.taking_out.from == time }
   claim if result.ready() > day.functions[number].start - margin {
     free_from == result.taking_out.from and result.setting.from == result.taking_out.until
@@ -195,3 +249,8 @@ fn resetting_seconds(furniture: Furniture) -> Int {
 pub fn Job.is_needed(self) -> Bool { @from < @until }
 
 pub fn Job.minutes(self) -> Int { @until - @from }
+
+// How many crews the job takes at this minute.
+pub spec fn Job.crews_at(self, time: Time) -> Int {
+  if @from <= time < @until { 1 } else { 0 }
+}

@@ -8,10 +8,36 @@ import ./turnovers { Job }
 // one by one.
 data Stretch { from: Time, until: Time, jobs: Int }
 
-// The stretches are in order, and cover all of time between them.
-pub type Workload { crews: Positive, stretches: List<Stretch> }
+pub type Workload { pub readonly crews: Positive, stretches: List<Stretch> }
+  claim cover_all_time(@stretches)
+  claim every time: Time { level(@stretches, time) <= @crews }
+
+spec fn cover_all_time(stretches: [Stretch]) -> Bool {
+  stretches.size > 0
+    and stretches[0].from == Int.min_value()
+    and stretches[stretches.size - 1].until == Int.max_value()
+    and (every stretch in stretches { stretch.from < stretch.until })
+    and (every at in 1..stretches.size { stretches[at - 1].until == stretches[at].from })
+    and every later in 0..stretches.size {
+      every earlier in 0..later { stretches[earlier].until <= stretches[later].from }
+    }
+}
+
+spec fn level(stretches: [Stretch], time: Time) -> Int {
+  stretches.sum(stretch => if stretch.from <= time < stretch.until { stretch.jobs } else { 0 })
+}
+
+pub spec fn Workload.jobs_at(self, time: Time) -> Int { level(@stretches, time) }
+
+spec fn has_room(stretches: [Stretch], crews: Int, from: Int, until: Int) -> Bool {
+  every time: Time {
+    if from <= time < until { level(stretches, time) < crews }
+  }
+}
 
 pub fn Workload.new(crews: Positive) -> Workload {
+  claim result.crews == crews and every time: Time { result.jobs_at(time) == 0 }
+
   always = Stretch { from: Int.min_value(), until: Int.max_value(), jobs: 0 }
   Workload { crews, stretches: [always] }
 }
@@ -19,7 +45,17 @@ pub fn Workload.new(crews: Positive) -> Workload {
 // Books a job of these minutes at the earliest time that fits, from `from` on. It's in place of
 // `booked`, which takes no time if the job hasn't been booked yet.
 pub fn Workload.book_earliest(edit self, booked: Job, minutes: Size, from: Time) -> Job {
+  claim result.until - result.from == minutes and from <= result.from
+  claim if minutes == 0 { result.from == from }
+  claim replaces(old self, self, booked, result)
+
+  // A job still fits where it is, so it's never put off.
+  claim if booked.until - booked.from == minutes and from <= booked.from {
+    result.from <= booked.from
+  }
+
   add(edit @stretches, booked, -1)
+  prove has_room(@stretches, @crews, booked.from, booked.until)
   job = Job(@earliest_start(minutes, from), minutes)
   add(edit @stretches, job, 1)
   job
@@ -27,18 +63,52 @@ pub fn Workload.book_earliest(edit self, booked: Job, minutes: Size, from: Time)
 
 // The same, at the latest time that fits and ends by `until`.
 pub fn Workload.book_latest(edit self, booked: Job, minutes: Size, until: Time) -> Job {
+  claim result.until - result.from == minutes and result.until <= until
+  claim replaces(old self, self, booked, result)
+  claim if booked.until - booked.from == minutes and booked.until <= until {
+    booked.until <= result.until
+  }
+
   add(edit @stretches, booked, -1)
+  prove has_room(@stretches, @crews, booked.from, booked.until)
   job = Job(@latest_end(minutes, until) - minutes, minutes)
   add(edit @stretches, job, 1)
   job
 }
 
+pub spec fn replaces(before: Workload, after: Workload, booked: Job, job: Job) -> Bool {
+  after.crews == before.crews and every time: Time {
+    after.jobs_at(time) == before.jobs_at(time) - booked.crews_at(time) + job.crews_at(time)
+  }
+}
+
 fn Workload.earliest_start(self, minutes: Size, from: Time) -> Time {
+  claim from <= result and has_room(@stretches, @crews, result, result + minutes)
+  claim every other in from..result { not has_room(@stretches, @crews, other, other + minutes) }
+
+  proof levels_are_exact(@stretches)
   if minutes == 0 { return from }
 
   var start = from
-  for stretch in @stretches[position_of(@stretches, from)..] {
+  for at in position_of(@stretches, from)..@stretches.size {
+    invariant from <= start
+    invariant at == @stretches.size or start < @stretches[at].until
+    invariant has_room(
+      @stretches,
+      @crews,
+      start,
+      if at < @stretches.size { @stretches[at].from } else { Int.max_value() },
+    )
+    invariant every other in from..start {
+      not has_room(@stretches, @crews, other, other + minutes)
+    }
+
+    stretch = @stretches[at]
     if start + minutes <= stretch.from { break }
+    prove every other in start..stretch.until {
+      level(@stretches, max(other, stretch.from)) == stretch.jobs
+    }
+
     if stretch.jobs >= @crews { start = stretch.until }
   }
 
@@ -46,11 +116,36 @@ fn Workload.earliest_start(self, minutes: Size, from: Time) -> Time {
 }
 
 fn Workload.latest_end(self, minutes: Size, until: Time) -> Time {
+  claim result <= until and has_room(@stretches, @crews, result - minutes, result)
+  claim every other: Time {
+    if result < other <= until { not has_room(@stretches, @crews, other - minutes, other) }
+  }
+
+  proof levels_are_exact(@stretches)
   if minutes == 0 { return until }
 
   var end = until
-  for stretch in reverse @stretches[..position_of(@stretches, until - 1) + 1] {
+  for at in reverse 0..position_of(@stretches, until - 1) + 1 {
+    invariant end <= until
+    invariant at == 0 or @stretches[at - 1].from < end
+    invariant has_room(
+      @stretches,
+      @crews,
+      if at > 0 { @stretches[at - 1].until } else { Int.min_value() },
+      end,
+    )
+    invariant every other: Time {
+      if end < other <= until { not has_room(@stretches, @crews, other - minutes, other) }
+    }
+
+    stretch = @stretches[at]
     if stretch.until <= end - minutes { break }
+    prove every other: Time {
+      if stretch.from < other <= end {
+        level(@stretches, min(other, stretch.until) - 1) == stretch.jobs
+      }
+    }
+
     if stretch.jobs >= @crews { end = stretch.from }
   }
 
@@ -58,19 +153,53 @@ fn Workload.latest_end(self, minutes: Size, until: Time) -> Time {
 }
 
 fn position_of(stretches: [Stretch], time: Time) -> Size {
+  proved require cover_all_time(stretches)
+  claim if time < Int.max_value() {
+    result < stretches.size and stretches[result].from <= time < stretches[result].until
+  }
+
+  claim if time == Int.max_value() { result == stretches.size }
+
   stretches.partition_point(stretch => stretch.until <= time)
 }
 
 fn add(edit stretches: List<Stretch>, job: Job, change: Int) {
+  proved require cover_all_time(stretches)
+  claim cover_all_time(stretches)
+  claim every time: Time {
+    level(stretches, time)
+      == level(old stretches, time) + if job.from <= time < job.until { change } else { 0 }
+  }
+
   if not job.is_needed() { return }
 
   first = split_at(edit stretches, job.from)
   end = split_at(edit stretches, job.until)
-  for at in first..end { stretches[at].jobs += change }
+  spec split = stretches
+  for at in first..end {
+    invariant stretches.size == split.size and every each_at in 0..split.size {
+      stretches[each_at].from == split[each_at].from
+        and stretches[each_at].until == split[each_at].until
+    }
+
+    invariant every time: Time {
+      level(stretches, time)
+        == level(split, time) + if job.from <= time < split[at].from { change } else { 0 }
+    }
+
+    stretches[at].jobs += change
+  }
 }
 
 // Makes sure that a stretch begins at this time, and returns its position.
 fn split_at(edit stretches: List<Stretch>, time: Time) -> Size {
+  proved require cover_all_time(stretches)
+  claim cover_all_time(stretches) and result < stretches.size and stretches[result].from == time
+  claim every other: Time { level(stretches, other) == level(old stretches, other) }
+  claim every earlier, stretch in old stretches {
+    if stretch.from < time { earlier < result and stretches[earlier].from == stretch.from }
+  }
+
   at = position_of(stretches, time)
   stretch = stretches[at]
   if stretch.from == time { return at }
@@ -78,4 +207,16 @@ fn split_at(edit stretches: List<Stretch>, time: Time) -> Size {
   stretches[at].until = time
   stretches.insert(at + 1, Stretch { ..stretch, from: time })
   at + 1
+}
+
+proof fn levels_are_exact(stretches: [Stretch]) {
+  require every later in 0..stretches.size {
+    every earlier in 0..later { stretches[earlier].until <= stretches[later].from }
+  }
+
+  claim every stretch in stretches {
+    every time: Time {
+      if stretch.from <= time < stretch.until { level(stretches, time) == stretch.jobs }
+    }
+  }
 }

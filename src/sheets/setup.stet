@@ -6,14 +6,22 @@ import /src/crews
 import /src/day { Day, Function }
 import /src/furniture { Furniture }
 import /src/hotel { Hotel }
+import /src/input { Positive }
 import /src/rooms { Room }
 import /src/sheet { Block, Entry }
 import /src/times
-import /src/turnovers { Job, Task, Turnover }
+import /src/turnovers { Job, Task, Turnover, has_crews_for }
 
-pub fn blocks(hotel: Hotel, day: Day, plan: [Turnover], names_crews: Bool = false) -> List<Block> {
+pub fn blocks(
+  hotel: Hotel,
+  day: Day,
+  plan: [Turnover],
+  crew_count: Positive? = none,
+) -> List<Block> {
+  proved require if crew_count is some(count) { has_crews_for(plan, count) }
+
   duties = turnovers.schedule(plan)
-  assigned: List<Size>? = if names_crews { crews.assign(duties) } else { none }
+  assigned = crew_count.map(count => crews.assign(duties, count))
   var entries = List<Entry>(), by_crew = List<List<(Job, Text)>>()
   for at, duty in duties {
     (heading, details) =
