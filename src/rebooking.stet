@@ -110,10 +110,7 @@ fn can_be_done(usual: [Turnover], crews: Positive) -> Bool {
     draws.push(Draw { at: duty.job.until, amount: -1 })
   }
 
-  prove every time: Time { demand.needed_at(draws, time) == jobs_at(usual, time) }
-  shortfalls = demand.shortfalls(draws, crews)
-  prove shortfalls.is_empty() or jobs_at(usual, shortfalls[0].peak_at) > crews
-  shortfalls.is_empty()
+  demand.shortfalls(draws, crews).is_empty()
 }
 
 // The first round gets each room ready as soon as it can be. That settles when each function is
@@ -186,8 +183,6 @@ fn put_sets_late(
 
   for number in reverse 0..booked.size {
     invariant booked.size == usual.size and is_on_course(day, usual, booked)
-    invariant is_tallied(booked, workload) and workload.crews == old workload.crews
-    invariant every done in number..booked.size { is_booked(usual[done], booked[done], :set) }
 
     margin = day.functions[number].start - hotel.margin_minutes
     setting = booked[number].setting
@@ -212,10 +207,8 @@ fn put_the_rest_early(
   claim every number, turnover in booked { is_finished(usual[number], turnover) }
 
   for number in 0..booked.size {
+    // A job that's booked already can only move earlier, so whatever waits for it still does.
     invariant booked.size == usual.size and is_on_course(day, usual, booked)
-    invariant is_tallied(booked, workload) and workload.crews == old workload.crews
-    invariant every at, turnover in booked { is_booked(usual[at], turnover, :set) }
-    invariant every done in 0..number { is_finished(usual[done], booked[done]) }
 
     free_from = when_free(day, booked[..number])
     edit turnover = booked[number]

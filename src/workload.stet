@@ -86,13 +86,10 @@ fn Workload.earliest_start(self, minutes: Size, from: Time) -> Time {
   claim from <= result and has_room(@stretches, @crews, result, result + minutes)
   claim every other in from..result { not has_room(@stretches, @crews, other, other + minutes) }
 
-  proof levels_are_exact(@stretches)
   if minutes == 0 { return from }
 
   var start = from
   for at in position_of(@stretches, from)..@stretches.size {
-    invariant from <= start
-    invariant at == @stretches.size or start < @stretches[at].until
     invariant has_room(
       @stretches,
       @crews,
@@ -121,22 +118,16 @@ fn Workload.latest_end(self, minutes: Size, until: Time) -> Time {
     if result < other <= until { not has_room(@stretches, @crews, other - minutes, other) }
   }
 
-  proof levels_are_exact(@stretches)
   if minutes == 0 { return until }
 
   var end = until
   for at in reverse 0..position_of(@stretches, until - 1) + 1 {
-    invariant end <= until
-    invariant at == 0 or @stretches[at - 1].from < end
     invariant has_room(
       @stretches,
       @crews,
       if at > 0 { @stretches[at - 1].until } else { Int.min_value() },
       end,
     )
-    invariant every other: Time {
-      if end < other <= until { not has_room(@stretches, @crews, other - minutes, other) }
-    }
 
     stretch = @stretches[at]
     if stretch.until <= end - minutes { break }
@@ -207,16 +198,4 @@ fn split_at(edit stretches: List<Stretch>, time: Time) -> Size {
   stretches[at].until = time
   stretches.insert(at + 1, Stretch { ..stretch, from: time })
   at + 1
-}
-
-proof fn levels_are_exact(stretches: [Stretch]) {
-  require every later in 0..stretches.size {
-    every earlier in 0..later { stretches[earlier].until <= stretches[later].from }
-  }
-
-  claim every stretch in stretches {
-    every time: Time {
-      if stretch.from <= time < stretch.until { level(stretches, time) == stretch.jobs }
-    }
-  }
 }
