@@ -8,6 +8,7 @@ and what must be moved. If a room is late, its doors, meal and bar are held unti
     stet build
     tmp/main example/hotel.json example/orders.json
     tmp/main example/hotel.json example/orders.json --sheet kitchen --sheet manager
+    tmp/main example/hotel.json example/orders.json --crews
 
 The first run prints [all six sheets](example/sheets.txt) for a seminar and a wedding. Part of the
 setup sheet reads:
@@ -17,6 +18,11 @@ setup sheet reads:
                                Found  Out  Stays   In  Total  in B  in C
                trestle tables     21   21      0    0      0     0     0
                chairs             53    0     53  127    180   100    80
+
+Usually each setup job has a crew of its own, and the manager is told if that takes more porters than
+the hotel has. With `--crews`, the jobs are moved to suit the crews that its porters make up. The
+setup sheet then names a crew for each job and gives each crew its own list, and the other sheets
+follow the new times. A hotel with too few porters for one crew is refused.
 
 It exits with 0 when the sheets are printed, even if they list shortages. It exits with 1 for a
 mistake in a file, such as a double booking, with 2 for a wrong command line or a file that can't be
@@ -54,8 +60,8 @@ The orders have a `date` and a list of `functions`.
 [NOTES.md](NOTES.md) has the house rules that the sheets follow.
 
 ## What's proved
-These hold for the plan that the sheets are printed from, given the two files as they were read.
-Reading the files and printing the sheets are only tested.
+These hold for the plan that the sheets are printed from, with or without `--crews`, given the two
+files as they were read. Reading the files and printing the sheets are only tested.
 - Every order becomes a function with its name, hours, guests, seating, linen colour and bar, and
   there are no other functions. It takes just the sections that it names, or all of its room if it
   names none. No section holds two functions at once. That a good day is accepted is only tested.
@@ -86,8 +92,14 @@ Reading the files and printing the sheets are only tested.
   from its usual time on, and the bartenders' shift ends at the close. Listing the lines in order,
   and marking those that were held, is only tested.
 - The tight turnovers have an entry at the start of each function whose room is set inside the
-  margin, and no others. That happens only if the crew starts as an earlier function gives up the
-  room, and never pauses. How long the jobs take, and what the entry says, is only tested.
+  margin, and no others. Without `--crews`, that happens only if the crew starts as an earlier
+  function gives up the room, and never pauses. How long the jobs take, and what the entry says, is
+  only tested.
+- With `--crews`, the hotel has as many whole crews as its porters make up. Every job keeps its
+  contents and its length, and no minute has more jobs than crews. Each job with anything to do is
+  scheduled once and given to one of those crews, and no crew has two jobs at once. If the usual
+  times never have more jobs at once than crews, the plan is the usual one. That the jobs otherwise
+  go where the three rounds put them, and which free crew gets each, is only tested.
 - Given when something leaves stock and comes back, a shortage is found at exactly the minutes when
   too much is out, with its true peak. Working out those times and amounts, and looking up the
   hotel's stock, is only tested. So are shortages of space, and the list of missing dishes.
@@ -95,22 +107,26 @@ Reading the files and printing the sheets are only tested.
 ## What's only tested
 Besides examples, the tests in [src/readback/](src/readback) print the sheets for generated days and
 read the text back. The days vary the orders, the crew and the margin, in one small hotel with a
-ballroom of three sections, another room and two menus.
+ballroom of three sections, another room and two menus. Each day is printed without `--crews`, and
+again with it for one to three crews.
 - The kitchen and service sheets are compared with the orders and the time that each room is ready,
   line for line: portions, diets, serving times and servers. So are the bar's bottles, counters and
   bartenders. The servers' dishes are also compared with the kitchen's.
 - The guests are followed from the doors until they're seen out. They never meet the crew or another
   function, and they're there for all of their meal and their bar.
 - The setup sheet is carried out in a model of the rooms, which checks the furniture, the walls, each
-  job's start and length, and that the rooms end the day empty.
+  job's start and length, and that the rooms end the day empty. With `--crews` it only checks that
+  a job doesn't start too soon. Each job's crew and each crew's list are checked too.
 - The linen sheet is compared with the tables on the setup sheet.
 - The manager's shortages and tight turnovers are compared with what the other five sheets would
   meet, in a hotel with just enough or too little furniture, linen, drink and staff. Space and
   missing dishes are checked with them.
 
 src/walkthrough.tests follows the plan and the printed bar sheet's times through the same kind of
-day. src/setups.tests checks each section's share of the furniture, in generated ballrooms.
-A script runs 10,000 functions, which takes under a second, and the largest numbers allowed.
+day, and src/rebooking.tests compares the times for `--crews` with a slow model of the three rounds.
+src/setups.tests checks each section's share of the furniture, in generated ballrooms.
+A script runs 10,000 functions, which takes under a second, and the largest numbers allowed, with and
+without `--crews`.
 
 ## What's checked at run time
 The limits on names, numbers, times and rooms are checked as the files are read, and so is the rule that
