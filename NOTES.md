@@ -1,7 +1,8 @@
 # Notes
 
 ## Open questions
-None.
+- Should the manager hear of a room that misses its `ready_by` but keeps the margin? For now that
+  isn't a tight turnover, so it only shows on the setup sheet, as `(by 15:21)` above `Wanted by 14:00`.
 
 ## Rules that must always hold
 1. Standard and special meals add up exactly to the guest count plus the stated spares.
@@ -24,6 +25,8 @@ None.
 13. With `--crews`, every job is done whole by exactly one crew that the hotel has, and no crew has
     two jobs at once. All the rules above hold with it too.
 14. With `--crews`, a day that the porters can already do keeps all its times.
+15. Asking for a room early changes nothing about what's set in it, or how long any job takes.
+16. A day with no `ready_by` goes by the margin alone, and has no `Wanted by` line.
 
 ## Other rules
 The figures below are the house standards. They're fixed in the code, apart from those that README.md
@@ -35,6 +38,7 @@ lists in the hotel file.
 - A field, a diet or a kind of furniture that's listed twice in one object is a mistake.
 - Only the first mistake is reported. A meal or a bar outside its function's hours is a mistake, and
   so are more special meals than guests, and a plated or family meal without seats at tables.
+- A `ready_by` after its function's start is a mistake. One at the start is allowed.
 - A double booking stops the sheets. Shortages and tight turnovers never do.
 - One function may start at the minute that another ends, which makes a tight turnover.
 - A time on the evening before the day is printed as `23:30-1`.
@@ -67,6 +71,15 @@ lists in the hotel file.
 - Mistakes in the orders, double bookings included, go by the ordered hours. So do the list of
   functions, and the times at which a tight turnover or a shortage of space is listed.
 
+**Early rooms**
+- A room is due at the earlier of its function's `ready_by`, if it has one, and the margin.
+- The set of a function with a `ready_by` has a line like `Wanted by 14:00`, before its walls and its
+  table, even if that time moves nothing or is missed. The crews' own lists don't have it.
+- Linen is laid when the room is ready, and shortages go by those times. Tight turnovers go by the
+  margin alone.
+- An early room brings nothing before its usual time: not the doors, the meal, the bar or the staff's
+  hours. A bar that a short margin would have held is stocked as usual if its room is ready (rule 9).
+
 **Bar and linen**
 - A guest has two drinks in the first hour, and one in each hour after. Beer and wine is 25% soft
   drinks, 30% beer and 45% wine. A full bar is 25%, 20% and 30%, and 25% spirits.
@@ -94,7 +107,7 @@ lists in the hotel file.
 - When a function is over, the crew closes the walls that no next function wants open, and then
   clears the sections that aren't used again.
 - What a function can't use goes out once all of its sections are free. The rest is set so as to
-  finish at the margin, or as soon after as it can. A late room delays the ones that follow it.
+  finish when the room is due, or as soon after as it can. A late room delays those that follow it.
 - A wall takes 10 minutes. Other work is shared by the crew, at the seconds for each piece in
   src/furniture.stet. A piece that stays takes a little time too, to put in its new spot.
 - Those are the usual times, at which each job has a crew of its own. Only `--crews` moves jobs to
@@ -115,8 +128,8 @@ lists in the hotel file.
      divides of earlier functions in its sections, in order, then its take-out, then its set. A divide
      waits until its function is over, a take-out for those divides, and a set for the take-out. A
      function that's the first in all its sections is skipped, since it's always ready in time.
-  2. From the last to the first, each set goes at the latest time that fits and ends by the margin,
-     however early that is. A set that already ends after the margin stays.
+  2. From the last to the first, each set goes at the latest time that fits and ends by when its room
+     is due, however early that is. A set that already ends after its room is due stays.
   3. From the first to the last, each function's take-out, divide and clear go, in turn, at the
      earliest time that fits, booked already or not. A clear waits for its divide.
 - Crews are numbered from 1. Going down the setup schedule, each job goes to the crew that last worked
