@@ -18,6 +18,7 @@ pub data Function {
   area: Int,
   start: Time,
   end: Time,
+  ready_by: Time?,
   guests: Positive,
   seating: Seating,
   setup: Furniture,
@@ -25,7 +26,10 @@ pub data Function {
   linen_colour: Name,
   meal: Meal?,
   bar: Bar?,
-} where start < end, if meal is some(planned) { start <= planned.start and planned.end <= end }
+}
+  where start < end,
+    (ready_by else start) <= start,
+    if meal is some(planned) { start <= planned.start and planned.end <= end }
 
 pub fn Function.title(self) -> Text { "{@name} ({@place_label})" }
 
@@ -109,6 +113,7 @@ pub spec fn is_as_ordered(hotel: Hotel, order: Order, function: Function) -> Boo
     and rooms.is_as_named(hotel.rooms, order.room, order.sections, function.place)
     and function.start == order.start.time
     and function.end == order.end.time
+    and function.ready_by == order.ready_by?.time
     and function.guests == order.guests
     and function.seating == order.seating
     and function.linen_colour == order.linen
@@ -163,6 +168,13 @@ fn check_order(hotel: Hotel, order: Order) -> Function {
     fail Mistake { message: "it must end after it starts (write 01:00+1 for after midnight)" }
   }
 
+  ready_by = order.ready_by?.time
+  if ready_by is some(wanted) and wanted > start {
+    fail Mistake {
+      message: "ready_by is {times.show(wanted)}, which is after it starts at {times.show(start)}",
+    }
+  }
+
   meal = order.meal.map(meal_order => Meal(meal_order, order.guests, hotel.menus))
   if meal is some(planned) {
     planned.check_within(start, end)
@@ -181,6 +193,7 @@ fn check_order(hotel: Hotel, order: Order) -> Function {
     area: areas.sum(),
     start,
     end,
+    ready_by,
     guests: order.guests,
     seating: order.seating,
     setup,

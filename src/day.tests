@@ -1,4 +1,4 @@
-import ./samples { day_of, order, refusal }
+import ./samples { at, day_of, order, refusal }
 
 test "functions are put in order of their starts" {
   day = day_of([
@@ -34,4 +34,13 @@ test "functions may be side by side, or back to back" {
 test "a function ends after it starts" {
   expect refusal([order("Party", "Garden", "20:00", each("01:00", "20:00"))])
     == "Party: it must end after it starts (write 01:00+1 for after midnight)"
+}
+
+test "a room can be wanted at its function's start, and no later" {
+  party = order("Party", "Garden", "23:00", "02:00+1")
+  expect refusal([Order { ..party, ready_by: at(each("00:00", "22:59", "23:00")) }]) == "accepted"
+
+  late = each("23:01", "00:30+1", "22:00+1")
+  expect refusal([Order { ..party, ready_by: at(late) }])
+    == "Party: ready_by is {late}, which is after it starts at 23:00"
 }

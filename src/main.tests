@@ -101,3 +101,16 @@ test "only --crews refuses a hotel with too few porters for a crew" with scenari
     expect run_lunch(`"room": "Hall", "guests": 1`).exit_code == 0
   })
 }
+
+test "a ready_by is written like the other times, and can't be after the start" with scenarios {
+  with_tool(() => {
+    expect run_lunch(`"room": "Hall", "guests": 1, "ready_by": "9:05"`).stdout
+      .contains(" Wanted by 09:05\n")
+    expect run_lunch(`"room": "Hall", "guests": 1, "ready_by": "12:01"`, "--sheet kitchen")
+      == mistake("orders: Lunch: ready_by is 12:01, which is after it starts at 12:00")
+    expect run_lunch(`"room": "Hall", "guests": 1, "ready_by": "noon"`) == mistake(
+      `orders: line 2: "functions[0].ready_by": `
+        + "must be a time such as 18:30, or 01:00+1 for after midnight"
+    )
+  })
+}

@@ -17,6 +17,7 @@ pub data Order {
   sections: List<Name> = [],  // none means the whole room
   start: WrittenTime,
   end: WrittenTime,
+  ready_by: WrittenTime? = none,  // when the room is wanted, such as for a florist
   guests: Positive,
   seating: Seating,
   extras: Map<Piece, Count> = Map(),  // furniture besides what the seating calls for

@@ -66,7 +66,8 @@ fn instructions(
       ("Take out of {function.place_label}, before {function.name}", listed(changeover.outgoing))
     :set => (
       "Set {function.place_label} for {function.name}: {function.seating.name}, {guests}",
-      changeover.walls_to_open.map(wall => "Open the wall {between(room, wall)}")
+      wanted_by(function)
+        + changeover.walls_to_open.map(wall => "Open the wall {between(room, wall)}")
         + setting_table(room, function, changeover),
     )
     :divide => (
@@ -78,6 +79,10 @@ fn instructions(
       listed(breakdown.cleared),
     )
   }
+}
+
+fn wanted_by(function: Function) -> List<Text> {
+  if function.ready_by is some(time) { ["Wanted by {times.show(time)}"] } else { [] }
 }
 
 fn between(room: Room, wall: Int) -> Text {
