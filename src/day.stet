@@ -4,7 +4,7 @@ import time
 import ./bars { Bar }
 import ./furniture { Furniture, Piece }
 import ./hotel { Hotel }
-import ./input { Mistake, Name, Positive }
+import ./input { Count, Mistake, Name, Positive }
 import ./meals { Meal }
 import ./orders { Order, Orders }
 import ./rooms { Place }
@@ -34,6 +34,11 @@ pub data Function {
 pub fn Function.title(self) -> Text { "{@name} ({@place_label})" }
 
 pub fn Function.hours(self) -> Text { times.show_span(@start, @end) }
+
+// When the crew aims to finish setting its room.
+pub fn Function.room_due(self, margin: Count) -> Time {
+  min(@ready_by else @start, @start - margin)
+}
 
 pub fn Function.is_in(self, room: Size, section: Int) -> Bool {
   @place.room == room and @place.has(section)

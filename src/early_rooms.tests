@@ -1,5 +1,6 @@
 // Whole sheets for days on which a room is wanted early.
 
+import ./bars { BarOrder }
 import ./hotel { Hotel }
 import ./input { Name, Positive }
 import ./orders { Order }
@@ -86,4 +87,252 @@ test "a time inside the margin is printed, and moves nothing" {
     10:00 to 11:00  Talk   Oak Room  40 guests
     14:00 to 15:00  Board  Elm Room  12 guests
     """
+}
+
+test "the room and its linen are early, and the bar and the servers aren't" {
+  orders = [
+    Order {
+      ..booked("Wedding dinner", "Ballroom", "18:00", "23:00", 120),
+      ready_by: at("14:00"),
+      bar: BarOrder { package: :beer_and_wine },
+    },
+  ]
+
+  expect sheets(harbour(), orders, [:setup, :linen, :bar, :service, :manager]) == """
+    SETUP SHEET: Harbour Hotel, Saturday 2027-06-12
+    ===============================================
+
+    Schedule
+    --------
+    13:06  Set Ballroom for Wedding dinner: rounds, 120 guests (by 14:00)
+             Wanted by 14:00
+             Open the wall between A and B
+                           Found  Out  Stays   In  Total  in A  in B
+             round tables      0    0      0   12     12     5     7
+             chairs            0    0      0  120    120    50    70
+             bar counters      0    0      0    1      1     1     0
+    23:00  Divide Ballroom, after Wedding dinner (by 23:10)
+             Close the wall between A and B
+    23:10  Clear Ballroom, after Wedding dinner (by 23:54)
+              12  round tables
+             120  chairs
+               1  bar counters
+
+
+    LINEN SHEET: Harbour Hotel, Saturday 2027-06-12
+    ===============================================
+
+    Schedule
+    --------
+    14:00  Lay Wedding dinner (Ballroom)
+             12  white round cloths
+    23:00  Collect from Wedding dinner (Ballroom): 12 pieces
+
+    Linen for the day
+    -----------------
+    12  white round cloths
+
+
+    BAR SHEET: Harbour Hotel, Saturday 2027-06-12
+    =============================================
+
+    Schedule
+    --------
+    17:30  Stock 1 counter for Wedding dinner (Ballroom): 2 bartenders
+              45  bottles of soft drinks
+             216  bottles of beer
+              65  bottles of wine
+    18:00  Open the bar at Wedding dinner (Ballroom): beer and wine
+    23:00  Close the bar at Wedding dinner (Ballroom)
+
+    From the cellar
+    ---------------
+    216  bottles of beer
+     45  bottles of soft drinks
+     65  bottles of wine
+
+
+    SERVICE SHEET: Harbour Hotel, Saturday 2027-06-12
+    =================================================
+
+    Schedule
+    --------
+    17:30  Brief 2 servers for Wedding dinner (Ballroom)
+    18:00  Open the doors for Wedding dinner (Ballroom): 120 guests
+    23:00  See the guests out of Wedding dinner (Ballroom)
+
+
+    MANAGER SHEET: Harbour Hotel, Saturday 2027-06-12
+    =================================================
+
+    Shortages
+    ---------
+    None.
+
+    Tight turnovers
+    ---------------
+    None.
+
+    Functions
+    ---------
+    18:00 to 23:00  Wedding dinner  Ballroom  120 guests
+    """
+}
+
+test "a room that's used earlier is emptied as usual, and set for the time that's wanted" {
+  orders = [
+    Order { ..booked("Seminar", "Oak Room", "09:00", "11:00", 30), seating: :classroom },
+    Order { ..booked("Dinner", "Oak Room", "19:00", "22:00", 40), ready_by: at("15:00") },
+  ]
+
+  expect sheets(harbour(), orders, [:setup, :linen]) == """
+    SETUP SHEET: Harbour Hotel, Saturday 2027-06-12
+    ===============================================
+
+    Schedule
+    --------
+    08:16  Set Oak Room for Seminar: classroom, 30 guests (by 08:30)
+                             Found  Out  Stays  In  Total
+             trestle tables      0    0      0  10     10
+             chairs              0    0      0  30     30
+    11:00  Take out of Oak Room, before Dinner (by 11:10)
+             10  trestle tables
+    14:49  Set Oak Room for Dinner: rounds, 40 guests (by 15:00)
+             Wanted by 15:00
+                             Found  Out  Stays  In  Total
+             round tables        0    0      0   4      4
+             trestle tables     10   10      0   0      0
+             chairs             30    0     30  10     40
+    22:00  Clear Oak Room, after Dinner (by 22:13)
+              4  round tables
+             40  chairs
+
+
+    LINEN SHEET: Harbour Hotel, Saturday 2027-06-12
+    ===============================================
+
+    Schedule
+    --------
+    08:30  Lay Seminar (Oak Room)
+             10  white trestle cloths
+    11:00  Collect from Seminar (Oak Room): 10 pieces
+    15:00  Lay Dinner (Oak Room)
+             4  white round cloths
+    22:00  Collect from Dinner (Oak Room): 4 pieces
+
+    Linen for the day
+    -----------------
+     4  white round cloths
+    10  white trestle cloths
+    """
+}
+
+test "furniture that comes in early can leave another room short" {
+  var hotel = harbour()
+  hotel.furniture[:chair] = 150
+  orders = [
+    Order { ..booked("Lecture", "Oak Room", "14:00", "16:00", 60), seating: :theatre },
+    Order { ..booked("Wedding dinner", "Ballroom", "18:00", "23:00", 120), ready_by: at("15:00") },
+  ]
+
+  expect sheets(hotel, orders, [:setup, :manager]) == """
+    SETUP SHEET: Harbour Hotel, Saturday 2027-06-12
+    ===============================================
+
+    Schedule
+    --------
+    13:22  Set Oak Room for Lecture: theatre, 60 guests (by 13:30)
+                     Found  Out  Stays  In  Total
+             chairs      0    0      0  60     60
+    14:11  Set Ballroom for Wedding dinner: rounds, 120 guests (by 15:00)
+             Wanted by 15:00
+             Open the wall between A and B
+                           Found  Out  Stays   In  Total  in A  in B
+             round tables      0    0      0   12     12     6     6
+             chairs            0    0      0  120    120    60    60
+    16:00  Clear Oak Room, after Lecture (by 16:08)
+             60  chairs
+    23:00  Divide Ballroom, after Wedding dinner (by 23:10)
+             Close the wall between A and B
+    23:10  Clear Ballroom, after Wedding dinner (by 23:49)
+              12  round tables
+             120  chairs
+
+
+    MANAGER SHEET: Harbour Hotel, Saturday 2027-06-12
+    =================================================
+
+    Shortages
+    ---------
+    14:11  Short of chairs by 30 until 16:08: 180 needed at 14:11, and the hotel has 150
+              60  Lecture (Oak Room)
+             120  Wedding dinner (Ballroom)
+
+    Tight turnovers
+    ---------------
+    None.
+
+    Functions
+    ---------
+    14:00 to 16:00  Lecture         Oak Room  60 guests
+    18:00 to 23:00  Wedding dinner  Ballroom  120 guests
+    """
+}
+
+test "a room can be wanted at midnight or after it" {
+  orders = [
+    Order { ..booked("Breakfast", "Oak Room", "06:00", "08:00", 40), ready_by: at("00:00") },
+    Order {
+      ..booked("Late party", "Elm Room", "01:00+1", "03:00+1", 40),
+      seating: :reception,
+      ready_by: at("00:15+1"),
+    },
+  ]
+
+  expect sheets(harbour(), orders, [:setup]) == """
+    SETUP SHEET: Harbour Hotel, Saturday 2027-06-12
+    ===============================================
+
+    Schedule
+    --------
+    23:47-1  Set Oak Room for Breakfast: rounds, 40 guests (by 00:00)
+               Wanted by 00:00
+                             Found  Out  Stays  In  Total
+               round tables      0    0      0   4      4
+               chairs            0    0      0  40     40
+    08:00    Clear Oak Room, after Breakfast (by 08:13)
+                4  round tables
+               40  chairs
+    00:12+1  Set Elm Room for Late party: reception, 40 guests (by 00:15+1)
+               Wanted by 00:15+1
+                                Found  Out  Stays  In  Total
+               cocktail tables      0    0      0   5      5
+    03:00+1  Clear Elm Room, after Late party (by 03:03+1)
+               5  cocktail tables
+    """
+}
+
+test "a room that's still in use is set as soon as it's free, and is only tight inside the margin" {
+  orders = [
+    booked("Lunch", "Oak Room", "12:00", "15:00", 40),
+    Order { ..booked("Dinner", "Oak Room", "19:00", "22:00", 40), ready_by: at("11:00") },
+  ]
+
+  printed = sheets(harbour(), orders, [:setup, :manager])
+  expect printed.contains("15:00  Set Oak Room for Dinner: rounds, 40 guests (by 15:04)\n")
+  expect printed.contains("(by 15:04)\n         Wanted by 11:00\n")
+  expect printed.contains("Tight turnovers\n---------------\nNone.\n")
+}
+
+test "a bar that a short margin holds is stocked at its usual time in an early room" {
+  hotel = Hotel { ..harbour(), margin_minutes: 10 }
+  party = Order {
+    ..booked("Party", "Oak Room", "19:00", "22:00", 40),
+    bar: BarOrder { package: :soft },
+  }
+
+  stocking = "Stock 1 counter for Party (Oak Room): 1 bartender"
+  expect sheets(hotel, [party], [:bar]).contains("18:50  {stocking} (held from 18:30)\n")
+  expect sheets(hotel, [Order { ..party, ready_by: at("14:00") }], [:bar])
+    .contains("18:30  {stocking}\n")
 }

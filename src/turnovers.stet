@@ -224,7 +224,7 @@ fn plan_one(
     carrying_seconds(changeover.incoming) + resetting_seconds(changeover.staying()),
     crew_size,
   )
-  latest_setting = function.start - margin - setting_minutes
+  latest_setting = function.room_due(margin) - setting_minutes
   taking_out = Job(free_from else (latest_setting - taking_out_minutes), taking_out_minutes)
   setting = Job(max(taking_out.until, latest_setting), setting_minutes)
 
