@@ -336,3 +336,76 @@ test "a bar that a short margin holds is stocked at its usual time in an early r
   expect sheets(hotel, [Order { ..party, ready_by: at("14:00") }], [:bar])
     .contains("18:30  {stocking}\n")
 }
+
+test "with --crews, an early set keeps its function's place in the order" {
+  var hotel = harbour()
+  hotel.staff.porters = 2
+  orders = [
+    booked("Lunch", "Oak Room", "12:00", "14:00", 40),
+    Order { ..booked("Dinner", "Elm Room", "19:00", "22:00", 60), ready_by: at("11:30") },
+  ]
+
+  expect sheets(hotel, orders, [:setup, :linen, :manager], crews: 1) == """
+    SETUP SHEET: Harbour Hotel, Saturday 2027-06-12
+    ===============================================
+
+    Schedule
+    --------
+    10:57  Set Oak Room for Lunch: rounds, 40 guests (crew 1, by 11:10)
+                           Found  Out  Stays  In  Total
+             round tables      0    0      0   4      4
+             chairs            0    0      0  40     40
+    11:10  Set Elm Room for Dinner: rounds, 60 guests (crew 1, by 11:30)
+             Wanted by 11:30
+                           Found  Out  Stays  In  Total
+             round tables      0    0      0   6      6
+             chairs            0    0      0  60     60
+    14:00  Clear Oak Room, after Lunch (crew 1, by 14:13)
+              4  round tables
+             40  chairs
+    22:00  Clear Elm Room, after Dinner (crew 1, by 22:20)
+              6  round tables
+             60  chairs
+
+    Crew 1: 10:57 to 22:20, 66 minutes of work
+    ------------------------------------------
+    10:57  Set Oak Room for Lunch: rounds, 40 guests (by 11:10)
+    11:10  Set Elm Room for Dinner: rounds, 60 guests (by 11:30)
+    14:00  Clear Oak Room, after Lunch (by 14:13)
+    22:00  Clear Elm Room, after Dinner (by 22:20)
+
+
+    LINEN SHEET: Harbour Hotel, Saturday 2027-06-12
+    ===============================================
+
+    Schedule
+    --------
+    11:10  Lay Lunch (Oak Room)
+             4  white round cloths
+    11:30  Lay Dinner (Elm Room)
+             6  white round cloths
+    14:00  Collect from Lunch (Oak Room): 4 pieces
+    22:00  Collect from Dinner (Elm Room): 6 pieces
+
+    Linen for the day
+    -----------------
+    10  white round cloths
+
+
+    MANAGER SHEET: Harbour Hotel, Saturday 2027-06-12
+    =================================================
+
+    Shortages
+    ---------
+    None.
+
+    Tight turnovers
+    ---------------
+    None.
+
+    Functions
+    ---------
+    12:00 to 14:00  Lunch   Oak Room  40 guests
+    19:00 to 22:00  Dinner  Elm Room  60 guests
+    """
+}

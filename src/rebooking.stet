@@ -145,7 +145,7 @@ fn book_changeovers(
       book_divide(usual[earlier], edit booked[earlier], edit workload)
     }
 
-    due = Job(function.start - hotel.margin_minutes, 0)
+    due = Job(function.room_due(hotel.margin_minutes), 0)
     var taking_out = due, setting = due
     if when_free(day, booked) is some(free_from) {
       taking_out = workload.book_earliest(due, usual[number].taking_out.minutes(), free_from)
@@ -184,10 +184,10 @@ fn put_sets_late(
   for number in reverse 0..booked.size {
     invariant booked.size == usual.size and is_on_course(day, usual, booked)
 
-    margin = day.functions[number].start - hotel.margin_minutes
+    due = day.functions[number].room_due(hotel.margin_minutes)
     setting = booked[number].setting
-    if setting.until > margin { continue }
-    booked[number].setting = workload.book_latest(setting, usual[number].setting.minutes(), margin)
+    if setting.until > due { continue }
+    booked[number].setting = workload.book_latest(setting, usual[number].setting.minutes(), due)
   }
 }
 

@@ -1,7 +1,7 @@
 import ./bookings { Scene }
 import ./orders { Order }
 import ./readback/delays { when_over }
-import ./samples { day_of, order, small_hotel }
+import ./samples { at, day_of, order, small_hotel }
 import ./times { Time }
 import ./turnovers { Task, schedule }
 
@@ -34,6 +34,21 @@ test "a divide that no function waits for goes after the sets, and its clear wai
     "10:15 to 10:25 divide Joined",
     "10:25 to 10:38 clear Joined",
     "12:00 to 12:13 clear Tea",
+  ]
+}
+
+test "a set that can't end by its ready_by stays as early as the first round put it" {
+  orders = [
+    order("Left", "Grand A", "09:00", "10:00"),
+    order("Tea", "Garden", "09:00", "10:00"),
+    Order { ..order("Dinner", "Garden", "19:00", "22:00"), ready_by: at("10:02") },
+  ]
+  expect jobs_for(orders, 1) == [
+    "08:04 to 08:17 set Left",
+    "08:17 to 08:30 set Tea",
+    "10:00 to 10:04 set Dinner",
+    "10:04 to 10:17 clear Left",
+    "22:00 to 22:13 clear Dinner",
   ]
 }
 
