@@ -35,6 +35,7 @@ type Length = Int where 1 <= it <= 6
 pub type Few = Int where 0 <= it <= 400
 type Minutes = Int where 0 <= it < 15  // Two of these leave some of the shortest booking.
 type Wait = Int where 0 <= it <= 120   // The longest booking has this long to spare at dinner.
+type Lead = Int where 0 <= it <= 800   // Half of these are inside the longest margin.
 type Diners = Int where 0 <= it <= 40
 
 type Colour = white | navy
@@ -52,6 +53,7 @@ pub data Booking {
   space: Space,
   start: HalfHours,
   length: Length,
+  is_wanted_early_by: Lead?,
   other_guests: Few,
   seating: Seating,
   colour: Colour,
@@ -105,6 +107,7 @@ fn Booking.as_order(self, number: Int, first_minute: Time) -> Order {
   on_diets: Int = if meal is some(ordered) { ordered.special.values().sum() } else { 0 }
   Order {
     ..order("{@space.name}-{number}", @space.label, times.show(start), times.show(end)),
+    ready_by: @is_wanted_early_by.map(lead => WrittenTime { time: max(start - lead, 0) }),
     guests: max(@other_guests + 1, on_diets),
     seating: @seating,
     extras: Map.of_pairs([(@extra.0, Count(@extra.1))]),

@@ -1,6 +1,6 @@
 import ./bookings { Scene }
 import ./orders { Order }
-import ./readback/delays { when_over }
+import ./readback/delays { when_due, when_over }
 import ./samples { at, day_of, order, small_hotel }
 import ./times { Time }
 import ./turnovers { Task, schedule }
@@ -110,9 +110,9 @@ fn three_rounds(hotel: Hotel, orders: [Order], crews: Positive) -> Diary {
   }
 
   for number, function in reverse by_start {
-    margin = function.start.time - hotel.margin_minutes
-    if diary.end_of(number, :set) is some(ready) and ready > margin { continue }
-    _ = diary.book(number, :set, margin, is_latest: true)
+    due = when_due(function, hotel)
+    if diary.end_of(number, :set) is some(ready) and ready > due { continue }
+    _ = diary.book(number, :set, due, is_latest: true)
   }
 
   for number, function in by_start {

@@ -11,7 +11,7 @@ fn is_free(crew: Int, time: Time, earlier: [CrewJob]) -> Bool {
 }
 
 // What each job is and how long it takes, whenever it's done and by whom.
-fn contents(jobs: [CrewJob]) -> List<CrewJob> {
+pub fn contents(jobs: [CrewJob]) -> List<CrewJob> {
   jobs
     .map(job => CrewJob { ..job, from: 0, until: job.until - job.from, crew: none })
     .sorted_by(job => (job.function[..], Int(job.task)))

@@ -1,4 +1,4 @@
-// A slow model of how a late room delays its function, from the rules in NOTES.md.
+// A slow model of when a room is due and how a late one delays its function, from NOTES.md.
 
 import /src/hotel { Hotel }
 import /src/meals { MealOrder }
@@ -8,6 +8,11 @@ import /src/times { Time }
 
 pub fn menu_of(meal: MealOrder, hotel: Hotel) -> Menu {
   hotel.menus.first_where(menu => menu.name == meal.menu) else panic("no {meal.menu}")
+}
+
+pub fn when_due(order: Order, hotel: Hotel) -> Time {
+  margin = order.start.time - hotel.margin_minutes
+  if order.ready_by is some(wanted) and wanted.time < margin { wanted.time } else { margin }
 }
 
 // The meal waits, a minute at a time, until the guests have had their time in the room before it.

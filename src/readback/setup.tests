@@ -7,7 +7,7 @@ import /src/hotel { Hotel }
 import /src/input { Positive }
 import /src/orders { Order }
 import /src/times { Time }
-import ./delays { when_over }
+import ./delays { when_due, when_over }
 import ./printout { Line, by_start, counts, number, print, read_time, timeline }
 
 pub type Task = take_out | set | divide | clear
@@ -22,6 +22,7 @@ pub data CrewJob {
   from: Time,
   until: Time,
   crew: Int?,
+  wanted_by: Time? = none,
   walls: List<Int> = [],  // each has the number of the section before it
   removed: Map<Text, Int> = Map(),
   rows: Map<Text, Row> = Map(),
@@ -84,7 +85,9 @@ fn read_job(line: Line) -> CrewJob {
     :divide => job.walls = line.details.map(detail => read_wall(detail, "Close"))
     :set => {
       header = line.details.find_where(detail => detail.starts_with("Found")) else panic("no table")
-      job.walls = line.details[..header].map(detail => read_wall(detail, "Open"))
+      job.wanted_by = line.details[0].strip_prefix("Wanted by ").map(time => read_time(time))
+      first_wall = if job.wanted_by is none { 0 } else { 1 }
+      job.walls = line.details[first_wall..header].map(detail => read_wall(detail, "Open"))
       job.rows = read_table(line.details[header..], job.sections)
     }
   }
@@ -180,10 +183,10 @@ fn Rooms.count(self, sections: [Int], piece: Piece) -> Int {
 
 fn Rooms.carry_out(edit self, job: CrewJob, order: Order, hotel: Hotel) {
   // Nobody is in the job's sections, and it waits no longer than that, unless it's a setting that
-  // can wait and still finish at the margin. With --crews it may wait for a crew as well, and
+  // can wait and still finish when it's due. With --crews it may wait for a crew as well, and
   // rebooking.tests checks for how long.
   free_from = job.sections.filter_map(section => @sections[section].free_from).max()
-  just_in_time = order.start.time - hotel.margin_minutes - (job.until - job.from)
+  just_in_time = when_due(order, hotel) - (job.until - job.from)
   if job.crew is not none {
     expect (free_from else job.from) <= job.from
   } else if job.task is :set {
@@ -213,6 +216,8 @@ fn Rooms.carry_out(edit self, job: CrewJob, order: Order, hotel: Hotel) {
 }
 
 fn Rooms.set(edit self, job: CrewJob, order: Order) {
+  expect job.wanted_by == order.ready_by?.time
+
   space = space_of(order.name)
   expect job.sections == List.filled_by(space.end - space.first, at => space.first + at)
   expect space.first == 0 or not @sections[space.first - 1].is_wall_open
