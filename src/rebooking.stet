@@ -9,7 +9,8 @@ import ./input { Positive }
 import ./times { Time }
 import ./timings { Timing, waits_just_enough }
 import ./turnovers {
-  Job, Task, Turnover, does_the_work, has_crews_for, jobs_at, keeps_clear_of_guests, when_free,
+  Job, Task, Turnover, does_the_work, first_are_in_time, has_crews_for, jobs_at,
+  keeps_clear_of_guests, when_free,
 }
 import ./workload { Workload }
 
@@ -18,7 +19,8 @@ pub fn plan(hotel: Hotel, day: Day, usual: [Turnover], crews: Positive) -> List<
   proved require is_usual(day, usual)
   proved require every number in 0..usual.size { keeps_clear_of_guests(day, usual, number) }
   proved require every number, turnover in usual { does_the_work(day, number, turnover) }
-  claim result.size == day.functions.size
+  proved require first_are_in_time(hotel, day, usual)
+  claim result.size == day.functions.size and first_are_in_time(hotel, day, result)
   claim every number in 0..result.size { keeps_clear_of_guests(day, result, number) }
   claim every number, turnover in result { does_the_work(day, number, turnover) }
 
@@ -80,14 +82,6 @@ spec fn is_on_course(day: Day, usual: [Turnover], booked: [Turnover]) -> Bool {
         }
       }
     }
-}
-
-// A function that's the first in all of its sections is always ready in time.
-spec fn first_are_in_time(hotel: Hotel, day: Day, booked: [Turnover]) -> Bool {
-  booked.size <= day.functions.size and every number, turnover in booked {
-    follows_another(day, number)
-      or turnover.setting.until + hotel.margin_minutes <= day.functions[number].start
-  }
 }
 
 spec fn is_finished(usual: Turnover, turnover: Turnover) -> Bool {
@@ -180,6 +174,7 @@ fn put_sets_late(
   claim booked.size == usual.size and is_on_course(day, usual, booked)
   claim is_tallied(booked, workload) and workload.crews == old workload.crews
   claim every number, turnover in booked { is_booked(usual[number], turnover, :set) }
+  claim first_are_in_time(hotel, day, booked)
 
   for number in reverse 0..booked.size {
     invariant booked.size == usual.size and is_on_course(day, usual, booked)
@@ -205,6 +200,7 @@ fn put_the_rest_early(
   claim booked.size == usual.size and is_on_course(day, usual, booked)
   claim is_tallied(booked, workload) and workload.crews == old workload.crews
   claim every number, turnover in booked { is_finished(usual[number], turnover) }
+  claim every number, turnover in booked { turnover.setting == (old booked)[number].setting }
 
   for number in 0..booked.size {
     // A job that's booked already can only move earlier, so whatever waits for it still does.

@@ -117,9 +117,17 @@ pub fn plan(hotel: Hotel, day: Day) -> List<Turnover> {
     follows_another(day, number) or not turnover.taking_out.is_needed()
   }
 
-  // A room misses its margin only if the crew works without a break from the moment that it's free.
+  // No room is set sooner than it has to be.
   claim every number, turnover in result {
-    if turnover.setting.until + hotel.margin_minutes > day.functions[number].start {
+    not is_in_time(day.functions[number], hotel.margin_minutes, turnover.setting.until + 1)
+  }
+
+  claim first_are_in_time(hotel, day, result)
+
+  // A room misses its margin or its `ready_by` only if the crew works without a break from the
+  // moment that it's free.
+  claim every number, turnover in result {
+    if not is_in_time(day.functions[number], hotel.margin_minutes, turnover.setting.until) {
       turnover.setting.from == turnover.taking_out.until
         and follows_straight_on(day, result, number, turnover.taking_out.from)
     }
@@ -132,6 +140,19 @@ pub fn plan(hotel: Hotel, day: Day) -> List<Turnover> {
   }
 
   turnovers
+}
+
+// A room that's ready at this time keeps the margin, and its `ready_by` if it has one.
+pub spec fn is_in_time(function: Function, margin: Int, ready: Int) -> Bool {
+  ready + margin <= function.start and if function.ready_by is some(wanted) { ready <= wanted }
+}
+
+// A function that's the first in all of its sections is always ready in time.
+pub spec fn first_are_in_time(hotel: Hotel, day: Day, turnovers: [Turnover]) -> Bool {
+  turnovers.size <= day.functions.size and every number, turnover in turnovers {
+    follows_another(day, number)
+      or is_in_time(day.functions[number], hotel.margin_minutes, turnover.setting.until)
+  }
 }
 
 // Work before a function waits until every earlier one that shares a section with it is over, and
@@ -211,7 +232,8 @@ fn plan_one(
   claim result.closing_walls.from == result.timing.over
   claim follows_another(day, number) or not result.taking_out.is_needed()
   claim if free_from is some(time) { result.taking_out.from == time }
-  claim if result.ready() > day.functions[number].start - margin {
+  claim not is_in_time(day.functions[number], margin, result.ready() + 1)
+  claim if not is_in_time(day.functions[number], margin, result.ready()) {
     free_from == result.taking_out.from and result.setting.from == result.taking_out.until
   }
 
