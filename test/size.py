@@ -65,17 +65,25 @@ def run_with_crews(label, hotel, functions, crews):
     assert "\nCrew 1: " in sheets and f"\nCrew {crews + 1}: " not in sheets
 
 
+def run_early(label, hotel, functions, crews):
+    early = [{**function, "ready_by": "00:00"} for function in functions]
+    assert run(f"{label}, early", hotel, early).count(" Wanted by 00:00\n") == len(functions)
+    run_with_crews(f"{label}, early", hotel, early, crews)
+
+
 hotel = make_hotel(500, 100, 4)
 functions = [make_function(room, turn, 90, 100, 1) for room in range(500) for turn in range(20)]
 assert "\n1010000  Pie\n" in run("10,000 functions", hotel, functions)
 for crews in [1, 300]:
     run_with_crews("10,000 functions", hotel, functions, crews)
+run_early("10,000 functions", hotel, functions, 300)
 
 hotel = make_hotel(2, LARGEST, 1)
 functions = [make_function(room, turn, 720, LARGEST, LARGEST) for room in range(2) for turn in range(4)]
 assert "\n16000000000  Pie\n" in run("the largest numbers", hotel, functions)
 for crews in [1, LARGEST]:
     run_with_crews("the largest numbers", hotel, functions, crews)
+run_early("the largest numbers", hotel, functions, 1)
 
 for options in [[], ["--crews"]]:
     assert run("no functions", make_hotel(0, 1, 1), [], options).count(" SHEET: ") == 6
