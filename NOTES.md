@@ -79,6 +79,7 @@ lists in the hotel file.
   margin alone.
 - An early room brings nothing before its usual time: not the doors, the meal, the bar or the staff's
   hours. A bar that a short margin would have held is stocked as usual if its room is ready (rule 9).
+- A `ready_by` can't be on the evening before, since no time in the orders can.
 
 **Bar and linen**
 - A guest has two drinks in the first hour, and one in each hour after. Beer and wine is 25% soft

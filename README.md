@@ -51,6 +51,7 @@ The orders have a `date` and a list of `functions`.
 | `name`, `guests` | |
 | `room`, `sections`? | Sections have to be side by side. Without any, it books the whole room |
 | `start`, `end` | As in `18:30`, or `01:00+1` for after midnight |
+| `ready_by`? | A time to have the room set by, such as for a florist. It can't be after the `start`, and one inside the hotel's margin moves nothing. The setup sheet says `Wanted by 14:00` under the job |
 | `seating` | `rounds` (10 to a table), `cabaret` (6), `classroom` (3), `boardroom` (4), `theatre` (chairs only) or `reception` (standing, 8 to a cocktail table) |
 | `extras`? | More furniture, counted as the hotel's is |
 | `linen`? | A colour (`white`) |
@@ -62,9 +63,10 @@ The orders have a `date` and a list of `functions`.
 ## What's proved
 These hold for the plan that the sheets are printed from, with or without `--crews`, given the two
 files as they were read. Reading the files and printing the sheets are only tested.
-- Every order becomes a function with its name, hours, guests, seating, linen colour and bar, and
-  there are no other functions. It takes just the sections that it names, or all of its room if it
-  names none. No section holds two functions at once. That a good day is accepted is only tested.
+- Every order becomes a function with its name, hours, `ready_by`, guests, seating, linen colour and
+  bar, and there are no other functions. It takes just the sections that it names, or all of its room
+  if it names none. No section holds two functions at once. That a good day is accepted is only
+  tested.
 - A meal has each of its menu's courses once. A course's standard and special portions add up to the
   order's guests plus its spares. Each diet has the number that was ordered, of the dish that the
   menu gives for it, or marked as having none. Working out the usual times of its courses from the
@@ -78,6 +80,10 @@ files as they were read. Reading the files and printing the sheets are only test
   turnover brings in, minus what it takes out, equals its setup. Nothing goes out that isn't there,
   or only to come back. Afterwards the crew empties just the sections that aren't used again. A job
   with anything to carry in or out, or a wall to move, always takes some time.
+- A function that's the first in all of its sections has its room set by the margin, and by its
+  `ready_by` if it has one. Without `--crews`, every room is set at just the earlier of those times,
+  or else later, by a crew that starts as an earlier function gives up the room and never pauses.
+  That a `ready_by` changes no job's contents or length is only tested.
 - A function's doors open at the later of its start and the time that its room is set. Its meal is
   held just long enough to leave the guests the time that they had before it, up to 15 minutes. It's
   over at the latest of its ordered end, its doors and the clearing of its meal.
@@ -92,9 +98,7 @@ files as they were read. Reading the files and printing the sheets are only test
   from its usual time on, and the bartenders' shift ends at the close. Listing the lines in order,
   and marking those that were held, is only tested.
 - The tight turnovers have an entry at the start of each function whose room is set inside the
-  margin, and no others. Without `--crews`, that happens only if the crew starts as an earlier
-  function gives up the room, and never pauses. How long the jobs take, and what the entry says, is
-  only tested.
+  margin, and no others. How long the jobs take, and what the entry says, is only tested.
 - With `--crews`, the hotel has as many whole crews as its porters make up. Every job keeps its
   contents and its length, and no minute has more jobs than crews. Each job with anything to do is
   scheduled once and given to one of those crews, and no crew has two jobs at once. If the usual
@@ -117,6 +121,9 @@ again with it for one to three crews.
 - The setup sheet is carried out in a model of the rooms, which checks the furniture, the walls, each
   job's start and length, and that the rooms end the day empty. With `--crews` it only checks that
   a job doesn't start too soon. Each job's crew and each crew's list are checked too.
+- Each day is compared with the same day without any `ready_by`. Its jobs have the same contents and
+  lengths. Without `--crews` no job but a set moves, and the kitchen sheet, the service sheet and the
+  tight turnovers are the same.
 - The linen sheet is compared with the tables on the setup sheet.
 - The manager's shortages and tight turnovers are compared with what the other five sheets would
   meet, in a hotel with just enough or too little furniture, linen, drink and staff. Space and
@@ -126,9 +133,10 @@ src/walkthrough.tests follows the plan and the printed bar sheet's times through
 day, and src/rebooking.tests compares the times for `--crews` with a slow model of the three rounds.
 src/setups.tests checks each section's share of the furniture, in generated ballrooms.
 A script runs 10,000 functions, which takes under a second, and the largest numbers allowed, with and
-without `--crews`.
+without `--crews` and `ready_by`.
 
 ## What's checked at run time
-The limits on names, numbers, times and rooms are checked as the files are read, and so is the rule that
-a meal's ordered times are within its function's. Indexes and overflow are checked where they aren't
-proved, so it isn't proved that the program never stops with a panic.
+The limits on names, numbers, times and rooms are checked as the files are read, and so are the rules
+that a meal's ordered times are within its function's, and that a `ready_by` isn't after its start.
+Indexes and overflow are checked where they aren't proved, so it isn't proved that the program never
+stops with a panic.
