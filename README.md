@@ -132,7 +132,7 @@ again with it for one to three crews.
 src/walkthrough.tests follows the plan and the printed bar sheet's times through the same kind of
 day, and src/rebooking.tests compares the times for `--crews` with a slow model of the three rounds.
 src/setups.tests checks each section's share of the furniture, in generated ballrooms.
-A script runs 10,000 functions, which takes under a second, and the largest numbers allowed, with and
+A script runs 10,000 functions, which takes about a second, and the largest numbers allowed, with and
 without `--crews` and `ready_by`.
 
 ## What's checked at run time
