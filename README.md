@@ -61,52 +61,74 @@ The orders have a `date` and a list of `functions`.
 [NOTES.md](NOTES.md) has the house rules that the sheets follow.
 
 ## What's proved
-These hold for the plan that the sheets are printed from, with or without `--crews`, given the two
-files as they were read. Reading the files and printing the sheets are only tested.
-- Every order becomes a function with its name, hours, `ready_by`, guests, seating, linen colour and
-  bar, and there are no other functions. It takes just the sections that it names, or all of its room
-  if it names none. No section holds two functions at once. That a good day is accepted is only
-  tested.
+These rules are proved of the day's plan, with or without `--crews` unless they say which. They all
+share two gaps:
+- Reading the command line and the files, giving every sheet the same plan, and wording and ordering
+  its lines are only tested.
+- The times are the planned ones. They assume that the furniture is in stock and, without `--crews`,
+  that there are porters enough. Working out how long each job takes is only tested.
+
+**Orders**
+- The plan has every function that was ordered and no others, each with its name, hours, `ready_by`,
+  guests, seating, linen colour and bar. That good orders are never refused is only tested.
+- A function takes just the sections that it names, or all of its room if it names none. No section
+  holds two functions at once.
+
+**Meals, furniture and linen**
 - A meal has each of its menu's courses once. A course's standard and special portions add up to the
-  order's guests plus its spares. Each diet has the number that was ordered, of the dish that the
-  menu gives for it, or marked as having none. Working out the usual times of its courses from the
-  order and the menu is only tested.
-- A function's setup is exactly what its seating, buffet, bar and extras call for, so every guest
-  has a place. Its sections' shares add up to it, and no section but its last has more stage,
-  lecterns, dance floor and bars than its floor holds. That each takes all that fit, and how the
-  tables and chairs are shared, is only tested.
-- A function's linen has a cloth for each table in its setup, and a napkin for each meal.
-- For each kind of furniture, what the last functions left in a function's sections, plus what its
-  turnover brings in, minus what it takes out, equals its setup. Nothing goes out that isn't there,
-  or only to come back. Afterwards the crew empties just the sections that aren't used again. A job
-  with anything to carry in or out, or a wall to move, always takes some time.
-- A function that's the first in all of its sections has its room set by the margin, and by its
-  `ready_by` if it has one. Without `--crews`, every room is set at just the earlier of those times,
-  or else later, by a crew that starts as an earlier function gives up the room and never pauses.
-  That a `ready_by` changes no job's contents or length is only tested.
-- A function's doors open at the later of its start and the time that its room is set. Its meal is
-  held just long enough to leave the guests the time that they had before it, up to 15 minutes. It's
-  over at the latest of its ordered end, its doors and the clearing of its meal.
-- The service sheet's lines for the doors, each course, the clearing and seeing the guests out are
-  at those times. So none comes before the room is set, or after the guests have gone. The kitchen's
-  times, the order of the lines and the marks on those that were held are only tested.
-- The setup crew's work before a function waits until every earlier one in its sections is over, and
-  its work after a function waits until that one is. It only moves walls that are between two of
-  that function's sections. Which of those it moves is only tested.
-- No bar is stocked, opened or closed before the crew is due to finish setting its room, or before
-  every earlier function in its sections is over. Each of the three is at the first such minute
-  from its usual time on, and the bartenders' shift ends at the close. Listing the lines in order,
-  and marking those that were held, is only tested.
-- The tight turnovers have an entry at the start of each function whose room is set inside the
-  margin, and no others. How long the jobs take, and what the entry says, is only tested.
-- With `--crews`, the hotel has as many whole crews as its porters make up. Every job keeps its
-  contents and its length, and no minute has more jobs than crews. Each job with anything to do is
-  scheduled once and given to one of those crews, and no crew has two jobs at once. If the usual
-  times never have more jobs at once than crews, the plan is the usual one. That the jobs otherwise
-  go where the three rounds put them, and which free crew gets each, is only tested.
-- Given when something leaves stock and comes back, a shortage is found at exactly the minutes when
-  too much is out, with its true peak. Working out those times and amounts, and looking up the
-  hotel's stock, is only tested. So are shortages of space, and the list of missing dishes.
+  guests plus the spares.
+- Each diet gets the number of portions that was ordered, of the menu's dish for that diet. If the
+  menu has none, they're marked as having no dish.
+- A function has exactly the furniture that its seating, buffet, bar and extras call for, so every
+  guest has a place. It has a cloth for each table and, with a meal, a napkin for each guest and spare.
+- All of that furniture is shared among its sections. Only the last section can get more stage,
+  lecterns, dance floor and bars than its floor holds. How it's shared is otherwise only tested.
+
+**Changing a room**
+- For each kind of furniture, what was left in the room, plus what comes in, minus what goes out,
+  equals the next setup. Nothing goes out that isn't there, or only to come back.
+- After a function, the crew empties just the sections that aren't used again.
+- Every job with something to carry in or out, or a wall to move, is given some time.
+- The crew starts on a room only when every earlier function in its sections is over, and divides or
+  clears it only when its own function is. That the dividing is finished before the next function's
+  work begins is only tested.
+- The crew only moves a wall if the function has the sections on both sides of it. That it moves the
+  right ones is only tested.
+
+**When a room is ready**
+
+A room is *due* at the hotel's margin before its function starts, or at its `ready_by` if that's earlier.
+- If a function is the first of the day in all of its sections, its room is ready by the time it's due.
+- Without `--crews`, no room is ready before it's due. One is ready later only if the crew starts as
+  soon as an earlier function gives it up, and never pauses.
+- The manager's tight turnovers list just the functions whose rooms miss the margin. What each entry
+  says is only tested. A room that misses only its `ready_by` isn't listed.
+- That a `ready_by` changes no job's contents or length is only tested.
+
+**When a room is late**
+- The doors open at the function's start, or when its room is ready if that's later.
+- The meal is held just long enough for the guests to keep their time between the doors and the meal,
+  up to 15 minutes of it. Working out the courses' times before any hold is only tested.
+- A function is over at its ordered end, or later if its doors open or its meal is cleared after that.
+- The service sheet has the doors, each course, the clearing and seeing the guests out at those times.
+  So none comes before the room is ready, or after the guests have gone. The kitchen's times are only
+  tested.
+- A bar isn't stocked, opened or closed until its room is ready and every earlier function there is
+  over. It's held no longer than that, and its bartenders are on duty until it closes.
+
+**With `--crews`**
+- The hotel has as many crews as its porters make up. Every job keeps its contents and its length, and
+  is done once, by one of those crews. No crew has two jobs at once.
+- If the crews can already do the day as it's planned without `--crews`, no time changes.
+- Otherwise, where the jobs go is only tested. They follow the three rounds in NOTES.md, which can
+  leave a room late even when the crews could have had it ready in time.
+- Which free crew gets each job is only tested.
+
+**Shortages**
+- Only the counting is proved. Given a stock, and when it goes out and comes back, a shortage is found
+  at exactly the minutes when too much is out, with its true peak.
+- The rest is only tested: the stock, amounts and times that are counted, that every shortage reaches
+  the manager's sheet, and the lists of crowded rooms and missing dishes.
 
 ## What's only tested
 Besides examples, the tests in [src/readback/](src/readback) print the sheets for generated days and
