@@ -1,5 +1,71 @@
 # Reviews
 
+## 2027-01-08, a second look
+**One bug found.** The inputs use example/hotel.json, and "Ballroom" is all of the Grand Ballroom.
+
+### Bug: the manager is told to borrow chairs that guests will be sitting on
+Run these orders with `--sheet manager`, with or without `--crews`. The hotel has 320 chairs.
+
+    {"date": "2027-06-12", "functions": [
+      {"name": "Talk", "room": "Grand Ballroom", "start": "09:00", "end": "11:00", "guests": 240, "seating": "theatre"},
+      {"name": "Class", "room": "Garden Room", "start": "13:00", "end": "17:00", "guests": 150, "seating": "theatre"},
+      {"name": "Lecture", "room": "Grand Ballroom", "start": "13:00", "end": "17:00", "guests": 240, "seating": "theatre"}
+    ]}
+
+**The right answer** shows that Class and Lecture need 390 chairs between them, and doesn't offer
+Lecture's 240 for borrowing. Both run from 13:00 to 17:00, so 70 guests stand unless chairs are hired.
+Without Talk, the sheet does list `150  Class` and `240  Lecture`.
+
+**The program** prints only this, and never names Lecture in a shortage:
+
+    12:20  Short of chairs by 70 until 17:10: 390 needed at 12:20, and the hotel has 320
+             150  Class (Garden Room)
+             240  in rooms between functions, and could be borrowed
+
+The chairs are idle at 12:20, but Lecture's room has to be set with them by 12:30. Move Lecture to
+19:00 to 21:00, when borrowing does work, and the entry is the same word for word. So the manager can't
+tell a day that needs chairs hired from one that doesn't, and is told that the hotel's own will do.
+
+On 3,000 random, ordinary days, 40 shortages offered enough idle furniture to cover them. In 10 of
+those, functions that were running at the same time needed more than the hotel owns.
+
+### What was tried
+The last review checked that the sheets follow the rules. This one asked whether someone who acts on
+them is misled, and tried the gaps in README.md and NOTES.md that it hadn't listed.
+- The 3,000 days above, also with `--crews` for one, two and three crews. None panicked, and another
+  crew never added to a day's minutes of lateness.
+- Two days back to back, shortages that run into each other, and ballrooms that are freed in parts.
+- Names in other scripts, with emoji, joiners or control characters, and diets that nearly match.
+- Values of the wrong JSON type, a key repeated through an escape, the weekdays of 500 dates, and
+  repeated, misspelled and missing options.
+
+### For the owner to decide
+Each of these follows NOTES.md or README.md, but could hurt. They're listed worst first.
+
+1. **One day's crew can be sent in among the last day's guests.** With a `crew_size` of 2, book the
+   ballroom for rounds for 240 from 20:00 to `02:00+1`. In the next day's orders, book the same from
+   06:00 to 09:00 with a `ready_by` of 03:00. That set begins at 01:22, during the party, and the first
+   day's sheet clears the room from 02:20 to 03:38. Neither manager's sheet lists anything. Should
+   work that runs into another day carry a warning?
+
+2. **Without `--crews`, a room that the porters can't have ready isn't a tight turnover.** With 2
+   porters and a `crew_size` of 2, book both rooms from 09:00 to 12:00 and from 13:30 to 15:00. The
+   ballroom has a theatre and then rounds, each for 200. The Garden Room has a classroom for 90 and
+   then rounds for 100. The manager reads `Short of porters`, but the tight turnovers say `None.` With
+   `--crews`, the Garden Room is `14 minutes LATE`.
+
+3. **A room is late for work that could have been done hours before.** Book a classroom for 100 in A+B
+   from 09:00 to 11:00, a boardroom for 10 in C from 15:00 to 17:00, and a theatre for 160 in the
+   ballroom at 17:30. The classroom's 34 tables stay until 17:00 and take 17 minutes to remove, so the
+   theatre is `5 minutes LATE`. Should a section be emptied as soon as it's free?
+
+4. **A room is late for a wall that isn't its own.** Follow a theatre for 100 in the ballroom, ending at
+   12:00, with a theatre for 30 in A at 12:15. Its set takes 1 minute, but waits until the wall between
+   B and C is closed too, so it's `6 minutes LATE`. It could be ready at 12:11.
+
+5. **The last review's first case doesn't need a `ready_by`.** Leave that out and start Meeting at
+   08:00, and Talk is still `34 minutes LATE`. So mending it only for `ready_by` wouldn't be enough.
+
 ## 2027-01-08, after `ready_by` was added
 **No bug found.**
 
