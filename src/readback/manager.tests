@@ -32,6 +32,14 @@ fn Need.at(self, time: Time) -> Int { @moves.filter(move => move.0 <= time).sum(
 
 fn Need.peak(self) -> Int { @moves.map(move => @at(move.0)).max() else 0 }
 
+fn Need.in_use_at(self, time: Time) -> Int {
+  @uses.filter(use => use.covers(time)).sum(use => use.amount)
+}
+
+fn Need.users_at(self, time: Time) -> List<Text> {
+  @uses.filter(use => use.amount > 0 and use.covers(time)).map(use => "{use.amount} {use.title}")
+}
+
 // Each need is named as on the sheets.
 type Needs { by_name: Map<Text, Need> = Map() }
 
@@ -150,10 +158,16 @@ fn stock_lines(name: Str, need: Need, stock: Int) -> List<Line> {
     worst = stretch.sorted_by(time => -need.at(time))[0]
     peak = need.at(worst)
 
-    uses = need.uses.filter(use => use.amount > 0 and use.covers(worst))
-    idle = peak - uses.sum(use => use.amount)
-    var details: List<Text> = uses.map(use => "{use.amount} {use.title}")
-    if idle != 0 {
+    // Each use begins with a move, so no other minute of the stretch has more in use.
+    busiest = stretch.sorted_by(time => -need.in_use_at(time))[0]
+    most = need.in_use_at(busiest)
+
+    idle = peak - need.in_use_at(worst)
+    var details = need.users_at(worst)
+    if idle != 0 and most > stock {
+      details = ["Even with borrowing, short by {most - stock}: {most} in use at {show(busiest)}"]
+        + need.users_at(busiest)
+    } else if idle != 0 {
       details.push("{idle} in rooms between functions, and could be borrowed")
     }
 
@@ -228,6 +242,34 @@ test "the manager hears of just the shortages that the other sheets lead to" (
 
   printed = timeline(print(:manager, hotel, orders, crews), "Shortages")
   expect in_any_order(printed) == in_any_order(expected)
+}
+
+// The hotel owns about as much as its functions ever use at once, which is where the offer matters.
+test "a manager who borrows what's offered has enough for every function" (
+  scene: Scene,
+  stocks: [Stock; Piece.all.size],
+) {
+  orders = scene.orders()
+  crews = scene.each_crew_count()
+  needs = needs_of(scene.hotel(), orders, crews)
+  for piece in Piece.all {
+    need = needs.get(piece.label) else continue
+    owned = stocks[Int(piece)].amount(need.uses.map(use => need.in_use_at(use.from)).max() else 0)
+    var hotel = scene.hotel()
+    hotel.furniture[piece] = owned
+
+    for line in timeline(print(:manager, hotel, orders, crews), "Shortages") {
+      if not line.heading.starts_with("Short of {piece.label} ") { continue }
+      offer =
+        line.details.first_where(detail => detail.ends_with("could be borrowed")) else continue
+      expect first_number(offer) >= first_number(line.heading)
+
+      until = line.heading.cut_text(" until ").1 else panic("furniture always comes back")
+      for minute in line.at..read_time(until.cut_text(": ").0) {
+        expect need.in_use_at(minute) <= owned
+      }
+    }
+  }
 }
 
 fn minutes(count: Int) -> Text { count.with_noun("minute", "minutes") }
