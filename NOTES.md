@@ -27,6 +27,7 @@
 14. With `--crews`, a day that the porters can already do keeps all its times.
 15. Asking for a room early changes nothing about what's set in it, or how long any job takes.
 16. A day with no `ready_by` goes by the margin alone, and has no `Wanted by` line.
+17. Furniture is never offered for borrowing in a shortage that borrowing can't cure.
 
 ## Other rules
 The figures below are the house standards. They're fixed in the code, apart from those that README.md
@@ -113,7 +114,12 @@ lists in the hotel file.
   src/furniture.stet. A piece that stays takes a little time too, to put in its new spot.
 - Those are the usual times, at which each job has a crew of its own. Only `--crews` moves jobs to
   suit the porters, and nothing moves them to suit the stock. The manager is told of a shortage, and
-  of any furniture that's idle in another room.
+  who has the stock at its peak.
+- Furniture is in use from the start of its function's set until that function is over. Any that's
+  idle at a shortage's peak `could be borrowed`, unless more is in use than the hotel owns at some
+  minute of that shortage. Then the lines under the heading are like `Even with borrowing, short by
+  70: 390 in use at 12:25`, for the first minute at which the most is in use, and the functions that
+  are using it then. A shortage with nothing idle at its peak has neither line.
 - A guest or a chair needs 0.7 m², and other furniture what src/setups.stet gives. A setup that
   needs more than its sections have between them is a shortage of space.
 

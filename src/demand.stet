@@ -8,11 +8,16 @@ pub data Draw { at: Time, amount: Int }
 // It has no end if the stock has been used up for good.
 pub data Shortfall { from: Time, until: Time?, peak: Int, peak_at: Time }
 
+pub fn Shortfall.overlaps(self, other: Shortfall) -> Bool {
+  (if @until is some(end) { other.from < end } else { true })
+    and if other.until is some(end) { @from < end } else { true }
+}
+
 pub spec fn needed_at(draws: [Draw], time: Time) -> Int {
   draws.sum(draw => if draw.at <= time { draw.amount } else { 0 })
 }
 
-spec fn covers(shortfall: Shortfall, time: Time) -> Bool {
+pub spec fn covers(shortfall: Shortfall, time: Time) -> Bool {
   shortfall.from <= time and is_before(time, shortfall.until)
 }
 

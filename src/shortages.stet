@@ -15,13 +15,18 @@ pub data Shortage {
   stock: Size,
   shortfall: Shortfall,
   users: List<(Text, Int)>,  // the functions that have it at the peak, and how many each has
+  overuse: Overuse?,         // none if the functions never use more than the stock while it lasts
 }
+
+// The first minute of a shortage at which the most is in use. No borrowing can make up for it.
+pub data Overuse { at: Time, in_use: Int, users: List<(Text, Int)> }
 
 // Furniture that no function is using at the peak: it's on its way out, or waiting for a later one.
 pub fn Shortage.idle(self) -> Int { @shortfall.peak - @users.sum(((_, amount)) => amount) }
 
 // One function's hold on something. Linen and drink don't come back the same day, so have no end.
 data Hold { number: Size, amount: Int, from: Time, until: Time? = none }
+  where from <= (until else from)
 
 data Supply { label: Text, stock: Size, holds: List<Hold>, draws: List<Draw> }
 
@@ -34,17 +39,50 @@ pub fn find(hotel: Hotel, day: Day, plan: [Turnover]) -> List<Shortage> {
   for drink in Drink.all { supplies.push(drink_supply(hotel, day, plan, drink)) }
   supplies.append(staff_supplies(hotel, day, plan))
 
-  var shortages = List<Shortage>()
-  for supply in supplies {
-    for shortfall in demand.shortfalls(supply.draws, supply.stock) {
-      users = supply.holds
-        .filter(hold => hold.amount > 0 and hold.is_held_at(shortfall.peak_at))
-        .map(hold => (day.functions[hold.number].title(), hold.amount))
-      shortages.push(Shortage { label: supply.label, stock: supply.stock, shortfall, users })
+  supplies.flat_map(supply => supply.shortages(day))
+}
+
+spec fn in_use_at(holds: [Hold], time: Time) -> Int {
+  holds.sum(hold => if hold.is_held_at(time) { hold.amount } else { 0 })
+}
+
+// At no minute of the shortfall do the functions use more than this.
+spec fn is_enough(amount: Int, holds: [Hold], shortfall: Shortfall) -> Bool {
+  every time: Time {
+    if demand.covers(shortfall, time) { in_use_at(holds, time) <= amount }
+  }
+}
+
+fn Supply.shortages(self, day: Day) -> List<Shortage> {
+  // A shortage without an overuse is one that borrowing cures, and an overuse is a real one.
+  claim every shortage in result {
+    if shortage.overuse is some(overuse) {
+      overuse.in_use == in_use_at(@holds, overuse.at) and overuse.in_use > @stock
+    } else {
+      is_enough(@stock, @holds, shortage.shortfall)
     }
   }
 
+  // Whatever is in use is out of the store, so each of these lies within one shortage.
+  overuses = demand.shortfalls(draws_for(@holds), @stock)
+  var shortages = List<Shortage>()
+  for shortfall in demand.shortfalls(@draws, @stock) {
+    during = overuses.filter(stretch => stretch.overlaps(shortfall))
+    overuse = during.max_by(stretch => stretch.peak).map(worst => {
+      Overuse { at: worst.peak_at, in_use: worst.peak, users: @users_at(day, worst.peak_at) }
+    })
+
+    users = @users_at(day, shortfall.peak_at)
+    shortages.push(Shortage { label: @label, stock: @stock, shortfall, users, overuse })
+  }
+
   shortages
+}
+
+fn Supply.users_at(self, day: Day, time: Time) -> List<(Text, Int)> {
+  @holds
+    .filter(hold => hold.amount > 0 and hold.is_held_at(time))
+    .map(hold => (day.functions[hold.number].title(), hold.amount))
 }
 
 fn Hold.is_held_at(self, time: Time) -> Bool {
@@ -59,12 +97,16 @@ fn Supply.of_holds(label: Str, stock: Size, take holds: List<Hold>) -> Supply {
   claim result.stock == stock and result.holds == old holds
 
   // At every minute, what's out of stock is what the holds have between them.
-  claim if every hold in result.holds { hold.from <= (hold.until else hold.from) } {
-    every time: Time {
-      demand.needed_at(result.draws, time)
-        == result.holds.sum(hold => if hold.is_held_at(time) { hold.amount } else { 0 })
-    }
+  claim every time: Time {
+    demand.needed_at(result.draws, time) == in_use_at(result.holds, time)
   }
+
+  draws = draws_for(holds)
+  Supply { label, stock, holds, draws }
+}
+
+fn draws_for(holds: [Hold]) -> List<Draw> {
+  claim every time: Time { demand.needed_at(result, time) == in_use_at(holds, time) }
 
   var draws = List<Draw>()
   for hold in holds {
@@ -72,7 +114,7 @@ fn Supply.of_holds(label: Str, stock: Size, take holds: List<Hold>) -> Supply {
     if hold.until is some(until) { draws.push(Draw { at: until, amount: -hold.amount }) }
   }
 
-  Supply { label, stock, holds, draws }
+  draws
 }
 
 // Furniture can stay in a room between functions, so its draws follow the crew's jobs. It leaves

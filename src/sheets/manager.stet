@@ -21,17 +21,26 @@ pub fn blocks(hotel: Hotel, day: Day, plan: [Turnover], usual: [Turnover]) -> Li
 fn shortage_entry(shortage: Shortage) -> Entry {
   shortfall = shortage.shortfall
   until: Text = if shortfall.until is some(time) { " until {times.show(time)}" } else { "" }
-  var uses = copy shortage.users
-  if shortage.idle() > 0 {
-    uses.push(("in rooms between functions, and could be borrowed", shortage.idle()))
-  }
-
   Entry {
     at: shortfall.from,
     heading: "Short of {shortage.label} by {shortfall.peak - shortage.stock}{until}: "
       + "{shortfall.peak} needed at {times.show(shortfall.peak_at)}, and the hotel has {shortage.stock}",
-    details: sheet.counts(uses),
+    details: who_has_it(shortage),
   }
+}
+
+fn who_has_it(shortage: Shortage) -> List<Text> {
+  idle = shortage.idle()
+  if idle <= 0 { return sheet.counts(shortage.users) }
+
+  overuse = shortage.overuse else {
+    offer: (Text, Int) = ("in rooms between functions, and could be borrowed", idle)
+    return sheet.counts(shortage.users + [offer])
+  }
+
+  warning = "Even with borrowing, short by {overuse.in_use - shortage.stock}: "
+    + "{overuse.in_use} in use at {times.show(overuse.at)}"
+  [warning] + sheet.counts(overuse.users)
 }
 
 fn crowded_rooms(day: Day) -> List<Entry> {

@@ -43,6 +43,24 @@ test "a shortage says who has the stock" {
   ]
 }
 
+test "a shortage that borrowing can't cure gives the first minute at which the most is in use" {
+  var hotel = small_hotel()
+  hotel.furniture[:chair] = 50
+  orders = [
+    order("First", "Garden", "09:00", "10:00"),
+    order("Long", "Grand A", "13:00", "21:00"),
+    order("Second", "Garden", "14:00", "15:00"),
+    order("Last", "Garden", "19:00", "20:00"),
+  ]
+
+  expect lines_of("Shortages", orders, hotel) == [
+    "12:17  Short of chairs by 30 until 20:13: 80 needed at 12:17, and the hotel has 50",
+    "         Even with borrowing, short by 30: 80 in use at 13:26",
+    "         40  Long (Grand A)",
+    "         40  Second (Garden)",
+  ]
+}
+
 test "a room can be too small for its setup" {
   expect lines_of("Shortages", [
     Order { ..order("Gala", "Grand A+B", "19:00", "20:00"), guests: 250 },
