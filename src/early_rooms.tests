@@ -312,7 +312,7 @@ test "a room can be wanted at midnight or after it" {
     """
 }
 
-test "a room that's still in use is set as soon as it's free, and is only tight inside the margin" {
+test "a room that's still in use is set as soon as it's free, and the manager is told" {
   orders = [
     booked("Lunch", "Oak Room", "12:00", "15:00", 40),
     Order { ..booked("Dinner", "Oak Room", "19:00", "22:00", 40), ready_by: at("11:00") },
@@ -321,7 +321,16 @@ test "a room that's still in use is set as soon as it's free, and is only tight 
   printed = sheets(harbour(), orders, [:setup, :manager])
   expect printed.contains("15:00  Set Oak Room for Dinner: rounds, 40 guests (by 15:04)\n")
   expect printed.contains("(by 15:04)\n         Wanted by 11:00\n")
-  expect printed.contains("Tight turnovers\n---------------\nNone.\n")
+  expect printed.contains("""
+    Tight turnovers
+    ---------------
+    19:00  Dinner (Oak Room) is ready at 15:04: 236 minutes to spare
+             Wanted by 11:00, and misses that by 244 minutes
+             Follows Lunch (Oak Room), which ends at 15:00
+             The crew can start at 15:00, and needs 4 minutes
+
+    Functions
+    """)
 }
 
 test "a bar that a short margin holds is stocked at its usual time in an early room" {

@@ -4,11 +4,20 @@ import /src/bookings { Scene }
 import /src/orders { Order }
 import /src/report { Recipient }
 import ./crews { contents }
-import ./printout { print, timeline }
+import ./printout { Line, print, read_time, timeline }
 import ./setup { CrewJob, crew_jobs }
 
 fn without_ready_by(orders: [Order]) -> List<Order> {
   orders.map(order => Order { ..order, ready_by: none })
+}
+
+// The tight turnovers that miss the margin, without what they say of a `ready_by`.
+fn by_margin_alone(tight: [Line], margin: Int) -> List<Line> {
+  tight.filter_map(line => {
+    ready = line.heading.cut_text(" is ready at ").1 else panic("{line.heading} has no time")
+    if read_time(ready.cut_text(": ").0) + margin <= line.at { return none }
+    Line { ..line, details: line.details.filter(detail => not detail.starts_with("Wanted by ")) }
+  })
 }
 
 test "asking for a room early changes nothing about what's set, or how long a job takes" (
@@ -32,6 +41,7 @@ test "with enough crews, an early room moves no other job, no guests and no meal
     expect print(recipient, hotel, orders, none) == print(recipient, hotel, plain, none)
   }
 
-  expect timeline(print(:manager, hotel, orders, none), "Tight turnovers")
+  tight = timeline(print(:manager, hotel, orders, none), "Tight turnovers")
+  expect by_margin_alone(tight, hotel.margin_minutes)
     == timeline(print(:manager, hotel, plain, none), "Tight turnovers")
 }

@@ -9,7 +9,7 @@ import /src/input { Count, Positive }
 import /src/linens { Linen }
 import /src/orders { Order }
 import /src/times { Time, show }
-import ./delays { meal_delay, when_over }
+import ./delays { meal_delay, when_due, when_over }
 import ./meals { courses_of }
 import ./printout { Line, by_start, counts, line_for, number, print, read_time, timeline }
 import ./setup { CrewJob, crew_jobs, floors, footprints, setting_for }
@@ -284,7 +284,7 @@ fn turnover_lines(
   setting = setting_for(order, jobs)
   start = order.start.time
   ready = setting.until
-  if ready + hotel.margin_minutes <= start { return [] }
+  if ready <= when_due(order, hotel) { return [] }
 
   var details = List<Text>()
   for section in setting.sections {
@@ -300,6 +300,10 @@ fn turnover_lines(
 
   // The first function in a room is never tight, since the crew can start as early as it needs to.
   expect not details.is_empty()
+
+  if setting.wanted_by is some(wanted) and wanted < ready {
+    details.insert(0, "Wanted by {show(wanted)}, and misses that by {minutes(ready - wanted)}")
+  }
 
   begun = jobs.first_where(job => job.function == order.name)?.from else setting.from
   work = jobs
@@ -325,7 +329,7 @@ fn turnover_lines(
   [Line { at: start, heading: "{title_of(order)} is ready at {show(ready)}: {verdict}", details }]
 }
 
-test "the manager hears of just the rooms that the setup sheet finishes inside the margin" (
+test "the manager hears of just the rooms that the setup sheet finishes after they're due" (
   scene: Scene,
 ) {
   hotel = scene.hotel()

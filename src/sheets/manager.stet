@@ -6,7 +6,7 @@ import /src/setups
 import /src/sheet { Block, Entry }
 import /src/shortages { Shortage }
 import /src/times { Time }
-import /src/turnovers { Turnover }
+import /src/turnovers { Turnover, is_in_time }
 
 // `usual` is what the plan would be with enough crews.
 pub fn blocks(hotel: Hotel, day: Day, plan: [Turnover], usual: [Turnover]) -> List<Block> {
@@ -79,16 +79,17 @@ fn missing_dishes(day: Day, plan: [Turnover]) -> List<Entry> {
   entries
 }
 
-// The starts of those of the first `count` functions whose rooms are set inside the margin.
+// The starts of those of the first `count` functions whose rooms are ready after they're due.
 spec fn tight_starts(hotel: Hotel, day: Day, plan: [Turnover], count: Int) -> [Time] {
   if not 0 < count <= min(day.functions.size, plan.size) { return [] }
-  start = day.functions[count - 1].start
-  is_tight = plan[count - 1].setting.until + hotel.margin_minutes > start
-  tight_starts(hotel, day, plan, count - 1) + if is_tight { [start] } else { [] }
+  function = day.functions[count - 1]
+  is_tight = not is_in_time(function, hotel.margin_minutes, plan[count - 1].setting.until)
+  tight_starts(hotel, day, plan, count - 1) + if is_tight { [function.start] } else { [] }
 }
 
 fn tight_turnovers(hotel: Hotel, day: Day, plan: [Turnover], usual: [Turnover]) -> List<Entry> {
-  // There's a line at the start of each function whose room misses its margin, and no other.
+  // There's a line at the start of each function whose room misses its margin or its `ready_by`,
+  // and no other.
   claim result.map(entry => entry.at) == tight_starts(hotel, day, plan, day.functions.size)
 
   var entries = List<Entry>()
