@@ -1,8 +1,7 @@
 # Notes
 
 ## Open questions
-- Should the manager hear of a room that misses its `ready_by` but keeps the margin? For now that
-  isn't a tight turnover, so it only shows on the setup sheet, as `(by 15:21)` above `Wanted by 14:00`.
+None.
 
 ## Rules that must always hold
 1. Standard and special meals add up exactly to the guest count plus the stated spares.
@@ -28,6 +27,7 @@
 15. Asking for a room early changes nothing about what's set in it, or how long any job takes.
 16. A day with no `ready_by` goes by the margin alone, and has no `Wanted by` line.
 17. Furniture is never offered for borrowing in a shortage that borrowing can't cure.
+18. The manager hears of every room that's ready after it's due.
 
 ## Other rules
 The figures below are the house standards. They're fixed in the code, apart from those that README.md
@@ -76,8 +76,10 @@ lists in the hotel file.
 - A room is due at the earlier of its function's `ready_by`, if it has one, and the margin.
 - The set of a function with a `ready_by` has a line like `Wanted by 14:00`, before its walls and its
   table, even if that time moves nothing or is missed. The crews' own lists don't have it.
-- Linen is laid when the room is ready, and shortages go by those times. Tight turnovers go by the
-  margin alone.
+- Linen is laid when the room is ready, and shortages go by those times.
+- A room that's ready after its `ready_by` is a tight turnover, even if it keeps the margin. The first
+  line under its heading is like `Wanted by 14:00, and misses that by 196 minutes`. Ready at that very
+  minute isn't a miss.
 - An early room brings nothing before its usual time: not the doors, the meal, the bar or the staff's
   hours. A bar that a short margin would have held is stocked as usual if its room is ready (rule 9).
 - A `ready_by` can't be on the evening before, since no time in the orders can.

@@ -97,14 +97,20 @@ fn tight_turnovers(hotel: Hotel, day: Day, plan: [Turnover], usual: [Turnover]) 
     invariant entries.map(entry => entry.at) == tight_starts(hotel, day, plan, number)
 
     turnover = plan[number]
-    spare = function.start - turnover.ready()
-    if spare >= hotel.margin_minutes { continue }
+    if turnover.ready() <= function.room_due(hotel.margin_minutes) { continue }
 
+    spare = function.start - turnover.ready()
     verdict: Text = if spare < 0 { "{minutes(-spare)} LATE" } else { "{minutes(spare)} to spare" }
-    var details = turnover.changeover.follows.map(earlier => {
-      previous = day.functions[earlier]
-      "Follows {previous.title()}, which ends at {times.show(plan[earlier].timing.over)}"
-    })
+    var details = List<Text>()
+    if function.ready_by is some(wanted) and wanted < turnover.ready() {
+      missed_by = minutes(turnover.ready() - wanted)
+      details.push("Wanted by {times.show(wanted)}, and misses that by {missed_by}")
+    }
+
+    for earlier in turnover.changeover.follows {
+      previous = day.functions[earlier].title()
+      details.push("Follows {previous}, which ends at {times.show(plan[earlier].timing.over)}")
+    }
 
     first_job = if turnover.taking_out.is_needed() { turnover.taking_out } else { turnover.setting }
     work = turnover.taking_out.minutes() + turnover.setting.minutes()

@@ -1,7 +1,7 @@
 import /src/input { Count, Name }
 import /src/meals { MealOrder }
 import /src/orders { Order }
-import /src/samples { day_of, dinner, order, small_hotel }
+import /src/samples { at, day_of, dinner, order, small_hotel }
 
 fn lines_of(title: Str, orders: [Order], hotel: Hotel = small_hotel()) -> List<Text> {
   day = day_of(orders, hotel)
@@ -11,9 +11,10 @@ fn lines_of(title: Str, orders: [Order], hotel: Hotel = small_hotel()) -> List<T
 }
 
 // Changing from the talk to the lunch takes 33 minutes.
-fn lunch_at(start: Str) -> List<Text> {
+fn lunch_at(start: Str, ready_by: Str? = none) -> List<Text> {
   talk = Order { ..order("Talk", "Garden", "09:00", "10:00"), guests: 60, seating: :classroom }
-  lines_of("Tight turnovers", [talk, order("Lunch", "Garden", start, "13:00")])
+  lunch = order("Lunch", "Garden", start, "13:00")
+  lines_of("Tight turnovers", [talk, Order { ..lunch, ready_by: ready_by.map(time => at(time)) }])
 }
 
 test "a turnover is tight once it eats into the margin" {
@@ -25,6 +26,12 @@ test "a turnover is tight once it eats into the margin" {
   ]
   expect lunch_at("10:33")[0] == "10:33  Lunch (Garden) is ready at 10:33: 0 minutes to spare"
   expect lunch_at("10:32")[0] == "10:32  Lunch (Garden) is ready at 10:33: 1 minute LATE"
+}
+
+test "a tight turnover only mentions a ready_by that's missed" {
+  expect lunch_at("11:02", ready_by: "10:33") == lunch_at("11:02")
+  expect lunch_at("11:02", ready_by: "10:32")[1].trim()
+    == "Wanted by 10:32, and misses that by 1 minute"
 }
 
 test "a shortage says who has the stock" {
