@@ -33,6 +33,11 @@ pub fn plan(hotel: Hotel, day: Day, usual: [Turnover], crews: Positive) -> List<
   claim has_crews_for(result, crews)
   claim if has_crews_for(usual, crews) { result == usual }
 
+  // If the crews can do the work between functions at its usual times, no room is ready later.
+  claim if has_crews_between(day, usual, crews) {
+    every number, turnover in result { turnover.setting.until <= usual[number].setting.until }
+  }
+
   if can_be_done(usual, crews) { return copy usual }
 
   var workload = Workload(crews)
@@ -46,6 +51,26 @@ spec fn is_usual(day: Day, usual: [Turnover]) -> Bool {
   usual.size == day.functions.size and every number, turnover in usual {
     follows_another(day, number) or not turnover.taking_out.is_needed()
   }
+}
+
+// The take-outs and sets of functions that follow another, and the divides that they wait for.
+spec fn jobs_between_at(day: Day, usual: [Turnover], count: Int, time: Time) -> Int {
+  if not 0 < count <= usual.size { return 0 }
+  turnover = usual[count - 1]
+  before = turnover.taking_out.crews_at(time) + turnover.setting.crews_at(time)
+  jobs_between_at(day, usual, count - 1, time)
+    + (if follows_another(day, count - 1) { before } else { 0 })
+    + (if is_followed(day, count - 1) { turnover.closing_walls.crews_at(time) } else { 0 })
+}
+
+spec fn is_followed(day: Day, number: Int) -> Bool {
+  0 <= number and any later in number + 1..day.functions.size {
+    day.functions[number].place.overlaps(day.functions[later].place)
+  }
+}
+
+spec fn has_crews_between(day: Day, usual: [Turnover], crews: Int) -> Bool {
+  every time: Time { jobs_between_at(day, usual, usual.size, time) <= crews }
 }
 
 spec fn is_same_work(usual: Turnover, turnover: Turnover) -> Bool {

@@ -1,7 +1,8 @@
-import ./bookings { Scene }
+import ./bookings { Few, Scene }
 import ./orders { Order }
 import ./readback/delays { when_due, when_over }
 import ./samples { at, day_of, order, small_hotel }
+import ./setups { Seating }
 import ./times { Time }
 import ./turnovers { Task, schedule }
 
@@ -62,6 +63,8 @@ fn most_at_once(jobs: [Job], during: Job) -> Int {
   moments.map(time => jobs.count(job => job.from <= time < job.until)).max() else 0
 }
 
+fn can_do(jobs: [Job], crews: Int) -> Bool { jobs.all(job => most_at_once(jobs, job) <= crews) }
+
 // A job ends up either at its limit, or right up against another.
 fn Diary.book(edit self, number: Int, task: Task, limit: Time, is_latest: Bool = false) -> Job {
   _ = @jobs.swap_remove((number, task))
@@ -109,6 +112,10 @@ fn three_rounds(hotel: Hotel, orders: [Order], crews: Positive) -> Diary {
     _ = diary.book(number, :set, taken_out)
   }
 
+  // Those same jobs go at their usual times instead, if the crews can do them then.
+  as_usual = Map.of(diary.jobs.keys(), key => (key, diary.usual[key.0].job(key.1)))
+  if can_do(as_usual.values(), crews) { diary.jobs = as_usual }
+
   for number, function in reverse by_start {
     due = when_due(function, hotel)
     if diary.end_of(number, :set) is some(ready) and ready > due { continue }
@@ -128,17 +135,13 @@ fn three_rounds(hotel: Hotel, orders: [Order], crews: Positive) -> Diary {
   diary
 }
 
-test "the usual times stand if the crews can do them, and otherwise the three rounds decide" (
-  scene: Scene,
-) {
-  hotel = scene.hotel()
-  orders = scene.orders()
+fn expect_as_modelled(hotel: Hotel, orders: [Order]) {
   day = day_of(orders, hotel)
   usual = turnovers.plan(hotel, day)
   usual_jobs = usual.flat_map(turnover => turnover.jobs())
   for crews in 1..=3 {
     planned = plan(hotel, day, usual, crews)
-    if usual_jobs.all(job => most_at_once(usual_jobs, job) <= crews) {
+    if can_do(usual_jobs, crews) {
       expect planned == usual
       continue
     }
@@ -146,4 +149,61 @@ test "the usual times stand if the crews can do them, and otherwise the three ro
     expected = three_rounds(hotel, orders, crews).jobs.filter((_, job) => job.is_needed())
     expect Map.of(schedule(planned), duty => ((Int(duty.number), duty.task), duty.job)) == expected
   }
+}
+
+test "the usual times stand if the crews can do them, and otherwise the three rounds decide" (
+  scene: Scene,
+) {
+  expect_as_modelled(scene.hotel(), scene.orders())
+}
+
+type Minutes = Int where 0 <= it <= 240
+
+// A scene seldom turns two rooms over at once. Here each has a function from 08:00, so that their
+// first sets clash, and another that starts after a gap, or is wanted then for the evening.
+data Morning {
+  lasts: Minutes,
+  gap: Minutes,
+  is_wanted_early: Bool,
+  other_guests: [Few; 2],
+  seatings: [Seating; 2],
+}
+
+fn Morning.orders(self, first_place: Str, second_place: Str) -> List<Order> {
+  end = at("09:00").time + @lasts
+  after_gap = times.show(end + @gap)
+  [
+    Order {
+      ..order("First", first_place, "08:00", times.show(end)),
+      guests: @other_guests[0] + 1,
+      seating: @seatings[0],
+    },
+    Order {
+      ..order("Second", second_place, if @is_wanted_early { "19:00" } else { after_gap }, "22:00"),
+      ready_by: if @is_wanted_early { at(after_gap) } else { none },
+      guests: @other_guests[1] + 1,
+      seating: @seatings[1],
+    },
+  ]
+}
+
+test "if one crew can turn both rooms over at the usual times, neither is ready later" (
+  ballroom: Morning,
+  garden: Morning,
+) {
+  hotel = small_hotel()
+  orders = garden.orders("Garden", "Garden") + ballroom.orders("Grand", each("Grand", "Grand A"))
+  day = day_of(orders)
+  usual = turnovers.plan(hotel, day)
+
+  // The two first functions come first in the day.
+  between = usual[..2].map(first => first.closing_walls)
+    + usual[2..].flat_map(second => [second.taking_out, second.setting])
+  if can_do(between, 1) {
+    for number, turnover in plan(hotel, day, usual, 1) {
+      expect turnover.ready() <= usual[number].ready()
+    }
+  }
+
+  expect_as_modelled(hotel, orders)
 }
