@@ -28,6 +28,8 @@ None.
 16. A day with no `ready_by` goes by the margin alone, and has no `Wanted by` line.
 17. Furniture is never offered for borrowing in a shortage that borrowing can't cure.
 18. The manager hears of every room that's ready after it's due.
+19. With `--crews`, if the crews can do the work between functions at its usual times, no room is
+    ready later than without `--crews`.
 
 ## Other rules
 The figures below are the house standards. They're fixed in the code, apart from those that README.md
@@ -133,10 +135,13 @@ lists in the hotel file.
   minute of it has more jobs than crews.
 - If the usual times never have more jobs at once than crews, they stand. Otherwise all jobs are
   booked afresh in three rounds, with the functions in their usual order.
-  1. From the first function to the last, these go at the earliest time that fits: any unbooked
-     divides of earlier functions in its sections, in order, then its take-out, then its set. A divide
-     waits until its function is over, a take-out for those divides, and a set for the take-out. A
-     function that's the first in all its sections is skipped, since it's always ready in time.
+  1. This books the work between functions: the take-outs and sets of those that follow another, and
+     the divides that they wait for. If those jobs alone, at their usual times, never outnumber the
+     crews, they go at those times. Otherwise, from the first function to the last, these go at the
+     earliest time that fits: any unbooked divides of earlier functions in its sections, in order,
+     then its take-out, then its set. A divide waits until its function is over, a take-out for those
+     divides, and a set for the take-out. A function that's the first in all its sections is skipped,
+     since it's always ready in time.
   2. From the last to the first, each set goes at the latest time that fits and ends by when its room
      is due, however early that is. A set that already ends after its room is due stays.
   3. From the first to the last, each function's take-out, divide and clear go, in turn, at the

@@ -9,8 +9,8 @@ import ./input { Positive }
 import ./times { Time }
 import ./timings { Timing, waits_just_enough }
 import ./turnovers {
-  Job, Task, Turnover, does_the_work, first_are_in_time, has_crews_for, jobs_at,
-  keeps_clear_of_guests, when_free,
+  Job, Task, Turnover, does_the_work, first_are_in_time, has_crews_for, is_in_time, jobs_at,
+  keeps_clear_of_guests, none_is_early, when_free,
 }
 import ./workload { Workload }
 
@@ -19,7 +19,7 @@ pub fn plan(hotel: Hotel, day: Day, usual: [Turnover], crews: Positive) -> List<
   proved require is_usual(day, usual)
   proved require every number in 0..usual.size { keeps_clear_of_guests(day, usual, number) }
   proved require every number, turnover in usual { does_the_work(day, number, turnover) }
-  proved require first_are_in_time(hotel, day, usual)
+  proved require first_are_in_time(hotel, day, usual) and none_is_early(hotel, day, usual)
   claim result.size == day.functions.size and first_are_in_time(hotel, day, result)
   claim every number in 0..result.size { keeps_clear_of_guests(day, result, number) }
   claim every number, turnover in result { does_the_work(day, number, turnover) }
@@ -40,8 +40,13 @@ pub fn plan(hotel: Hotel, day: Day, usual: [Turnover], crews: Positive) -> List<
 
   if can_be_done(usual, crews) { return copy usual }
 
-  var workload = Workload(crews)
-  var booked = book_changeovers(hotel, day, usual, edit workload)
+  var workload = Workload(crews), booked = work_between(day, usual)
+  if can_be_done(booked, crews) {
+    book_all(booked, edit workload)
+  } else {
+    booked = book_changeovers(hotel, day, usual, edit workload)
+  }
+
   put_sets_late(hotel, day, usual, edit booked, edit workload)
   put_the_rest_early(day, usual, edit booked, edit workload)
   booked
@@ -115,10 +120,10 @@ spec fn is_finished(usual: Turnover, turnover: Turnover) -> Bool {
     and turnover.closing_walls.until <= turnover.clearing.from
 }
 
-fn can_be_done(usual: [Turnover], crews: Positive) -> Bool {
-  claim result == has_crews_for(usual, crews)
+fn can_be_done(work: [Turnover], crews: Positive) -> Bool {
+  claim result == has_crews_for(work, crews)
 
-  duties = turnovers.schedule(usual)
+  duties = turnovers.schedule(work)
   var draws = List<Draw>()
   for at, duty in duties {
     invariant every time: Time {
@@ -132,8 +137,80 @@ fn can_be_done(usual: [Turnover], crews: Positive) -> Bool {
   demand.shortfalls(draws, crews).is_empty()
 }
 
-// The first round gets each room ready as soon as it can be. That settles when each function is
-// over, since the later rounds never make a room late or move a late one.
+// The first round's jobs at their usual times, with the others not yet booked.
+fn work_between(day: Day, usual: [Turnover]) -> List<Turnover> {
+  proved require is_usual(day, usual)
+  proved require every number in 0..usual.size { keeps_clear_of_guests(day, usual, number) }
+  claim result.size == usual.size and is_on_course(day, usual, result)
+  claim every number, turnover in result { turnover.setting.until == usual[number].setting.until }
+  claim every time: Time {
+    jobs_at(result, time) == jobs_between_at(day, usual, usual.size, time)
+  }
+
+  var between = List<Turnover>()
+  for number in 0..usual.size {
+    invariant between.size == number
+    invariant every done in 0..number { is_only_between(day, done, usual[done], between[done]) }
+    invariant every time: Time {
+      jobs_at(between, time) == jobs_between_at(day, usual, number, time)
+    }
+
+    between.push(only_between(day, number, usual[number]))
+  }
+
+  between
+}
+
+// It has those of its usual jobs that are work between functions, and the others take no time.
+spec fn is_only_between(day: Day, number: Int, usual: Turnover, turnover: Turnover) -> Bool {
+  is_same_work(usual, turnover)
+    and turnover.timing == usual.timing
+    and turnover.taking_out == usual.taking_out
+    and turnover.setting.until == usual.setting.until
+    and (if follows_another(day, number) {
+      turnover.setting == usual.setting
+    } else {
+      not turnover.setting.is_needed()
+    })
+    and turnover.closing_walls.from == usual.closing_walls.from
+    and (if is_followed(day, number) {
+      turnover.closing_walls == usual.closing_walls
+    } else {
+      not turnover.closing_walls.is_needed()
+    })
+    and not turnover.clearing.is_needed()
+}
+
+fn only_between(day: Day, number: Size, usual: Turnover) -> Turnover {
+  claim is_only_between(day, number, usual, result)
+
+  place = day.functions[number].place
+  follows = day.functions[..number].any(earlier => earlier.place.overlaps(place))
+  is_waited_for = day.functions[number + 1..].any(later => place.overlaps(later.place))
+  afterwards = Job(usual.closing_walls.from, 0)
+  Turnover {
+    ..usual,
+    setting: if follows { usual.setting } else { Job(usual.ready(), 0) },
+    closing_walls: if is_waited_for { usual.closing_walls } else { afterwards },
+    clearing: afterwards,
+  }
+}
+
+fn book_all(booked: [Turnover], edit workload: Workload) {
+  proved require has_crews_for(booked, workload.crews)
+  proved require every time: Time { workload.jobs_at(time) == 0 }
+  claim is_tallied(booked, workload) and workload.crews == old workload.crews
+
+  for number, turnover in booked {
+    invariant is_tallied(booked[..number], workload) and workload.crews == old workload.crews
+
+    for task in Task.all { workload.book(turnover.job(task)) }
+  }
+}
+
+// If the crews can't do its jobs at their usual times, the first round gets each room ready as soon
+// as it can be. Either way it settles when each function is over, since the later rounds never make
+// a room late or move a late one.
 fn book_changeovers(
   hotel: Hotel,
   day: Day,
@@ -200,6 +277,10 @@ fn put_sets_late(
   claim is_tallied(booked, workload) and workload.crews == old workload.crews
   claim every number, turnover in booked { is_booked(usual[number], turnover, :set) }
   claim first_are_in_time(hotel, day, booked)
+  claim every number, turnover in booked {
+    turnover.setting.until == (old booked)[number].setting.until
+      or is_in_time(day.functions[number], hotel.margin_minutes, turnover.setting.until)
+  }
 
   for number in reverse 0..booked.size {
     invariant booked.size == usual.size and is_on_course(day, usual, booked)

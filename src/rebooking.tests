@@ -53,6 +53,16 @@ test "a set that can't end by its ready_by stays as early as the first round put
   ]
 }
 
+test "a set with time in hand doesn't take the minutes that another room needs" {
+  orders = [
+    order("Tea", "Garden", "08:00", "09:00"),
+    order("Talk", "Grand A", "08:00", "09:00"),
+    Order { ..order("Dinner", "Garden", "19:00", "22:00"), ready_by: at("09:08") },
+    Order { ..order("Gala", "Grand A", "19:00", "22:00"), ready_by: at("09:04") },
+  ]
+  expect jobs_for(orders, 1)[2..4] == ["09:00 to 09:04 set Gala", "09:04 to 09:08 set Dinner"]
+}
+
 // A slow model of the three rounds, from the ticket's words. It takes the jobs' lengths from the
 // usual plan, and has only the jobs that are booked.
 type Diary { crews: Int, usual: List<Turnover>, jobs: Map<(Int, Task), Job> = Map() }

@@ -118,9 +118,7 @@ pub fn plan(hotel: Hotel, day: Day) -> List<Turnover> {
   }
 
   // No room is set sooner than it has to be.
-  claim every number, turnover in result {
-    not is_in_time(day.functions[number], hotel.margin_minutes, turnover.setting.until + 1)
-  }
+  claim none_is_early(hotel, day, result)
 
   claim first_are_in_time(hotel, day, result)
 
@@ -147,6 +145,12 @@ pub spec fn is_in_time(function: Function, margin: Int, ready: Int) -> Bool {
   ready + margin <= function.start and if function.ready_by is some(wanted) { ready <= wanted }
 }
 
+pub spec fn none_is_early(hotel: Hotel, day: Day, turnovers: [Turnover]) -> Bool {
+  turnovers.size <= day.functions.size and every number, turnover in turnovers {
+    not is_in_time(day.functions[number], hotel.margin_minutes, turnover.setting.until + 1)
+  }
+}
+
 // A function that's the first in all of its sections is always ready in time.
 pub spec fn first_are_in_time(hotel: Hotel, day: Day, turnovers: [Turnover]) -> Bool {
   turnovers.size <= day.functions.size and every number, turnover in turnovers {
@@ -155,14 +159,15 @@ pub spec fn first_are_in_time(hotel: Hotel, day: Day, turnovers: [Turnover]) -> 
   }
 }
 
-// Work before a function waits until every earlier one that shares a section with it is over, and
-// work after a function waits until it's over itself.
+// Work before a function waits until every earlier one that shares a section with it is over and
+// divided, and work after a function waits until it's over itself.
 pub spec fn keeps_clear_of_guests(day: Day, turnovers: [Turnover], number: Int) -> Bool {
   0 <= number < min(day.functions.size, turnovers.size)
     and is_in_order(turnovers[number], day.functions[number])
     and every earlier in 0..number {
       if day.functions[earlier].place.overlaps(day.functions[number].place) {
         turnovers[earlier].timing.over <= turnovers[number].taking_out.from
+          and turnovers[earlier].closing_walls.until <= turnovers[number].taking_out.from
       }
     }
 }

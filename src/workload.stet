@@ -42,6 +42,16 @@ pub fn Workload.new(crews: Positive) -> Workload {
   Workload { crews, stretches: [always] }
 }
 
+// Books a job at the time that it has.
+pub fn Workload.book(edit self, job: Job) {
+  proved require every time: Time { @jobs_at(time) + job.crews_at(time) <= @crews }
+  claim @crews == old @crews and every time: Time {
+    @jobs_at(time) == (old self).jobs_at(time) + job.crews_at(time)
+  }
+
+  add(edit @stretches, job, 1)
+}
+
 // Books a job of these minutes at the earliest time that fits, from `from` on. It's in place of
 // `booked`, which takes no time if the job hasn't been booked yet.
 pub fn Workload.book_earliest(edit self, booked: Job, minutes: Size, from: Time) -> Job {
