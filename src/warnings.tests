@@ -1,9 +1,12 @@
 // Whole sheets for days on which the manager could be misled, in the example's hotel.
 
+import ./bars { BarOrder }
 import ./hotel { Hotel }
 import ./input { Name, Positive }
+import ./meals { MealOrder }
 import ./orders { Order, Orders }
 import ./report { Recipient }
+import ./rooms { Section }
 import ./samples { at, day_of }
 import ./setups { Seating }
 
@@ -275,5 +278,65 @@ test "with --crews, a clash between two first sets doesn't make an afternoon roo
     08:00 to 11:15  Meeting  Garden Room     10 guests
     13:00 to 15:00  Lunch    Garden Room     100 guests
     13:15 to 17:00  Talk     Grand Ballroom  120 guests
+    """
+}
+
+test "a section that's given more than it holds is a shortage of space" {
+  var hotel = harbour()
+  hotel.rooms[0].sections = [Section { name: "A", area: 110 }, Section { name: "B", area: 15 }]
+  orders = [
+    Order {
+      ..booked("Lunch", ballroom, "12:00", "14:00", 80, :rounds),
+      meal: MealOrder { menu: "Working lunch", style: :buffet, serve: at("12:00") },
+      bar: BarOrder { package: :full },
+    },
+    booked("Dinner", ballroom, "19:00", "22:00", 120, :rounds),
+  ]
+
+  expect sheets(hotel, orders, [:setup, :manager]) == """
+    SETUP SHEET: Harbour Hotel, Saturday 2027-06-12
+    ===============================================
+
+    Schedule
+    --------
+    11:01  Set Grand Ballroom for Lunch: rounds, 80 guests (by 11:30)
+             Open the wall between A and B
+                             Found  Out  Stays  In  Total  in A  in B
+             round tables        0    0      0   8      8     6     2
+             trestle tables      0    0      0   6      6     5     1
+             chairs              0    0      0  80     80    60    20
+             bar counters        0    0      0   1      1     1     0
+    14:00  Take out of Grand Ballroom, before Dinner (by 14:06)
+             6  trestle tables
+             1  bar counters
+    18:19  Set Grand Ballroom for Dinner: rounds, 120 guests (by 18:30)
+                             Found  Out  Stays  In  Total  in A  in B
+             round tables        8    0      8   4     12    10     2
+             trestle tables      6    6      0   0      0     0     0
+             chairs             80    0     80  40    120   100    20
+             bar counters        1    1      0   0      0     0     0
+    22:00  Divide Grand Ballroom, after Dinner (by 22:10)
+             Close the wall between A and B
+    22:10  Clear Grand Ballroom, after Dinner (by 22:30)
+              12  round tables
+             120  chairs
+
+
+    MANAGER SHEET: Harbour Hotel, Saturday 2027-06-12
+    =================================================
+
+    Shortages
+    ---------
+    12:00  Short of space for Lunch (Grand Ballroom) in B: 27 m² needed, and the section has 15
+    19:00  Short of space for Dinner (Grand Ballroom): 144 m² needed, and the room has 125
+
+    Tight turnovers
+    ---------------
+    None.
+
+    Functions
+    ---------
+    12:00 to 14:00  Lunch   Grand Ballroom  80 guests
+    19:00 to 22:00  Dinner  Grand Ballroom  120 guests
     """
 }
