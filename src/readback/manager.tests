@@ -12,7 +12,7 @@ import /src/times { Time, show }
 import ./delays { meal_delay, when_due, when_over }
 import ./meals { courses_of }
 import ./printout { Line, by_start, counts, line_for, number, print, read_time, timeline }
-import ./setup { CrewJob, crew_jobs, floors, footprints, setting_for }
+import ./setup { CrewJob, crew_jobs, floors, footprints, section_names, setting_for }
 
 // What one function has of something, for good if there's no end.
 data Use { title: Text, amount: Int, from: Time, until: Time? = none }
@@ -183,11 +183,26 @@ fn space_lines(order: Order, setting: CrewJob) -> List<Line> {
   floor = setting.sections.sum(section => floors[section])
   tenths = 7 * max(Int(order.guests), setting.row(:chair).total)
     + footprints.sum(((piece, footprint)) => setting.row(piece).total * footprint)
-  if tenths <= floor * 10 { return [] }
+  if tenths <= floor * 10 { return section_lines(order, setting) }
 
   heading = "Short of space for {title_of(order)}: "
     + "{tenths.ceil_div(10)} m² needed, and the room has {floor}"
   [Line { at: order.start.time, heading }]
+}
+
+fn section_lines(order: Order, setting: CrewJob) -> List<Line> {
+  var lines = List<Line>()
+  for at, section in setting.sections {
+    tenths = 7 * setting.row(:chair).shares[at]
+      + footprints.sum(((piece, footprint)) => setting.row(piece).shares[at] * footprint)
+    if tenths <= floors[section] * 10 { continue }
+
+    heading = "Short of space for {title_of(order)} in {section_names[section]}: "
+      + "{tenths.ceil_div(10)} m² needed, and the section has {floors[section]}"
+    lines.push(Line { at: order.start.time, heading })
+  }
+
+  lines
 }
 
 fn dish_lines(order: Order, hotel: Hotel, ready: Time) -> List<Line> {

@@ -35,7 +35,7 @@ pub fn CrewJob.row(self, piece: Piece) -> Row {
     else Row { found: 0, out: 0, stays: 0, incoming: 0, total: 0, shares: @sections.map(_ => 0) }
 }
 
-const section_names: List<Text> = ["A", "B", "C"]
+pub const section_names: List<Text> = ["A", "B", "C"]
 
 // The small hotel's floors, in m², and what each piece takes of them, in tenths.
 pub const floors = [100, 200, 100, 100]

@@ -1,7 +1,11 @@
+import /src/furniture { Furniture, Piece }
 import /src/input { Count, Name }
 import /src/meals { MealOrder }
 import /src/orders { Order }
+import /src/readback/setup { footprints }
+import /src/rooms { Room, Section }
 import /src/samples { at, day_of, dinner, order, small_hotel }
+import /src/setups { Seating }
 
 fn lines_of(title: Str, orders: [Order], hotel: Hotel = small_hotel()) -> List<Text> {
   day = day_of(orders, hotel)
@@ -75,6 +79,56 @@ test "a room can be too small for its setup" {
   expect lines_of("Shortages", [
     Order { ..order("Gala", "Grand A+B", "19:00", "20:00"), guests: 251 },
   ]) == ["19:00  Short of space for Gala (Grand A+B): 306 m² needed, and the room has 300"]
+}
+
+// Small sections are the ones that a table or two can overfill.
+type Area = Int where 1 <= it <= 40
+type Areas = List<Area> where 1 <= it.size <= 6
+type Guests = Int where 1 <= it <= 60
+type Extras = Int where 0 <= it <= 4
+
+fn tenths_for(furniture: Furniture, standing: Int = 0) -> Int {
+  7 * (furniture.count(:chair) + standing)
+    + footprints.sum(((piece, footprint)) => furniture.count(piece) * footprint)
+}
+
+test "the manager hears of each section that's given more than it holds, or else of the whole" (
+  areas: Areas,
+  seating: Seating,
+  guests: Guests,
+  extras: Map<Piece, Extras>,
+) {
+  // The party has all of a ballroom but its first section.
+  sections =
+    List.filled_by(areas.size, number => Section { name: "S{number}", area: areas[number] })
+  rooms = [Room { name: "Hall", sections: [Section { name: "Foyer", area: 50 }] + sections }]
+  hotel = Hotel { ..small_hotel(), rooms }
+  party = Order {
+    ..order("Party", "Hall", "19:00", "21:00"),
+    sections: sections.map(section => section.name),
+    guests,
+    seating,
+    extras: Map.of(Piece.all, piece => (piece, Count(extras.get(piece) else 0))),
+  }
+
+  function = day_of([party], hotel).functions[0]
+  short = "19:00  Short of space for {function.title()}"
+  var expected = List<Text>()
+  for number, section in sections {
+    needed = tenths_for(function.layout[number]).ceil_div(10)
+    if needed <= section.area { continue }
+    expected.push(
+      "{short} in {section.name}: {needed} m² needed, and the section has {section.area}"
+    )
+  }
+
+  in_all = tenths_for(function.setup, max(guests - function.setup.count(:chair), 0)).ceil_div(10)
+  floor: Int = areas.sum()
+  if in_all > floor {
+    expected = ["{short}: {in_all} m² needed, and the room has {floor}"]
+  }
+
+  expect lines_of("Shortages", [party], hotel) == expected
 }
 
 test "a diet with no dish is reported for each course that lacks one" {
