@@ -27,7 +27,8 @@ None.
 15. Asking for a room early changes nothing about what's set in it, or how long any job takes.
 16. A day with no `ready_by` goes by the margin alone, and has no `Wanted by` line.
 17. Furniture is never offered for borrowing in a shortage that borrowing can't cure.
-18. The manager hears of every room that's ready after it's due.
+18. The manager hears of every room that's ready after it's due, and of every section that's given
+    more than it holds.
 19. With `--crews`, if the crews can do the work between functions at its usual times, no room is
     ready later than without `--crews`.
 
@@ -125,7 +126,10 @@ lists in the hotel file.
   70: 390 in use at 12:25`, for the first minute at which the most is in use, and the functions that
   are using it then. A shortage with nothing idle at its peak has neither line.
 - A guest or a chair needs 0.7 m², and other furniture what src/setups.stet gives. A setup that
-  needs more than its sections have between them is a shortage of space.
+  needs more than its sections have between them is a shortage of space, and has only that line.
+- Otherwise each section whose own share doesn't fit has a line at the same place, in section order,
+  like `Short of space for Lunch (Grand Ballroom) in B: 27 m² needed, and the section has 15`. That
+  counts its chairs and other furniture, rounded up to a whole m², and no standing guests.
 
 **With `--crews`**
 - The number of crews is the porters divided by the crew size, rounded down. If that's none, it's a

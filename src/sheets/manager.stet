@@ -1,7 +1,8 @@
 // The manager's sheet: what the day is short of, and which rooms may not be ready in time.
 
-import /src/day { Day }
+import /src/day { Day, Function }
 import /src/hotel { Hotel }
+import /src/rooms { Room }
 import /src/setups
 import /src/sheet { Block, Entry }
 import /src/shortages { Shortage }
@@ -12,7 +13,10 @@ import /src/turnovers { Turnover, is_in_time }
 pub fn blocks(hotel: Hotel, day: Day, plan: [Turnover], usual: [Turnover]) -> List<Block> {
   short_stock = shortages.find(hotel, day, plan).map(shortage => shortage_entry(shortage))
   [
-    sheet.timeline("Shortages", short_stock + crowded_rooms(day) + missing_dishes(day, plan)),
+    sheet.timeline(
+      "Shortages",
+      short_stock + crowded_rooms(hotel, day) + missing_dishes(day, plan),
+    ),
     sheet.timeline("Tight turnovers", tight_turnovers(hotel, day, plan, usual)),
     running_order(day),
   ]
@@ -43,7 +47,7 @@ fn who_has_it(shortage: Shortage) -> List<Text> {
   [warning] + sheet.counts(overuse.users)
 }
 
-fn crowded_rooms(day: Day) -> List<Entry> {
+fn crowded_rooms(hotel: Hotel, day: Day) -> List<Entry> {
   var entries = List<Entry>()
   for function in day.functions {
     needed = setups.area_needed(function.setup, function.guests)
@@ -52,6 +56,26 @@ fn crowded_rooms(day: Day) -> List<Entry> {
         at: function.start,
         heading: "Short of space for {function.title()}: "
           + "{needed} m² needed, and the room has {function.area}",
+      })
+    } else {
+      entries.append(crowded_sections(hotel.rooms[function.place.room], function))
+    }
+  }
+
+  entries
+}
+
+// Standing guests can move to where there's space, so only the furniture counts.
+fn crowded_sections(room: Room, function: Function) -> List<Entry> {
+  var entries = List<Entry>()
+  for number, section in room.sections {
+    if not function.place.has(number) { continue }
+    needed = setups.area_needed(function.furniture_in(number), guests: 0)
+    if needed > section.area {
+      entries.push(Entry {
+        at: function.start,
+        heading: "Short of space for {function.title()} in {section.name}: "
+          + "{needed} m² needed, and the section has {section.area}",
       })
     }
   }

@@ -74,8 +74,13 @@ test "a shortage that borrowing can't cure gives the first minute at which the m
 
 test "a room can be too small for its setup" {
   expect lines_of("Shortages", [
-    Order { ..order("Gala", "Grand A+B", "19:00", "20:00"), guests: 250 },
+    Order { ..order("Gala", "Grand A+B", "19:00", "20:00"), guests: 240 },
   ]) == []
+
+  // These just fit the two sections together, but B gets 17 of their 25 tables.
+  expect lines_of("Shortages", [
+    Order { ..order("Gala", "Grand A+B", "19:00", "20:00"), guests: 250 },
+  ]) == ["19:00  Short of space for Gala (Grand A+B) in B: 204 m² needed, and the section has 200"]
   expect lines_of("Shortages", [
     Order { ..order("Gala", "Grand A+B", "19:00", "20:00"), guests: 251 },
   ]) == ["19:00  Short of space for Gala (Grand A+B): 306 m² needed, and the room has 300"]
