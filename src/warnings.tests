@@ -7,7 +7,7 @@ import ./meals { MealOrder }
 import ./orders { Order, Orders }
 import ./report { Recipient }
 import ./rooms { Section }
-import ./samples { at, day_of }
+import ./samples { at, day_of, refusal }
 import ./setups { Seating }
 
 const example_hotel: [u8] = embed "../example/hotel.json"
@@ -338,5 +338,33 @@ test "a section that's given more than it holds is a shortage of space" {
     ---------
     12:00 to 14:00  Lunch   Grand Ballroom  80 guests
     19:00 to 22:00  Dinner  Grand Ballroom  120 guests
+    """
+}
+
+test "a ready_by that lacks its +1 is a mistake, and doesn't set the room a day early" {
+  party = booked("Afterparty", ballroom, "00:30+1", "03:00+1", 80, :rounds)
+  expect refusal([Order { ..party, ready_by: at("00:30") }], harbour())
+    == "Afterparty: ready_by is 00:30, which is 24 hours or more before it starts at 00:30+1 "
+      + "(write 01:00+1 for after midnight)"
+
+  expect sheets(harbour(), [Order { ..party, ready_by: at("00:31") }], [:setup]) == """
+    SETUP SHEET: Harbour Hotel, Saturday 2027-06-12
+    ===============================================
+
+    Schedule
+    --------
+    23:58-1  Set Grand Ballroom for Afterparty: rounds, 80 guests (by 00:31)
+               Wanted by 00:31
+               Open the wall between A and B
+               Open the wall between B and C
+                             Found  Out  Stays  In  Total  in A  in B  in C
+               round tables      0    0      0   8      8     2     3     3
+               chairs            0    0      0  80     80    20    30    30
+    03:00+1  Divide Grand Ballroom, after Afterparty (by 03:20+1)
+               Close the wall between A and B
+               Close the wall between B and C
+    03:20+1  Clear Grand Ballroom, after Afterparty (by 03:33+1)
+                8  round tables
+               80  chairs
     """
 }
