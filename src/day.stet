@@ -78,6 +78,14 @@ pub type Day { pub readonly date: time.Date, pub readonly functions: List<Functi
 
 pub fn Day.new(hotel: Hotel, orders: Orders) -> Day {
   claim if succeeds { result.functions.size == orders.functions.size }
+
+  // No room is wanted a whole day before its function.
+  claim if succeeds {
+    every function in result.functions {
+      function.start - (function.ready_by else function.start) < 24 * 60
+    }
+  }
+
   claim if succeeds {
     every order in orders.functions {
       any function in result.functions { is_as_ordered(hotel, order, function) }

@@ -44,3 +44,13 @@ test "a room can be wanted at its function's start, and no later" {
   expect refusal([Order { ..party, ready_by: at(late) }])
     == "Party: ready_by is {late}, which is after it starts at 23:00"
 }
+
+type Minute = Int where 0 <= it < 23 * 60
+
+test "no time after midnight is taken as a ready_by without its +1" (one: Minute, other: Minute) {
+  wanted = times.show(min(one, other))
+  party = order("Party", "Garden", "{times.show(max(one, other))}+1", "23:00+1")
+  expect refusal([Order { ..party, ready_by: at("{wanted}+1") }]) == "accepted"
+  expect refusal([Order { ..party, ready_by: at(wanted) }])
+    .starts_with("Party: ready_by is {wanted}, which is 24 hours or more before")
+}
