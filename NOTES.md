@@ -42,7 +42,8 @@ lists in the hotel file.
 - A field, a diet or a kind of furniture that's listed twice in one object is a mistake.
 - Only the first mistake is reported. A meal or a bar outside its function's hours is a mistake, and
   so are more special meals than guests, and a plated or family meal without seats at tables.
-- A `ready_by` after its function's start is a mistake. One at the start is allowed.
+- A `ready_by` after its function's start is a mistake, and so is one 24 hours or more before it. One
+  at the start is allowed.
 - A double booking stops the sheets. Shortages and tight turnovers never do.
 - One function may start at the minute that another ends, which makes a tight turnover.
 - A time on the evening before the day is printed as `23:30-1`.

@@ -188,6 +188,13 @@ fn check_order(hotel: Hotel, order: Order) -> Function {
     }
   }
 
+  if ready_by is some(wanted) and start - wanted >= times.minutes_per_day {
+    fail Mistake {
+      message: "ready_by is {times.show(wanted)}, which is 24 hours or more before it starts at "
+        + "{times.show(start)} (write 01:00+1 for after midnight)",
+    }
+  }
+
   meal = order.meal.map(meal_order => Meal(meal_order, order.guests, hotel.menus))
   if meal is some(planned) {
     planned.check_within(start, end)

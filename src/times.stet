@@ -1,6 +1,6 @@
 // Times on the banquet day, which can spill over into the days on either side.
 
-const minutes_per_day = 24 * 60
+pub const minutes_per_day = 24 * 60
 
 // Minutes since the midnight that begins the day. Work on the evening before is negative.
 pub type Time = Int

@@ -2,6 +2,7 @@
 # Runs the built program on far more functions than a hotel has, and on the largest numbers it takes.
 import json
 import os
+import re
 import subprocess
 import time
 
@@ -65,9 +66,18 @@ def run_with_crews(label, hotel, functions, crews):
     assert "\nCrew 1: " in sheets and f"\nCrew {crews + 1}: " not in sheets
 
 
+# A ready_by has to be less than 24 hours before its function's start.
+def earliest_ready_by(start):
+    if not start.endswith("+1"):
+        return "00:00"
+    return clock(int(start[:2]) * 60 + int(start[3:5]) + 1)
+
+
 def run_early(label, hotel, functions, crews):
-    early = [{**function, "ready_by": "00:00"} for function in functions]
-    assert run(f"{label}, early", hotel, early).count(" Wanted by 00:00\n") == len(functions)
+    early = [{**function, "ready_by": earliest_ready_by(function["start"])} for function in functions]
+    sheets = run(f"{label}, early", hotel, early)
+    wanted = re.findall(r" Wanted by (\S+)\n", sheets)
+    assert sorted(wanted) == sorted(function["ready_by"] for function in early)
     run_with_crews(f"{label}, early", hotel, early, crews)
 
 
