@@ -24,6 +24,12 @@ the hotel has. With `--crews`, the jobs are moved to suit the crews that its por
 setup sheet then names a crew for each job and gives each crew its own list, and the other sheets
 follow the new times. A hotel with too few porters for one crew is refused.
 
+Two limits:
+- **One day's work is never checked against another day's guests.** An early set can send the crew
+  into a room during the last night's party, and neither day's sheets warn of it.
+- **A room that's late for want of porters is a tight turnover only with `--crews`.** Without it, the
+  manager is only told of a shortage of porters.
+
 It exits with 0 when the sheets are printed, even if they list shortages. It exits with 1 for a
 mistake in a file, such as a double booking, with 2 for a wrong command line or a file that can't be
 read, and with 3 if the output can't be written. It writes no files.
@@ -51,7 +57,7 @@ The orders have a `date` and a list of `functions`.
 | `name`, `guests` | |
 | `room`, `sections`? | Sections have to be side by side. Without any, it books the whole room |
 | `start`, `end` | As in `18:30`, or `01:00+1` for after midnight |
-| `ready_by`? | A time to have the room set by, such as for a florist. It can't be after the `start`, and one inside the hotel's margin moves nothing. The setup sheet says `Wanted by 14:00` under the job |
+| `ready_by`? | A time to have the room set by, such as for a florist. It can't be after the `start`, or 24 hours or more before it, and one inside the hotel's margin moves nothing. The setup sheet says `Wanted by 14:00` under the job, and a room that misses it is a tight turnover |
 | `seating` | `rounds` (10 to a table), `cabaret` (6), `classroom` (3), `boardroom` (4), `theatre` (chairs only) or `reception` (standing, 8 to a cocktail table) |
 | `extras`? | More furniture, counted as the hotel's is |
 | `linen`? | A colour (`white`) |
@@ -73,6 +79,7 @@ share two gaps:
   guests, seating, linen colour and bar. That good orders are never refused is only tested.
 - A function takes just the sections that it names, or all of its room if it names none. No section
   holds two functions at once.
+- No function's `ready_by` is 24 hours or more before its start.
 
 **Meals, furniture and linen**
 - A meal has each of its menu's courses once. A course's standard and special portions add up to the
@@ -89,9 +96,8 @@ share two gaps:
   equals the next setup. Nothing goes out that isn't there, or only to come back.
 - After a function, the crew empties just the sections that aren't used again.
 - Every job with something to carry in or out, or a wall to move, is given some time.
-- The crew starts on a room only when every earlier function in its sections is over, and divides or
-  clears it only when its own function is. That the dividing is finished before the next function's
-  work begins is only tested.
+- The crew starts on a room only when every earlier function in its sections is over and any
+  dividing after it is finished. It divides or clears a room only when its own function is over.
 - The crew only moves a wall if the function has the sections on both sides of it. That it moves the
   right ones is only tested.
 
@@ -101,8 +107,8 @@ A room is *due* at the hotel's margin before its function starts, or at its `rea
 - If a function is the first of the day in all of its sections, its room is ready by the time it's due.
 - Without `--crews`, no room is ready before it's due. One is ready later only if the crew starts as
   soon as an earlier function gives it up, and never pauses.
-- The manager's tight turnovers list just the functions whose rooms miss the margin. What each entry
-  says is only tested. A room that misses only its `ready_by` isn't listed.
+- The manager's tight turnovers list just the functions whose rooms are ready after they're due. What
+  each entry says is only tested.
 - That a `ready_by` changes no job's contents or length is only tested.
 
 **When a room is late**
@@ -120,15 +126,23 @@ A room is *due* at the hotel's margin before its function starts, or at its `rea
 - The hotel has as many crews as its porters make up. Every job keeps its contents and its length, and
   is done once, by one of those crews. No crew has two jobs at once.
 - If the crews can already do the day as it's planned without `--crews`, no time changes.
-- Otherwise, where the jobs go is only tested. They follow the three rounds in NOTES.md, which can
-  leave a room late even when the crews could have had it ready in time.
+- If they can do just the work between functions at its usual times, no room is ready later than
+  without `--crews`. That work is the take-outs and sets of functions that follow another, and the
+  divides that they wait for.
+- Otherwise, where the jobs go is only tested. They follow the three rounds in NOTES.md. If the work
+  between functions has to move, those can leave a room late even when the crews could have had it
+  ready in time.
 - Which free crew gets each job is only tested.
 
 **Shortages**
 - Only the counting is proved. Given a stock, and when it goes out and comes back, a shortage is found
   at exactly the minutes when too much is out, with its true peak.
-- The rest is only tested: the stock, amounts and times that are counted, that every shortage reaches
-  the manager's sheet, and the lists of crowded rooms and missing dishes.
+- Given what each function uses and when, it's known whether borrowing can cure a shortage: either the
+  functions never use more than the stock while it lasts, or a minute is found at which they do, with
+  the true amount. That it's the right minute, and that the sheet only offers borrowing when it
+  cures, are only tested.
+- So is the rest: the stock, amounts and times that are counted, that every shortage reaches the
+  manager's sheet, and the lists of crowded rooms, overfilled sections and missing dishes.
 
 ## What's only tested
 Besides examples, the tests in [src/readback/](src/readback) print the sheets for generated days and
@@ -144,16 +158,17 @@ again with it for one to three crews.
   job's start and length, and that the rooms end the day empty. With `--crews` it only checks that
   a job doesn't start too soon. Each job's crew and each crew's list are checked too.
 - Each day is compared with the same day without any `ready_by`. Its jobs have the same contents and
-  lengths. Without `--crews` no job but a set moves, and the kitchen sheet, the service sheet and the
-  tight turnovers are the same.
+  lengths. Without `--crews` no job but a set moves, the kitchen and service sheets are the same, and
+  so are the turnovers that miss the margin, apart from the line for a missed `ready_by`.
 - The linen sheet is compared with the tables on the setup sheet.
 - The manager's shortages and tight turnovers are compared with what the other five sheets would
   meet, in a hotel with just enough or too little furniture, linen, drink and staff. Space and
-  missing dishes are checked with them.
+  missing dishes are checked with them. Each offer of borrowing is tried, minute by minute.
 
 src/walkthrough.tests follows the plan and the printed bar sheet's times through the same kind of
 day, and src/rebooking.tests compares the times for `--crews` with a slow model of the three rounds.
-src/setups.tests checks each section's share of the furniture, in generated ballrooms.
+In generated ballrooms, src/setups.tests checks each section's share of the furniture, and
+src/sheets/manager.tests that the manager hears of each section that's given more than it holds.
 A script runs 10,000 functions, which takes about a second, and the largest numbers allowed, with and
 without `--crews` and `ready_by`.
 
