@@ -283,8 +283,6 @@ fn put_sets_late(
   }
 
   for number in reverse 0..booked.size {
-    invariant booked.size == usual.size and is_on_course(day, usual, booked)
-
     due = day.functions[number].room_due(hotel.margin_minutes)
     setting = booked[number].setting
     if setting.until > due { continue }

@@ -106,6 +106,8 @@ fn Workload.earliest_start(self, minutes: Size, from: Time) -> Time {
       start,
       if at < @stretches.size { @stretches[at].from } else { Int.max_value() },
     )
+
+    // Each start that has been passed over ran into a stretch with no crew free.
     invariant every other in from..start {
       not has_room(@stretches, @crews, other, other + minutes)
     }

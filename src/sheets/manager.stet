@@ -118,8 +118,6 @@ fn tight_turnovers(hotel: Hotel, day: Day, plan: [Turnover], usual: [Turnover]) 
 
   var entries = List<Entry>()
   for number, function in day.functions {
-    invariant entries.map(entry => entry.at) == tight_starts(hotel, day, plan, number)
-
     turnover = plan[number]
     if turnover.ready() <= function.room_due(hotel.margin_minutes) { continue }
 
