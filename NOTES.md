@@ -1,36 +1,26 @@
 # Notes
 
-## Open questions
-None.
-
 ## Rules that must always hold
 1. Standard and special meals add up exactly to the guest count plus the stated spares.
 2. A guest on a special diet is never given the standard dish just because the menu is silent.
 3. Furniture left in a room, plus what comes in, minus what goes out, equals the next setup.
 4. Booking a whole ballroom occupies all of its sections, and no section holds two functions at once.
-5. The crew is never sent to move furniture or a wall in a room that guests are still using.
-6. Every guest has a place, and every table has a cloth.
-7. The manager hears of every shortage and tight turnover that following the sheets would meet, and
-   of no others.
-8. The bar sheet never sends anyone into a room before it's set for their function, or while an
-   earlier function is still in any of its sections.
-9. A bar's line is never held longer than that needs.
-10. Doors never open, and no course is served, before the room is ready. Nothing is held longer than
-    the rules for late rooms need.
-11. The crew is never sent into a room before its guests are seen out, and they're never seen out
-    before their meal is cleared.
-12. No section but a function's last is given more stage, lecterns, dance floor and bars than its
-    floor holds.
-13. With `--crews`, every job is done whole by exactly one crew that the hotel has, and no crew has
+5. Every guest has a place, and every table has a cloth.
+6. No section but a function's last is given more stage, lecterns, dance floor and bars than its
+   floor holds.
+7. The crew is never sent to move furniture or a wall in a room until its guests are seen out, and
+   they're never seen out before their meal is cleared.
+8. No doors open, no course is served and the bar sheet sends nobody in until the room is set for
+   that function and every earlier one has left its sections. Nothing is held longer than that and
+   the rules for late rooms need.
+9. Asking for a room early changes nothing about what's set in it, or how long any job takes.
+10. The manager hears of every shortage that following the sheets would meet, every section that's
+    given more than it holds and every room that's ready after it's due, and of no others.
+11. Furniture is never offered for borrowing in a shortage that borrowing can't cure.
+12. With `--crews`, every job is done whole by exactly one crew that the hotel has, and no crew has
     two jobs at once. All the rules above hold with it too.
-14. With `--crews`, a day that the porters can already do keeps all its times.
-15. Asking for a room early changes nothing about what's set in it, or how long any job takes.
-16. A day with no `ready_by` goes by the margin alone, and has no `Wanted by` line.
-17. Furniture is never offered for borrowing in a shortage that borrowing can't cure.
-18. The manager hears of every room that's ready after it's due, and of every section that's given
-    more than it holds.
-19. With `--crews`, if the crews can do the work between functions at its usual times, no room is
-    ready later than without `--crews`.
+13. With `--crews`, a day that the crews can already do keeps all its times. If they can do just the
+    work between functions at its usual times, no room is ready later than without `--crews`.
 
 ## Other rules
 The figures below are the house standards. They're fixed in the code, apart from those that README.md
@@ -42,11 +32,9 @@ lists in the hotel file.
 - A field, a diet or a kind of furniture that's listed twice in one object is a mistake.
 - Only the first mistake is reported. A meal or a bar outside its function's hours is a mistake, and
   so are more special meals than guests, and a plated or family meal without seats at tables.
-- A `ready_by` after its function's start is a mistake, and so is one 24 hours or more before it. One
-  at the start is allowed.
-- A double booking stops the sheets. Shortages and tight turnovers never do.
 - One function may start at the minute that another ends, which makes a tight turnover.
-- A time on the evening before the day is printed as `23:30-1`.
+- A time on the evening before the day is printed as `23:30-1`. No time in the orders can be on that
+  evening, not even a `ready_by`.
 
 **Kitchen and service**
 - A special meal replaces a standard one, and spares are standard meals. If that leaves no standard
@@ -60,33 +48,21 @@ lists in the hotel file.
   with no meal. Servers and bartenders are on duty from 30 minutes before they're due to begin.
 
 **Late rooms**
-- The doors open at the later of the function's start and the time that its room is ready.
-- Guests keep the time that the order gave them between the start and the meal, up to 15 minutes. The
-  meal begins at the later of its ordered time and that long after the doors open.
-- The whole meal moves by the same minutes: each course, the kitchen's starting and sending of it,
-  the clearing, and the manager's line for a missing dish.
-- A function is over at the latest of its ordered end, the opening of its doors and the clearing of
-  its meal. Only then are its guests seen out and its linen collected, and may the crew begin.
+- All of a held meal moves by the same minutes: each course, the kitchen's starting and sending of
+  it, the clearing, and the manager's line for a missing dish.
+- Guests are seen out and linen is collected when the function is over, even if the crew comes later.
 - Servers are briefed as ordered, and stay on duty until the function is over.
 - A kitchen, service or bar line that moved ends with its usual time, as in `(held from 15:50)`.
   Lines are listed by their new times. Those at the same minute go in the order of their functions
   (by start, and then as in the orders file), and within a function in the order of its steps.
-- A tight turnover says when each function that it follows is over. If its own is over after the
-  ordered end, its last line is `It runs over until 13:30`.
 - Mistakes in the orders, double bookings included, go by the ordered hours. So do the list of
   functions, and the times at which a tight turnover or a shortage of space is listed.
 
 **Early rooms**
-- A room is due at the earlier of its function's `ready_by`, if it has one, and the margin.
-- The set of a function with a `ready_by` has a line like `Wanted by 14:00`, before its walls and its
-  table, even if that time moves nothing or is missed. The crews' own lists don't have it.
-- Linen is laid when the room is ready, and shortages go by those times.
-- A room that's ready after its `ready_by` is a tight turnover, even if it keeps the margin. The first
-  line under its heading is like `Wanted by 14:00, and misses that by 196 minutes`. Ready at that very
-  minute isn't a miss.
+- A set's `Wanted by` line comes before its walls and its table, and is there even if that time moves
+  nothing or is missed. The crews' own lists don't have it.
 - An early room brings nothing before its usual time: not the doors, the meal, the bar or the staff's
-  hours. A bar that a short margin would have held is stocked as usual if its room is ready (rule 9).
-- A `ready_by` can't be on the evening before, since no time in the orders can.
+  hours.
 
 **Bar and linen**
 - A guest has two drinks in the first hour, and one in each hour after. Beer and wine is 25% soft
@@ -98,12 +74,11 @@ lists in the hotel file.
 - Bottles follow the hours that were ordered, even if the bar is held. Bartenders come on duty, and
   drink leaves the cellar, 30 minutes before the ordered opening. Duty ends when the bar really
   closes.
-- Every function has fresh cloths, and a napkin for each meal, spares included.
-- Linen and drink aren't used twice in a day. The hotel has none of what its file doesn't list.
+- Linen is laid when the room is ready. Every function has fresh cloths, and neither linen nor drink
+  is used twice in a day.
 
 **Setup**
-- Every room begins and ends the day empty, with its walls closed. Nothing is checked against another
-  day's orders.
+- Every room begins and ends the day empty, with its walls closed.
 - A buffet has three trestle tables for every 75 guests.
 - Each of a function's sections in turn, from its first, takes as many whole pieces as still fit its
   floor: stage decks, then lecterns, then dance floor panels, then bar counters. Its last section
@@ -114,13 +89,15 @@ lists in the hotel file.
 - Chairs follow the seating's own tables. Those that it has no seats for are shared out by the floor.
 - When a function is over, the crew closes the walls that no next function wants open, and then
   clears the sections that aren't used again.
-- What a function can't use goes out once all of its sections are free. The rest is set so as to
-  finish when the room is due, or as soon after as it can. A late room delays those that follow it.
+- At the usual times, what a function can't use goes out once all of its sections are free. The rest
+  is set so as to finish when the room is due, or as soon after as it can. A late room delays those
+  that follow it.
 - A wall takes 10 minutes. Other work is shared by the crew, at the seconds for each piece in
   src/furniture.stet. A piece that stays takes a little time too, to put in its new spot.
-- Those are the usual times, at which each job has a crew of its own. Only `--crews` moves jobs to
-  suit the porters, and nothing moves them to suit the stock. The manager is told of a shortage, and
-  who has the stock at its peak.
+
+**The manager's sheet**
+- The hotel has none of what its file doesn't list, and no job is moved to suit the stock. A shortage
+  goes by the times on the other sheets, and says who has the stock at its peak.
 - Furniture is in use from the start of its function's set until that function is over. Any that's
   idle at a shortage's peak `could be borrowed`, unless more is in use than the hotel owns at some
   minute of that shortage. Then the lines under the heading are like `Even with borrowing, short by
@@ -131,15 +108,23 @@ lists in the hotel file.
 - Otherwise each section whose own share doesn't fit has a line at the same place, in section order,
   like `Short of space for Lunch (Grand Ballroom) in B: 27 m² needed, and the section has 15`. That
   counts its chairs and other furniture, rounded up to a whole m², and no standing guests.
+- The lines under a tight turnover come in this order:
+  1. If its `ready_by` is missed, a line like `Wanted by 14:00, and misses that by 196 minutes`.
+     Ready at that very minute isn't a miss.
+  2. When each function that it follows is over.
+  3. `The crew can start at`, with the start of its take-out, or of its set if nothing goes out, and
+     `needs`, with those two jobs' minutes without any waiting.
+  4. With `--crews`, if the room would be ready sooner at the usual times, a line like `With enough
+     crews it would be ready at 12:29`.
+  5. If the function is over after its ordered end, a line like `It runs over until 13:30`.
 
 **With `--crews`**
-- The number of crews is the porters divided by the crew size, rounded down. If that's none, it's a
-  mistake in the hotel file, whichever sheets are asked for and whatever is in the orders.
-- Jobs (take out, set, divide, clear) keep their contents and lengths, and are never split. One with
-  nothing to do takes no time and no crew. A job fits at a time if, with the others booked so far, no
-  minute of it has more jobs than crews.
-- If the usual times never have more jobs at once than crews, they stand. Otherwise all jobs are
-  booked afresh in three rounds, with the functions in their usual order.
+- Too few porters for one crew is a mistake in the hotel file, whichever sheets are asked for and
+  whatever is in the orders.
+- A job with nothing to do takes no time and no crew. A job fits at a time if, with the others booked
+  so far, no minute of it has more jobs than crews.
+- If the usual times ever have more jobs at once than crews, all jobs are booked afresh in three
+  rounds, with the functions in their usual order.
   1. This books the work between functions: the take-outs and sets of those that follow another, and
      the divides that they wait for. If those jobs alone, at their usual times, never outnumber the
      crews, they go at those times. Otherwise, from the first function to the last, these go at the
@@ -157,9 +142,3 @@ lists in the hotel file.
 - Each job's line ends like `(crew 1, by 08:12)`. After the schedule, each crew that has work gets a
   list, in number order, headed like `Crew 1: 08:06 to 12:24, 48 minutes of work`. It has the first
   line of each of its jobs, without the crew's number.
-- The other sheets and the shortages follow the new times. Guests leave and linen is collected when
-  the function is over, even if the crew comes later.
-- In a tight turnover, `The crew can start at` gives the start of its take-out, or of its set if
-  nothing goes out, and `needs` gives those two jobs' minutes without any waiting. If the room would
-  be ready sooner at the usual times, the next line is like
-  `With enough crews it would be ready at 12:29`.

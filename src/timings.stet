@@ -12,7 +12,7 @@ pub data Timing {
   over: Time,       // when the guests are seen out
 }
 
-// The figures here are taken from NOTES.md, and not from the code that they check.
+// The figures here are taken from README.md, and not from the code that they check.
 pub spec fn waits_just_enough(function: Function, ready: Time, timing: Timing) -> Bool {
   timing.doors == max(function.start, ready)
     and if function.meal is some(meal) {

@@ -1,4 +1,4 @@
-// A slow model of when a room is due and how a late one delays its function, from NOTES.md.
+// A slow model of when a room is due and how a late one delays its function, from README.md.
 
 import /src/hotel { Hotel }
 import /src/meals { MealOrder }
