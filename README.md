@@ -145,7 +145,7 @@ A room is *due* at the hotel's margin before its function starts, or at its `rea
   manager's sheet, and the lists of crowded rooms, overfilled sections and missing dishes.
 
 ## What's only tested
-Besides examples, the tests in [src/readback/](src/readback) print the sheets for generated days and
+Besides examples, the tests in [src/tests/readback/](src/tests/readback) print the sheets for generated days and
 read the text back. The days vary the orders, the crew and the margin, in one small hotel with a
 ballroom of three sections, another room and two menus. Each day is printed without `--crews`, and
 again with it for one to three crews.
@@ -165,7 +165,7 @@ again with it for one to three crews.
   meet, in a hotel with just enough or too little furniture, linen, drink and staff. Space and
   missing dishes are checked with them. Each offer of borrowing is tried, minute by minute.
 
-src/walkthrough.tests follows the plan and the printed bar sheet's times through the same kind of
+src/tests/walkthrough.tests follows the plan and the printed bar sheet's times through the same kind of
 day, and src/rebooking.tests compares the times for `--crews` with a slow model of the three rounds.
 In generated ballrooms, src/setups.tests checks each section's share of the furniture, and
 src/sheets/manager.tests that the manager hears of each section that's given more than it holds.

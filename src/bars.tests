@@ -1,4 +1,4 @@
-import ./samples { at }
+import ./tests/samples { at }
 
 fn bottles_of_each(bar: Bar) -> List<Int> { Drink.all.map(drink => bar.bottles(drink)) }
 

@@ -1,5 +1,5 @@
 import ./orders { Order }
-import ./samples { day_of, listed, order }
+import ./tests/samples { day_of, listed, order }
 
 test "what the next setup can use stays" {
   day = day_of([

@@ -1,5 +1,5 @@
 import ./input { Count }
-import ./samples { small_hotel }
+import ./tests/samples { small_hotel }
 import ./turnovers { Job }
 
 fn crews_of(porters: Count, crew_size: Positive) -> Positive {

@@ -1,4 +1,4 @@
-import ./samples { at, day_of, order, refusal }
+import ./tests/samples { at, day_of, order, refusal }
 
 test "functions are put in order of their starts" {
   day = day_of([

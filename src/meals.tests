@@ -1,5 +1,5 @@
-import ./samples { day_of, dinner, order, refusal, small_hotel }
 import ./orders { Order }
+import ./tests/samples { day_of, dinner, order, refusal, small_hotel }
 
 fn serving_times(style: Style) -> List<Text> {
   meal = Meal(dinner(style, "19:00"), 40, small_hotel().menus)

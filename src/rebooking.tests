@@ -1,8 +1,8 @@
-import ./bookings { Few, Scene }
 import ./orders { Order }
-import ./readback/delays { when_due, when_over }
-import ./samples { at, day_of, order, small_hotel }
 import ./setups { Seating }
+import ./tests/delays { when_due, when_over }
+import ./tests/samples { at, day_of, order, small_hotel }
+import ./tests/scenes { Few, Scene }
 import ./times { Time }
 import ./turnovers { Task, schedule }
 

@@ -1,9 +1,9 @@
 import ./bars { BarOrder }
-import ./bookings { Few }
 import ./hotel { Hotel }
 import ./orders { Order }
 import ./rooms { Room, Section }
-import ./samples { day_of, dinner, listed, order, refusal, small_hotel }
+import ./tests/samples { day_of, dinner, listed, order, refusal, small_hotel }
+import ./tests/scenes { Few }
 
 test "each seating has its own tables, rounded up" {
   (seating, expected) = each(

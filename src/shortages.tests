@@ -2,7 +2,7 @@ import ./bars { BarOrder }
 import ./hotel { Staff }
 import ./input { Count }
 import ./orders { Order }
-import ./samples { day_of, order, small_hotel }
+import ./tests/samples { day_of, order, small_hotel }
 
 fn shortages_of(hotel: Hotel, orders: [Order]) -> List<Text> {
   day = day_of(orders, hotel)

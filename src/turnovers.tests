@@ -1,5 +1,5 @@
 import ./orders { Order }
-import ./samples { day_of, order, small_hotel }
+import ./tests/samples { day_of, order, small_hotel }
 
 // The jobs that each function needs. The crew is two people, and the margin is 30 minutes.
 fn jobs_for(orders: [Order]) -> List<Text> {

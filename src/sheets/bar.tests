@@ -2,7 +2,7 @@ import /src/bars { BarOrder }
 import /src/hotel { Hotel }
 import /src/input
 import /src/orders { Order }
-import /src/samples { at, day_of, order, page, printed, small_hotel }
+import /src/tests/samples { at, day_of, order, page, printed, small_hotel }
 
 test "each bar is stocked before it opens" {
   day = day_of([

@@ -1,6 +1,6 @@
 import /src/meals { MealOrder }
 import /src/orders { Order }
-import /src/samples { day_of, dinner, order, page, small_hotel }
+import /src/tests/samples { day_of, dinner, order, page, small_hotel }
 
 test "every table gets a fresh cloth, and every meal a napkin" {
   day = day_of([

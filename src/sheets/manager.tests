@@ -2,10 +2,10 @@ import /src/furniture { Furniture, Piece }
 import /src/input { Count, Name }
 import /src/meals { MealOrder }
 import /src/orders { Order }
-import /src/readback/setup { footprints }
 import /src/rooms { Room, Section }
-import /src/samples { at, day_of, dinner, order, small_hotel }
 import /src/setups { Seating }
+import /src/tests/readback/setup { footprints }
+import /src/tests/samples { at, day_of, dinner, order, small_hotel }
 
 fn lines_of(title: Str, orders: [Order], hotel: Hotel = small_hotel()) -> List<Text> {
   day = day_of(orders, hotel)

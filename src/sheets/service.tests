@@ -1,7 +1,7 @@
 import /src/input { Count, Name }
 import /src/meals { MealOrder }
 import /src/orders { Order }
-import /src/samples { day_of, dinner, order, page, small_hotel }
+import /src/tests/samples { day_of, dinner, order, page, small_hotel }
 
 test "servers see each course's time and its special meals" {
   special = Map<Name, Count>.of_pairs([("vegan", 3)])

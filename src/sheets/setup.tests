@@ -2,7 +2,7 @@ import /src/bars { BarOrder }
 import /src/furniture { Piece }
 import /src/input { Count, Name, Positive }
 import /src/orders { Order }
-import /src/samples { at, day_of, large_hotel, order, page, printed, small_hotel }
+import /src/tests/samples { at, day_of, large_hotel, order, page, printed, small_hotel }
 
 test "the crew is told of every piece and every wall" {
   day = day_of([

@@ -1,16 +1,16 @@
 // Whole sheets for days on which the manager could be misled, in the example's hotel.
 
-import ./bars { BarOrder }
-import ./hotel { Hotel }
-import ./input { Name, Positive }
-import ./meals { MealOrder }
-import ./orders { Order, Orders }
-import ./report { Recipient }
-import ./rooms { Section }
-import ./samples { at, day_of, refusal }
-import ./setups { Seating }
+import /src/bars { BarOrder }
+import /src/hotel { Hotel }
+import /src/input { Name, Positive }
+import /src/meals { MealOrder }
+import /src/orders { Order, Orders }
+import /src/report { Recipient }
+import /src/rooms { Section }
+import /src/setups { Seating }
+import /src/tests/samples { at, day_of, refusal }
 
-const example_hotel: [u8] = embed "../example/hotel.json"
+const example_hotel: [u8] = embed "../../../example/hotel.json"
 const ballroom: Name = "Grand Ballroom"
 const garden: Name = "Garden Room"
 

@@ -1,8 +1,8 @@
 // Follows each function's guests through the service sheet, beside the other departments' sheets.
 // It knows nothing of how a time is worked out, only what must never happen to them.
 
-import /src/bookings { Scene, space_of, title_of }
 import /src/orders { Order }
+import /src/tests/scenes { Scene, space_of, title_of }
 import /src/times { Time }
 import ./printout { Line, line_for, print, timeline }
 import ./setup { crew_jobs, setting_for }

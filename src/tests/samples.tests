@@ -1,19 +1,19 @@
 // Two hotels and an order, for tests to vary.
 
 import time
-import ./bars { Drink }
-import ./day { Day }
-import ./furniture { Furniture, Piece }
-import ./hotel { Hotel, Staff }
-import ./input { Count, Name }
-import ./linens { Linen }
-import ./meals { MealOrder, Style }
-import ./menus { Course, Menu }
-import ./orders { Order, Orders }
-import ./report { Recipient }
-import ./rooms { Room, Section }
-import ./sheet { Block }
-import ./times { WrittenTime }
+import /src/bars { Drink }
+import /src/day { Day }
+import /src/furniture { Furniture, Piece }
+import /src/hotel { Hotel, Staff }
+import /src/input { Count, Name }
+import /src/linens { Linen }
+import /src/meals { MealOrder, Style }
+import /src/menus { Course, Menu }
+import /src/orders { Order, Orders }
+import /src/report { Recipient }
+import /src/rooms { Room, Section }
+import /src/sheet { Block }
+import /src/times { WrittenTime }
 
 const plenty: Count = 1000
 

@@ -1,13 +1,13 @@
 // Reads back the setup sheet, and carries out what it says in a model of the rooms. The figures
 // here are copied from README.md and NOTES.md.
 
-import /src/bookings { Scene, space_of }
 import /src/furniture { Piece }
 import /src/hotel { Hotel }
 import /src/input { Positive }
 import /src/orders { Order }
+import /src/tests/delays { when_due, when_over }
+import /src/tests/scenes { Scene, space_of }
 import /src/times { Time }
-import ./delays { when_due, when_over }
 import ./printout { Line, by_start, counts, number, print, read_time, timeline }
 
 pub type Task = take_out | set | divide | clear

@@ -1,8 +1,8 @@
 // Reads back each day's sheets beside those that it would have if no room were wanted early.
 
-import /src/bookings { Scene }
 import /src/orders { Order }
 import /src/report { Recipient }
+import /src/tests/scenes { Scene }
 import ./crews { contents }
 import ./printout { Line, print, read_time, timeline }
 import ./setup { CrewJob, crew_jobs }

@@ -2,10 +2,10 @@
 // NOTES.md. The bar's times are followed in walkthrough.tests.
 
 import /src/bars { Package }
-import /src/bookings { Scene, title_of }
 import /src/hotel { Hotel }
 import /src/orders { Order }
-import ./delays { when_over }
+import /src/tests/delays { when_over }
+import /src/tests/scenes { Scene, title_of }
 import ./printout { Line, by_start, by_time, counts, print, timeline, totals }
 import ./setup { CrewJob, crew_jobs, setting_for }
 

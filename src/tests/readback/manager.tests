@@ -2,14 +2,14 @@
 // expects the manager's sheet to list that and nothing else.
 
 import /src/bars { Drink }
-import /src/bookings { Scene, space_of, title_of }
 import /src/furniture { Piece }
 import /src/hotel { Hotel, Staff }
 import /src/input { Count, Positive }
 import /src/linens { Linen }
 import /src/orders { Order }
+import /src/tests/delays { meal_delay, when_due, when_over }
+import /src/tests/scenes { Scene, space_of, title_of }
 import /src/times { Time, show }
-import ./delays { meal_delay, when_due, when_over }
 import ./meals { courses_of }
 import ./printout { Line, by_start, counts, line_for, number, print, read_time, timeline }
 import ./setup { CrewJob, crew_jobs, floors, footprints, section_names, setting_for }

@@ -2,17 +2,17 @@
 // that the jobs fit together. The model knows nothing of how they were planned. The bar sheet is
 // followed through the same kind of day.
 
-import ./bookings { Few, Scene, space_of }
-import ./day { Day, Function }
-import ./furniture { Piece }
-import ./hotel { Hotel }
-import ./input { Positive }
-import ./rebooking
-import ./report
+import /src/day { Day, Function }
+import /src/furniture { Piece }
+import /src/hotel { Hotel }
+import /src/input { Positive }
+import /src/rebooking
+import /src/report
+import /src/shortages
+import /src/times { Time }
+import /src/turnovers { Turnover }
 import ./samples { day_of }
-import ./shortages
-import ./times { Time }
-import ./turnovers { Turnover }
+import ./scenes { Few, Scene, space_of }
 
 fn plan_for(hotel: Hotel, day: Day, crews: Positive?) -> List<Turnover> {
   usual = turnovers.plan(hotel, day)

@@ -1,15 +1,15 @@
 // Generated days in the small hotel, for the tests that follow a whole day through.
 
-import ./bars { BarOrder, Package }
-import ./furniture { Piece }
-import ./hotel { Hotel }
-import ./input { Count, Name, Positive }
-import ./meals { MealOrder, Style }
-import ./menus { Course, Menu }
-import ./orders { Order }
+import /src/bars { BarOrder, Package }
+import /src/furniture { Piece }
+import /src/hotel { Hotel }
+import /src/input { Count, Name, Positive }
+import /src/meals { MealOrder, Style }
+import /src/menus { Course, Menu }
+import /src/orders { Order }
+import /src/setups { Seating }
+import /src/times { Time, WrittenTime }
 import ./samples { order, refusal, small_hotel }
-import ./setups { Seating }
-import ./times { Time, WrittenTime }
 
 // The tests number the ballroom's sections 0 to 2, and the other room 3.
 pub table Space | label: Str  | first: Int | end: Int {

@@ -1,11 +1,11 @@
 // Whole sheets for days on which a room is wanted early.
 
-import ./bars { BarOrder }
-import ./hotel { Hotel }
-import ./input { Name, Positive }
-import ./orders { Order }
-import ./report { Recipient }
-import ./samples { at, day_of }
+import /src/bars { BarOrder }
+import /src/hotel { Hotel }
+import /src/input { Name, Positive }
+import /src/orders { Order }
+import /src/report { Recipient }
+import /src/tests/samples { at, day_of }
 
 fn harbour() -> Hotel {
   input.decode<Hotel>(`

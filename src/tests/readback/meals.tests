@@ -1,12 +1,12 @@
 // Reads back the kitchen and service sheets. The figures here are copied from NOTES.md.
 
-import /src/bookings { Scene, title_of }
 import /src/hotel { Hotel }
 import /src/meals { MealOrder, Style }
 import /src/menus { Course }
 import /src/orders { Order }
+import /src/tests/delays { meal_delay, menu_of, when_over }
+import /src/tests/scenes { Scene, title_of }
 import /src/times { Time, show }
-import ./delays { meal_delay, menu_of, when_over }
 import ./printout { Line, by_start, by_time, counts, print, timeline, totals }
 import ./setup { CrewJob, crew_jobs, setting_for }
 

@@ -1,15 +1,15 @@
 // Whole sheets for days that are planned with --crews.
 
-import ./bars { BarOrder }
-import ./crews
-import ./hotel { Hotel }
-import ./input { Count, Name, Positive }
-import ./meals { MealOrder }
-import ./orders { Order }
-import ./report { Recipient }
-import ./rooms { Room, Section }
-import ./samples { at, day_of, order }
-import ./setups { Seating }
+import /src/bars { BarOrder }
+import /src/crews
+import /src/hotel { Hotel }
+import /src/input { Count, Name, Positive }
+import /src/meals { MealOrder }
+import /src/orders { Order }
+import /src/report { Recipient }
+import /src/rooms { Room, Section }
+import /src/setups { Seating }
+import /src/tests/samples { at, day_of, order }
 
 fn harbour(porters: Count, rooms: [Room]) -> Hotel {
   var hotel = input.decode<Hotel>(`

@@ -1,11 +1,11 @@
 // Whole sheets for days on which the Garden Room isn't ready when its next function should start.
 
-import ./bars { BarOrder }
-import ./input { Count, Name }
-import ./meals { MealOrder, Style }
-import ./orders { Order }
-import ./samples { at, large_hotel, printed }
-import ./setups { Seating }
+import /src/bars { BarOrder }
+import /src/input { Count, Name }
+import /src/meals { MealOrder, Style }
+import /src/orders { Order }
+import /src/setups { Seating }
+import /src/tests/samples { at, large_hotel, printed }
 
 fn in_garden(name: Name, start: Str, end: Str, seating: Seating) -> Order {
   Order { name, room: "Garden Room", start: at(start), end: at(end), guests: 100, seating }

@@ -1,7 +1,7 @@
 // Reads back who does what with --crews, beside the sheets that are printed without it.
 
-import /src/bookings { Scene }
 import /src/report { Recipient }
+import /src/tests/scenes { Scene }
 import /src/times { Time, show_span }
 import ./printout { Line, print, timeline }
 import ./setup { CrewJob, crew_jobs }
