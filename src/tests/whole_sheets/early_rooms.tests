@@ -2,54 +2,22 @@
 
 import /src/bars { BarOrder }
 import /src/hotel { Hotel }
-import /src/input { Name, Positive }
 import /src/orders { Order }
-import /src/report { Recipient }
-import /src/tests/samples { at, day_of }
-
-fn harbour() -> Hotel {
-  input.decode<Hotel>(`
-    {
-      "name": "Harbour Hotel",
-      "rooms": [
-        {"name": "Ballroom", "sections": [{"name": "A", "area": 150}, {"name": "B", "area": 150}]},
-        {"name": "Oak Room", "area": 120},
-        {"name": "Elm Room", "area": 120}
-      ],
-      "furniture": {
-        "round_table": 30, "trestle_table": 30, "cocktail_table": 20, "chair": 400, "bar_counter": 4
-      },
-      "linen": {"white": {"round_cloth": 40, "trestle_cloth": 40, "cocktail_cloth": 20, "napkin": 400}},
-      "cellar": {"soft": 500, "beer": 500, "wine": 200, "spirits": 50},
-      "staff": {"porters": 4, "servers": 20, "bartenders": 4}
-    }
-    `)
-}
-
-// It takes the whole room, and seats its guests at round tables.
-fn booked(name: Name, room: Name, start: Str, end: Str, guests: Positive) -> Order {
-  Order { name, room, start: at(start), end: at(end), guests, seating: :rounds }
-}
-
-fn sheets(hotel: Hotel, orders: [Order], recipients: [Recipient], crews: Positive? = none) -> Text {
-  report.render(hotel, day_of(orders, hotel), recipients, crews).trim_suffix("\n")
-}
+import /src/tests/samples { at, ballroom, example_hotel, order, room, sheets }
 
 test "a time inside the margin is printed, and moves nothing" {
+  hotel = Hotel {
+    ..example_hotel(),
+    rooms: [room("Oak Room", 120), room("Elm Room", 120)],
+    crew_size: 2,
+  }
+
   orders = [
-    Order {
-      ..booked("Talk", "Oak Room", "10:00", "11:00", 40),
-      seating: :theatre,
-      ready_by: at("09:50"),
-    },
-    Order {
-      ..booked("Board", "Elm Room", "14:00", "15:00", 12),
-      seating: :boardroom,
-      ready_by: at("14:00"),
-    },
+    Order { ..order("Talk", "Oak Room", "10:00", "11:00", 40, :theatre), ready_by: at("09:50") },
+    Order { ..order("Board", "Elm Room", "14:00", "15:00", 12, :boardroom), ready_by: at("14:00") },
   ]
 
-  expect sheets(harbour(), orders, [:setup, :manager]) == """
+  expect sheets(hotel, orders, [:setup, :manager]) == """
     SETUP SHEET: Harbour Hotel, Saturday 2027-06-12
     ===============================================
 
@@ -90,15 +58,16 @@ test "a time inside the margin is printed, and moves nothing" {
 }
 
 test "the room and its linen are early, and the bar and the servers aren't" {
+  hotel = Hotel { ..example_hotel(), rooms: [ballroom("Ballroom", [150, 150])], crew_size: 2 }
   orders = [
     Order {
-      ..booked("Wedding dinner", "Ballroom", "18:00", "23:00", 120),
+      ..order("Wedding dinner", "Ballroom", "18:00", "23:00", 120),
       ready_by: at("14:00"),
       bar: BarOrder { package: :beer_and_wine },
     },
   ]
 
-  expect sheets(harbour(), orders, [:setup, :linen, :bar, :service, :manager]) == """
+  expect sheets(hotel, orders, [:setup, :linen, :bar, :service, :manager]) == """
     SETUP SHEET: Harbour Hotel, Saturday 2027-06-12
     ===============================================
 
@@ -180,12 +149,13 @@ test "the room and its linen are early, and the bar and the servers aren't" {
 }
 
 test "a room that's used earlier is emptied as usual, and set for the time that's wanted" {
+  hotel = Hotel { ..example_hotel(), rooms: [room("Oak Room", 120)], crew_size: 2 }
   orders = [
-    Order { ..booked("Seminar", "Oak Room", "09:00", "11:00", 30), seating: :classroom },
-    Order { ..booked("Dinner", "Oak Room", "19:00", "22:00", 40), ready_by: at("15:00") },
+    order("Seminar", "Oak Room", "09:00", "11:00", 30, :classroom),
+    Order { ..order("Dinner", "Oak Room", "19:00", "22:00", 40), ready_by: at("15:00") },
   ]
 
-  expect sheets(harbour(), orders, [:setup, :linen]) == """
+  expect sheets(hotel, orders, [:setup, :linen]) == """
     SETUP SHEET: Harbour Hotel, Saturday 2027-06-12
     ===============================================
 
@@ -228,11 +198,16 @@ test "a room that's used earlier is emptied as usual, and set for the time that'
 }
 
 test "furniture that comes in early can leave another room short" {
-  var hotel = harbour()
+  var hotel = Hotel {
+    ..example_hotel(),
+    rooms: [ballroom("Ballroom", [150, 150]), room("Oak Room", 120)],
+    crew_size: 2,
+  }
+
   hotel.furniture[:chair] = 150
   orders = [
-    Order { ..booked("Lecture", "Oak Room", "14:00", "16:00", 60), seating: :theatre },
-    Order { ..booked("Wedding dinner", "Ballroom", "18:00", "23:00", 120), ready_by: at("15:00") },
+    order("Lecture", "Oak Room", "14:00", "16:00", 60, :theatre),
+    Order { ..order("Wedding dinner", "Ballroom", "18:00", "23:00", 120), ready_by: at("15:00") },
   ]
 
   expect sheets(hotel, orders, [:setup, :manager]) == """
@@ -280,16 +255,21 @@ test "furniture that comes in early can leave another room short" {
 }
 
 test "a room can be wanted at midnight or after it" {
+  hotel = Hotel {
+    ..example_hotel(),
+    rooms: [room("Oak Room", 120), room("Elm Room", 120)],
+    crew_size: 2,
+  }
+
   orders = [
-    Order { ..booked("Breakfast", "Oak Room", "06:00", "08:00", 40), ready_by: at("00:00") },
+    Order { ..order("Breakfast", "Oak Room", "06:00", "08:00", 40), ready_by: at("00:00") },
     Order {
-      ..booked("Late party", "Elm Room", "01:00+1", "03:00+1", 40),
-      seating: :reception,
+      ..order("Late party", "Elm Room", "01:00+1", "03:00+1", 40, :reception),
       ready_by: at("00:15+1"),
     },
   ]
 
-  expect sheets(harbour(), orders, [:setup]) == """
+  expect sheets(hotel, orders, [:setup]) == """
     SETUP SHEET: Harbour Hotel, Saturday 2027-06-12
     ===============================================
 
@@ -313,12 +293,13 @@ test "a room can be wanted at midnight or after it" {
 }
 
 test "a room that's still in use is set as soon as it's free, and the manager is told" {
+  hotel = Hotel { ..example_hotel(), rooms: [room("Oak Room", 120)], crew_size: 2 }
   orders = [
-    booked("Lunch", "Oak Room", "12:00", "15:00", 40),
-    Order { ..booked("Dinner", "Oak Room", "19:00", "22:00", 40), ready_by: at("11:00") },
+    order("Lunch", "Oak Room", "12:00", "15:00", 40),
+    Order { ..order("Dinner", "Oak Room", "19:00", "22:00", 40), ready_by: at("11:00") },
   ]
 
-  printed = sheets(harbour(), orders, [:setup, :manager])
+  printed = sheets(hotel, orders, [:setup, :manager])
   expect printed.contains("15:00  Set Oak Room for Dinner: rounds, 40 guests (by 15:04)\n")
   expect printed.contains("(by 15:04)\n         Wanted by 11:00\n")
   expect printed.contains("""
@@ -334,9 +315,15 @@ test "a room that's still in use is set as soon as it's free, and the manager is
 }
 
 test "a bar that a short margin holds is stocked at its usual time in an early room" {
-  hotel = Hotel { ..harbour(), margin_minutes: 10 }
+  hotel = Hotel {
+    ..example_hotel(),
+    rooms: [room("Oak Room", 120)],
+    crew_size: 2,
+    margin_minutes: 10,
+  }
+
   party = Order {
-    ..booked("Party", "Oak Room", "19:00", "22:00", 40),
+    ..order("Party", "Oak Room", "19:00", "22:00", 40),
     bar: BarOrder { package: :soft },
   }
 
@@ -347,11 +334,16 @@ test "a bar that a short margin holds is stocked at its usual time in an early r
 }
 
 test "with --crews, an early set keeps its function's place in the order" {
-  var hotel = harbour()
+  var hotel = Hotel {
+    ..example_hotel(),
+    rooms: [room("Oak Room", 120), room("Elm Room", 120)],
+    crew_size: 2,
+  }
+
   hotel.staff.porters = 2
   orders = [
-    booked("Lunch", "Oak Room", "12:00", "14:00", 40),
-    Order { ..booked("Dinner", "Elm Room", "19:00", "22:00", 60), ready_by: at("11:30") },
+    order("Lunch", "Oak Room", "12:00", "14:00", 40),
+    Order { ..order("Dinner", "Elm Room", "19:00", "22:00", 60), ready_by: at("11:30") },
   ]
 
   expect sheets(hotel, orders, [:setup, :linen, :manager], crews: 1) == """

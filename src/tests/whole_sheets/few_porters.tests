@@ -2,68 +2,22 @@
 
 import /src/bars { BarOrder }
 import /src/crews
-import /src/hotel { Hotel }
-import /src/input { Count, Name, Positive }
 import /src/meals { MealOrder }
-import /src/orders { Order }
-import /src/report { Recipient }
-import /src/rooms { Room, Section }
-import /src/setups { Seating }
-import /src/tests/samples { at, day_of, order }
-
-fn harbour(porters: Count, rooms: [Room]) -> Hotel {
-  var hotel = input.decode<Hotel>(`
-    {
-      "name": "Harbour Hotel",
-      "rooms": [],
-      "menus": [{"name": "Lunch", "courses": [{"name": "Main", "dish": "Chicken pie", "minutes": 45}]}],
-      "furniture": {
-        "round_table": 40, "trestle_table": 80, "cocktail_table": 30, "chair": 600, "bar_counter": 4
-      },
-      "linen": {"white": {"round_cloth": 60, "trestle_cloth": 120, "cocktail_cloth": 40, "napkin": 400}},
-      "cellar": {"soft": 300, "beer": 300, "wine": 200},
-      "staff": {"porters": 0, "servers": 30, "bartenders": 6},
-      "crew_size": 4
-    }
-    `)
-  hotel.staff.porters = porters
-  Hotel { ..hotel, rooms }
-}
-
-fn room(name: Name, area: Positive = 200) -> Room { Room { name, area } }
-
-fn ballroom() -> Room {
-  Room {
-    name: "Ballroom",
-    sections: [Section { name: "A", area: 150 }, Section { name: "B", area: 150 }],
-  }
-}
-
-fn booked(
-  name: Name,
-  place: Str,
-  start: Str,
-  end: Str,
-  guests: Positive,
-  seating: Seating,
-) -> Order {
-  Order { ..order(name, place, start, end), guests, seating }
-}
-
-fn sheets(hotel: Hotel, orders: [Order], recipients: [Recipient]) -> Text {
-  report.render(hotel, day_of(orders, hotel), recipients, crews.count(hotel)).trim_suffix("\n")
-}
+import /src/menus { Course, Menu }
+import /src/tests/samples { at, ballroom, example_hotel, order, room, sheets }
 
 test "four meetings at 09:00 are set in turn by one crew" {
-  hotel = harbour(4, [room("Oak", 80), room("Elm", 80), room("Ash", 80), room("Yew", 80)])
+  var hotel = example_hotel()
+  hotel.rooms = ["Oak", "Elm", "Ash", "Yew"].map(name => room(name, 80))
+  hotel.staff.porters = 4
   orders = [
-    booked("Audit", "Oak", "09:00", "12:00", 28, :boardroom),
-    booked("Board", "Elm", "09:00", "12:00", 28, :boardroom),
-    booked("Claims", "Ash", "09:00", "12:00", 28, :boardroom),
-    booked("Design", "Yew", "09:00", "12:00", 28, :boardroom),
+    order("Audit", "Oak", "09:00", "12:00", 28, :boardroom),
+    order("Board", "Elm", "09:00", "12:00", 28, :boardroom),
+    order("Claims", "Ash", "09:00", "12:00", 28, :boardroom),
+    order("Design", "Yew", "09:00", "12:00", 28, :boardroom),
   ]
 
-  expect sheets(hotel, orders, [:setup, :manager]) == """
+  expect sheets(hotel, orders, [:setup, :manager], crews: 1) == """
     SETUP SHEET: Harbour Hotel, Saturday 2027-06-12
     ===============================================
 
@@ -131,15 +85,17 @@ test "four meetings at 09:00 are set in turn by one crew" {
 }
 
 test "eleven porters make two crews of four" {
-  hotel = harbour(11, [room("Oak", 80), room("Elm", 80), room("Ash", 80), room("Yew", 80)])
+  var hotel = example_hotel()
+  hotel.rooms = ["Oak", "Elm", "Ash", "Yew"].map(name => room(name, 80))
+  hotel.staff.porters = 11
   orders = [
-    booked("Audit", "Oak", "09:00", "12:00", 28, :boardroom),
-    booked("Board", "Elm", "09:00", "12:00", 28, :boardroom),
-    booked("Claims", "Ash", "09:00", "12:00", 28, :boardroom),
-    booked("Design", "Yew", "09:00", "12:00", 28, :boardroom),
+    order("Audit", "Oak", "09:00", "12:00", 28, :boardroom),
+    order("Board", "Elm", "09:00", "12:00", 28, :boardroom),
+    order("Claims", "Ash", "09:00", "12:00", 28, :boardroom),
+    order("Design", "Yew", "09:00", "12:00", 28, :boardroom),
   ]
 
-  expect sheets(hotel, orders, [:setup]) == """
+  expect sheets(hotel, orders, [:setup], crews: crews.count(hotel)) == """
     SETUP SHEET: Harbour Hotel, Saturday 2027-06-12
     ===============================================
 
@@ -191,17 +147,20 @@ test "eleven porters make two crews of four" {
 }
 
 test "a function keeps its crew while that's free" {
-  hotel = harbour(8, [room("Oak"), room("Elm"), ballroom()])
+  var hotel = example_hotel()
+  hotel.rooms = [room("Oak", 200), room("Elm", 200), ballroom("Ballroom", [150, 150])]
+  hotel.staff.porters = 8
+  hotel.furniture[:trestle_table] = 50
   orders = [
-    booked("Class", "Oak", "08:00", "12:00", 90, :classroom),
-    booked("Lunch", "Oak", "13:30", "15:00", 60, :rounds),
-    booked("Course", "Elm", "08:30", "12:00", 60, :classroom),
-    booked("Tea", "Elm", "13:00", "15:00", 90, :rounds),
-    booked("Plenary", "Ballroom", "09:30", "12:00", 90, :theatre),
-    booked("Banquet", "Ballroom", "13:00", "15:30", 90, :rounds),
+    order("Class", "Oak", "08:00", "12:00", 90, :classroom),
+    order("Lunch", "Oak", "13:30", "15:00", 60, :rounds),
+    order("Course", "Elm", "08:30", "12:00", 60, :classroom),
+    order("Tea", "Elm", "13:00", "15:00", 90, :rounds),
+    order("Plenary", "Ballroom", "09:30", "12:00", 90, :theatre),
+    order("Banquet", "Ballroom", "13:00", "15:30", 90, :rounds),
   ]
 
-  expect sheets(hotel, orders, [:setup, :manager]) == """
+  expect sheets(hotel, orders, [:setup, :manager], crews: 2) == """
     SETUP SHEET: Harbour Hotel, Saturday 2027-06-12
     ===============================================
 
@@ -292,15 +251,19 @@ test "a function keeps its crew while that's free" {
 }
 
 test "a set goes earlier to make way for another room's take-out" {
-  hotel = harbour(4, [room("Oak"), room("Elm")])
+  var hotel = example_hotel()
+  hotel.rooms = [room("Oak", 200), room("Elm", 200)]
+  hotel.staff.porters = 4
+  hotel.furniture[:trestle_table] = 60
+  hotel.linen["white"][:trestle_cloth] = 60
   orders = [
-    booked("Breakfast", "Oak", "08:00", "10:00", 60, :rounds),
-    booked("Class", "Elm", "09:00", "13:15", 90, :classroom),
-    booked("Workshop", "Oak", "14:00", "17:00", 90, :classroom),
-    booked("Tea", "Elm", "14:15", "17:00", 100, :rounds),
+    order("Breakfast", "Oak", "08:00", "10:00", 60, :rounds),
+    order("Class", "Elm", "09:00", "13:15", 90, :classroom),
+    order("Workshop", "Oak", "14:00", "17:00", 90, :classroom),
+    order("Tea", "Elm", "14:15", "17:00", 100, :rounds),
   ]
 
-  expect sheets(hotel, orders, [:setup, :linen, :manager]) == """
+  expect sheets(hotel, orders, [:setup, :linen, :manager], crews: 1) == """
     SETUP SHEET: Harbour Hotel, Saturday 2027-06-12
     ===============================================
 
@@ -392,16 +355,20 @@ test "a set goes earlier to make way for another room's take-out" {
 }
 
 test "shortages go by the new times, and no job moves to suit the stock" {
-  var hotel = harbour(4, [room("Oak"), room("Elm"), room("Ash", 250)])
+  var hotel = example_hotel()
+  hotel.rooms = [room("Oak", 200), room("Elm", 200), room("Ash", 250)]
+  hotel.staff.porters = 4
+  hotel.furniture[:cocktail_table] = 30
+  hotel.linen["white"][:cocktail_cloth] = 30
   hotel.furniture[:chair] = 200
   var orders = [
-    booked("Lecture", "Oak", "09:00", "11:25", 120, :theatre),
-    booked("Lunch", "Elm", "12:30", "14:00", 100, :rounds),
-    booked("Drinks", "Ash", "12:30", "14:00", 240, :reception),
+    order("Lecture", "Oak", "09:00", "11:25", 120, :theatre),
+    order("Lunch", "Elm", "12:30", "14:00", 100, :rounds),
+    order("Drinks", "Ash", "12:30", "14:00", 240, :reception),
   ]
   orders[2].extras[:bar_counter] = 4
 
-  expect sheets(hotel, orders, [:setup, :manager]) == """
+  expect sheets(hotel, orders, [:setup, :manager], crews: 1) == """
     SETUP SHEET: Harbour Hotel, Saturday 2027-06-12
     ===============================================
 
@@ -459,17 +426,29 @@ test "shortages go by the new times, and no job moves to suit the stock" {
 }
 
 test "a room that waits for the crew holds its doors, meal and bar" {
-  hotel = harbour(7, [room("Oak"), room("Elm")])
+  var hotel = example_hotel()
+  hotel.rooms = [room("Oak", 200), room("Elm", 200)]
+  hotel.staff.porters = 7
+  hotel.furniture[:trestle_table] = 60
+  hotel.linen["white"][:trestle_cloth] = 60
+  hotel.menus = [
+    Menu { name: "Lunch", courses: [Course { name: "Main", dish: "Chicken pie", minutes: 45 }] },
+  ]
   var orders = [
-    booked("Class", "Oak", "09:00", "12:00", 90, :classroom),
-    booked("Course", "Elm", "09:00", "12:00", 90, :classroom),
-    booked("Rotary lunch", "Oak", "12:45", "14:00", 90, :rounds),
-    booked("Club lunch", "Elm", "12:45", "13:45", 90, :rounds),
+    order("Class", "Oak", "09:00", "12:00", 90, :classroom),
+    order("Course", "Elm", "09:00", "12:00", 90, :classroom),
+    order("Rotary lunch", "Oak", "12:45", "14:00", 90, :rounds),
+    order("Club lunch", "Elm", "12:45", "13:45", 90, :rounds),
   ]
   orders[3].meal = MealOrder { menu: "Lunch", style: :plated, serve: at("13:00") }
   orders[3].bar = BarOrder { package: :soft }
 
-  expect sheets(hotel, orders, [:setup, :kitchen, :bar, :service, :manager]) == """
+  expect sheets(
+    hotel,
+    orders,
+    [:setup, :kitchen, :bar, :service, :manager],
+    crews: crews.count(hotel),
+  ) == """
     SETUP SHEET: Harbour Hotel, Saturday 2027-06-12
     ===============================================
 
@@ -597,15 +576,17 @@ test "a room that waits for the crew holds its doors, meal and bar" {
 }
 
 test "a divide waits for the crew, and its clear for the next function's set" {
-  hotel = harbour(4, [ballroom(), room("Oak")])
+  var hotel = example_hotel()
+  hotel.rooms = [ballroom("Ballroom", [150, 150]), room("Oak", 200)]
+  hotel.staff.porters = 4
   orders = [
-    booked("Class", "Oak", "09:00", "12:00", 90, :classroom),
-    booked("Plenary", "Ballroom", "09:30", "12:10", 200, :rounds),
-    booked("Lunch", "Oak", "13:00", "15:00", 90, :rounds),
-    booked("Panel", "Ballroom A", "13:15", "15:00", 60, :theatre),
+    order("Class", "Oak", "09:00", "12:00", 90, :classroom),
+    order("Plenary", "Ballroom", "09:30", "12:10", 200, :rounds),
+    order("Lunch", "Oak", "13:00", "15:00", 90, :rounds),
+    order("Panel", "Ballroom A", "13:15", "15:00", 60, :theatre),
   ]
 
-  expect sheets(hotel, orders, [:setup, :linen, :manager]) == """
+  expect sheets(hotel, orders, [:setup, :linen, :manager], crews: 1) == """
     SETUP SHEET: Harbour Hotel, Saturday 2027-06-12
     ===============================================
 
@@ -704,15 +685,17 @@ test "a divide waits for the crew, and its clear for the next function's set" {
 }
 
 test "if nothing goes out, the crew starts with the set, and its wait isn't counted" {
-  hotel = harbour(4, [room("Oak"), room("Elm")])
+  var hotel = example_hotel()
+  hotel.rooms = [room("Oak", 200), room("Elm", 200)]
+  hotel.staff.porters = 4
   orders = [
-    booked("Class", "Oak", "09:00", "12:00", 90, :classroom),
-    booked("Talk", "Elm", "09:00", "12:00", 60, :theatre),
-    booked("Lunch", "Oak", "12:45", "14:00", 90, :rounds),
-    booked("Lecture", "Elm", "12:45", "14:00", 120, :theatre),
+    order("Class", "Oak", "09:00", "12:00", 90, :classroom),
+    order("Talk", "Elm", "09:00", "12:00", 60, :theatre),
+    order("Lunch", "Oak", "12:45", "14:00", 90, :rounds),
+    order("Lecture", "Elm", "12:45", "14:00", 120, :theatre),
   ]
 
-  expect sheets(hotel, orders, [:manager]).contains("""
+  expect sheets(hotel, orders, [:manager], crews: 1).contains("""
     12:45  Lecture (Elm) is ready at 12:31: 14 minutes to spare
              Follows Talk (Elm), which ends at 12:00
              The crew can start at 12:26, and needs 5 minutes

@@ -2,43 +2,19 @@
 
 import /src/bars { BarOrder }
 import /src/hotel { Hotel }
-import /src/input { Name, Positive }
+import /src/input
 import /src/meals { MealOrder }
 import /src/orders { Order, Orders }
-import /src/report { Recipient }
-import /src/rooms { Section }
-import /src/setups { Seating }
-import /src/tests/samples { at, day_of, refusal }
-
-const example_hotel: [u8] = embed "../../../example/hotel.json"
-const ballroom: Name = "Grand Ballroom"
-const garden: Name = "Garden Room"
-
-fn harbour() -> Hotel { input.decode<Hotel>(example_hotel.utf8_lossy()) }
-
-fn booked(
-  name: Name,
-  room: Name,
-  start: Str,
-  end: Str,
-  guests: Positive,
-  seating: Seating,
-) -> Order {
-  Order { name, room, start: at(start), end: at(end), guests, seating }
-}
-
-fn sheets(hotel: Hotel, orders: [Order], recipients: [Recipient], crews: Positive? = none) -> Text {
-  report.render(hotel, day_of(orders, hotel), recipients, crews).trim_suffix("\n")
-}
+import /src/tests/samples { at, ballroom, example_hotel, order, refusal, sheets }
 
 test "chairs that guests will sit on aren't offered for borrowing" {
   orders = [
-    booked("Talk", ballroom, "09:00", "11:00", 240, :theatre),
-    booked("Class", garden, "13:00", "17:00", 150, :theatre),
-    booked("Lecture", ballroom, "13:00", "17:00", 240, :theatre),
+    order("Talk", "Grand Ballroom", "09:00", "11:00", 240, :theatre),
+    order("Class", "Garden Room", "13:00", "17:00", 150, :theatre),
+    order("Lecture", "Grand Ballroom", "13:00", "17:00", 240, :theatre),
   ]
 
-  expect sheets(harbour(), orders, [:manager]) == """
+  expect sheets(example_hotel(), orders, [:manager]) == """
     MANAGER SHEET: Harbour Hotel, Saturday 2027-06-12
     =================================================
 
@@ -63,16 +39,16 @@ test "chairs that guests will sit on aren't offered for borrowing" {
 
 test "borrowing can cure one of a day's shortages, and not another" {
   orders = [
-    booked("Talk", ballroom, "07:00", "08:00", 240, :theatre),
-    booked("Class", garden, "09:00", "12:00", 150, :theatre),
-    Order { ..booked("Lecture", ballroom, "11:00", "13:00", 170, :theatre), sections: ["A", "B"] },
-    booked("Drinks", garden, "13:00", "14:00", 50, :reception),
-    booked("Vote", garden, "16:00", "18:00", 180, :theatre),
-    Order { ..booked("Debate", ballroom, "16:00", "18:00", 170, :theatre), sections: ["A", "B"] },
-    booked("Concert", ballroom, "20:00", "21:00", 240, :theatre),
+    order("Talk", "Grand Ballroom", "07:00", "08:00", 240, :theatre),
+    order("Class", "Garden Room", "09:00", "12:00", 150, :theatre),
+    order("Lecture", "Grand Ballroom A+B", "11:00", "13:00", 170, :theatre),
+    order("Drinks", "Garden Room", "13:00", "14:00", 50, :reception),
+    order("Vote", "Garden Room", "16:00", "18:00", 180, :theatre),
+    order("Debate", "Grand Ballroom A+B", "16:00", "18:00", 170, :theatre),
+    order("Concert", "Grand Ballroom", "20:00", "21:00", 240, :theatre),
   ]
 
-  expect sheets(harbour(), orders, [:manager]) == """
+  expect sheets(example_hotel(), orders, [:manager]) == """
     MANAGER SHEET: Harbour Hotel, Saturday 2027-06-12
     =================================================
 
@@ -134,7 +110,7 @@ test "a room that keeps the margin and misses its ready_by is a tight turnover" 
     ]}
     `).functions
 
-  expect sheets(harbour(), orders, [:manager]) == """
+  expect sheets(example_hotel(), orders, [:manager]) == """
     MANAGER SHEET: Harbour Hotel, Saturday 2027-06-12
     =================================================
 
@@ -161,18 +137,21 @@ test "a room that keeps the margin and misses its ready_by is a tight turnover" 
 
 test "a ready_by is missed by a minute, and not by being ready at that very minute" {
   orders = [
-    booked("Class", ballroom, "09:00", "12:00", 120, :classroom),
+    order("Class", "Grand Ballroom", "09:00", "12:00", 120, :classroom),
     Order {
-      ..booked("Drinks", ballroom, "12:15", "14:00", 150, :reception),
+      ..order("Drinks", "Grand Ballroom", "12:15", "14:00", 150, :reception),
       ready_by: at("12:15"),
     },
-    booked("Talk", garden, "09:00", "12:00", 60, :theatre),
-    Order { ..booked("Lunch", garden, "12:30", "14:00", 60, :rounds), ready_by: at("12:09") },
-    Order { ..booked("Tea", garden, "17:00", "18:00", 60, :rounds), ready_by: at("14:02") },
-    Order { ..booked("Supper", garden, "20:00", "22:00", 60, :rounds), ready_by: at("18:03") },
+    order("Talk", "Garden Room", "09:00", "12:00", 60, :theatre),
+    Order { ..order("Lunch", "Garden Room", "12:30", "14:00", 60, :rounds), ready_by: at("12:09") },
+    Order { ..order("Tea", "Garden Room", "17:00", "18:00", 60, :rounds), ready_by: at("14:02") },
+    Order {
+      ..order("Supper", "Garden Room", "20:00", "22:00", 60, :rounds),
+      ready_by: at("18:03"),
+    },
   ]
 
-  expect sheets(harbour(), orders, [:manager]) == """
+  expect sheets(example_hotel(), orders, [:manager]) == """
     MANAGER SHEET: Harbour Hotel, Saturday 2027-06-12
     =================================================
 
@@ -206,13 +185,13 @@ test "a ready_by is missed by a minute, and not by being ready at that very minu
 }
 
 test "with --crews, a clash between two first sets doesn't make an afternoon room late" {
-  var hotel = Hotel { ..harbour(), crew_size: 1 }
+  var hotel = Hotel { ..example_hotel(), crew_size: 1 }
   hotel.staff.porters = 1
   orders = [
-    booked("Class", ballroom, "08:00", "10:00", 120, :classroom),
-    booked("Meeting", garden, "08:00", "11:15", 10, :theatre),
-    booked("Lunch", garden, "13:00", "15:00", 100, :rounds),
-    booked("Talk", ballroom, "13:15", "17:00", 120, :theatre),
+    order("Class", "Grand Ballroom", "08:00", "10:00", 120, :classroom),
+    order("Meeting", "Garden Room", "08:00", "11:15", 10, :theatre),
+    order("Lunch", "Garden Room", "13:00", "15:00", 100, :rounds),
+    order("Talk", "Grand Ballroom", "13:15", "17:00", 120, :theatre),
   ]
 
   expect sheets(hotel, orders, [:setup, :manager], crews: 1) == """
@@ -282,15 +261,15 @@ test "with --crews, a clash between two first sets doesn't make an afternoon roo
 }
 
 test "a section that's given more than it holds is a shortage of space" {
-  var hotel = harbour()
-  hotel.rooms[0].sections = [Section { name: "A", area: 110 }, Section { name: "B", area: 15 }]
+  var hotel = example_hotel()
+  hotel.rooms = [ballroom("Grand Ballroom", [110, 15])]
   orders = [
     Order {
-      ..booked("Lunch", ballroom, "12:00", "14:00", 80, :rounds),
+      ..order("Lunch", "Grand Ballroom", "12:00", "14:00", 80, :rounds),
       meal: MealOrder { menu: "Working lunch", style: :buffet, serve: at("12:00") },
       bar: BarOrder { package: :full },
     },
-    booked("Dinner", ballroom, "19:00", "22:00", 120, :rounds),
+    order("Dinner", "Grand Ballroom", "19:00", "22:00", 120, :rounds),
   ]
 
   expect sheets(hotel, orders, [:setup, :manager]) == """
@@ -342,12 +321,12 @@ test "a section that's given more than it holds is a shortage of space" {
 }
 
 test "a ready_by that lacks its +1 is a mistake, and doesn't set the room a day early" {
-  party = booked("Afterparty", ballroom, "00:30+1", "03:00+1", 80, :rounds)
-  expect refusal([Order { ..party, ready_by: at("00:30") }], harbour())
+  party = order("Afterparty", "Grand Ballroom", "00:30+1", "03:00+1", 80, :rounds)
+  expect refusal([Order { ..party, ready_by: at("00:30") }], example_hotel())
     == "Afterparty: ready_by is 00:30, which is 24 hours or more before it starts at 00:30+1 "
       + "(write 01:00+1 for after midnight)"
 
-  expect sheets(harbour(), [Order { ..party, ready_by: at("00:31") }], [:setup]) == """
+  expect sheets(example_hotel(), [Order { ..party, ready_by: at("00:31") }], [:setup]) == """
     SETUP SHEET: Harbour Hotel, Saturday 2027-06-12
     ===============================================
 
