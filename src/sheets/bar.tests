@@ -1,8 +1,7 @@
 import /src/bars { BarOrder }
 import /src/hotel { Hotel }
-import /src/input
 import /src/orders { Order }
-import /src/tests/samples { at, day_of, order, page, printed, small_hotel }
+import /src/tests/samples { at, ballroom, day_of, example_hotel, order, page, sheets, small_hotel }
 
 test "each bar is stocked before it opens" {
   day = day_of([
@@ -36,49 +35,20 @@ test "each bar is stocked before it opens" {
     """
 }
 
-fn harbour() -> Hotel {
-  input.decode<Hotel>(`
-    {
-      "name": "Harbour Hotel",
-      "rooms": [
-        {"name": "Grand Ballroom", "sections": [{"name": "A", "area": 120}, {"name": "B", "area": 160}]},
-        {"name": "Garden Room", "area": 170}
-      ],
-      "furniture": {"round_table": 30, "cocktail_table": 30, "chair": 320, "bar_counter": 4},
-      "linen": {"white": {"round_cloth": 40, "cocktail_cloth": 40}},
-      "cellar": {"soft": 300, "beer": 600, "wine": 200},
-      "staff": {"porters": 12, "servers": 20, "bartenders": 6},
-      "crew_size": 4
-    }
-    `)
-}
-
-fn ceremony(room: Str = "Garden Room") -> Order {
-  Order {
-    name: "Ceremony",
-    room,
-    start: at("15:00"),
-    end: at("16:00"),
-    guests: 100,
-    seating: :theatre,
-  }
+fn ceremony(place: Str = "Garden Room") -> Order {
+  order("Ceremony", place, "15:00", "16:00", 100, :theatre)
 }
 
 fn drinks(start: Str, bar: BarOrder) -> Order {
-  Order {
-    name: "Drinks",
-    room: "Garden Room",
-    start: at(start),
-    end: at("18:00"),
-    guests: 100,
-    seating: :reception,
-    bar,
-  }
+  Order { ..order("Drinks", "Garden Room", start, "18:00", 100, :reception), bar }
 }
 
 test "a bar isn't stocked until its room is ready" {
   orders = [ceremony(), drinks("16:20", BarOrder { package: :beer_and_wine })]
-  expect printed(:bar, orders, harbour()) == """
+  expect sheets(example_hotel(), orders, [:bar]) == """
+    BAR SHEET: Harbour Hotel, Saturday 2027-06-12
+    =============================================
+
     Schedule
     --------
     16:13  Stock 1 counter for Drinks (Garden Room): 2 bartenders (held from 15:50)
@@ -98,7 +68,10 @@ test "a bar isn't stocked until its room is ready" {
 
 test "a bar isn't opened until its room is ready, and keeps the bottles for its ordered hours" {
   orders = [ceremony(), drinks("16:00", BarOrder { package: :beer_and_wine })]
-  expect printed(:bar, orders, harbour()) == """
+  expect sheets(example_hotel(), orders, [:bar]) == """
+    BAR SHEET: Harbour Hotel, Saturday 2027-06-12
+    =============================================
+
     Schedule
     --------
     16:13  Stock 1 counter for Drinks (Garden Room): 2 bartenders (held from 15:30)
@@ -118,7 +91,10 @@ test "a bar isn't opened until its room is ready, and keeps the bottles for its 
 
 test "a bar isn't closed until its room is ready" {
   orders = [ceremony(), drinks("16:00", BarOrder { package: :soft, close: at("16:10") })]
-  expect printed(:bar, orders, harbour()) == """
+  expect sheets(example_hotel(), orders, [:bar]) == """
+    BAR SHEET: Harbour Hotel, Saturday 2027-06-12
+    =============================================
+
     Schedule
     --------
     16:13  Stock 1 counter for Drinks (Garden Room): 2 bartenders (held from 15:30)
@@ -134,7 +110,10 @@ test "a bar isn't closed until its room is ready" {
 
 test "a line whose room is ready on the very minute isn't held" {
   orders = [ceremony(), drinks("16:20", BarOrder { package: :soft, open: at("16:43") })]
-  expect printed(:bar, orders, harbour()) == """
+  expect sheets(example_hotel(), orders, [:bar]) == """
+    BAR SHEET: Harbour Hotel, Saturday 2027-06-12
+    =============================================
+
     Schedule
     --------
     16:13  Stock 1 counter for Drinks (Garden Room): 2 bartenders
@@ -150,7 +129,10 @@ test "a line whose room is ready on the very minute isn't held" {
 
 test "a short margin holds the first bar in a room, even from the evening before" {
   orders = [Order { ..drinks("00:15", BarOrder { package: :soft }), end: at("02:00") }]
-  expect printed(:bar, orders, Hotel { ..harbour(), margin_minutes: 10 }) == """
+  expect sheets(Hotel { ..example_hotel(), margin_minutes: 10 }, orders, [:bar]) == """
+    BAR SHEET: Harbour Hotel, Saturday 2027-06-12
+    =============================================
+
     Schedule
     --------
     00:05  Stock 1 counter for Drinks (Garden Room): 2 bartenders (held from 23:45-1)
@@ -165,6 +147,8 @@ test "a short margin holds the first bar in a room, even from the evening before
 }
 
 test "lines are listed by their new times" {
+  var hotel = example_hotel()
+  hotel.rooms[0] = ballroom("Grand Ballroom", [120, 160])
   soft = BarOrder { package: :soft }
   orders = [
     ceremony("Grand Ballroom"),
@@ -172,7 +156,10 @@ test "lines are listed by their new times" {
     Order { ..drinks("16:30", soft), name: "Launch", guests: 40 },
   ]
 
-  expect printed(:bar, orders, harbour()) == """
+  expect sheets(hotel, orders, [:bar]) == """
+    BAR SHEET: Harbour Hotel, Saturday 2027-06-12
+    =============================================
+
     Schedule
     --------
     16:00  Stock 1 counter for Launch (Garden Room): 1 bartender
@@ -191,11 +178,14 @@ test "lines are listed by their new times" {
 }
 
 test "a held bar takes its bartenders and its drink at the usual time" {
-  var hotel = harbour()
+  var hotel = example_hotel()
   hotel.cellar[:beer] = 10
   hotel.staff.bartenders = 1
   orders = [ceremony(), drinks("16:20", BarOrder { package: :beer_and_wine })]
-  expect printed(:manager, orders, hotel) == """
+  expect sheets(hotel, orders, [:manager]) == """
+    MANAGER SHEET: Harbour Hotel, Saturday 2027-06-12
+    =================================================
+
     Shortages
     ---------
     15:50  Short of bottles of beer by 71: 81 needed at 15:50, and the hotel has 10
@@ -217,10 +207,10 @@ test "a held bar takes its bartenders and its drink at the usual time" {
 }
 
 test "a held close keeps the bartenders on duty, and the manager hears of the late room" {
-  var hotel = harbour()
+  var hotel = example_hotel()
   hotel.staff.bartenders = 1
   orders = [ceremony(), drinks("16:00", BarOrder { package: :soft, close: at("16:10") })]
-  manager = printed(:manager, orders, hotel)
+  manager = sheets(hotel, orders, [:manager])
   expect manager.contains("15:30  Short of bartenders by 1 until 16:13:")
   expect manager.contains("16:00  Drinks (Garden Room) is ready at 16:13: 13 minutes LATE")
 }

@@ -1,8 +1,8 @@
 import /src/bars { BarOrder }
 import /src/furniture { Piece }
-import /src/input { Count, Name, Positive }
+import /src/input { Count }
 import /src/orders { Order }
-import /src/tests/samples { at, day_of, large_hotel, order, page, printed, small_hotel }
+import /src/tests/samples { day_of, example_hotel, order, page, sheets, small_hotel }
 
 test "the crew is told of every piece and every wall" {
   day = day_of([
@@ -37,17 +37,18 @@ test "the crew is told of every piece and every wall" {
     """
 }
 
-fn in_ballroom(name: Name, start: Str, end: Str, guests: Positive) -> Order {
-  Order { name, room: "Grand Ballroom", start: at(start), end: at(end), guests, seating: :rounds }
-}
-
 fn dance_floor(panels: Count) -> Map<Piece, Count> {
   Map.of_pairs([(Piece.dance_floor_panel, panels)])
 }
 
 test "a dance floor that doesn't fit in the first section runs on into the next" {
-  orders = [Order { ..in_ballroom("Ball", "19:00", "23:00", 100), extras: dance_floor(150) }]
-  expect printed(:setup, orders, large_hotel()) == """
+  orders = [
+    Order { ..order("Ball", "Grand Ballroom", "19:00", "23:00", 100), extras: dance_floor(150) },
+  ]
+  expect sheets(example_hotel(), orders, [:setup]) == """
+    SETUP SHEET: Harbour Hotel, Saturday 2027-06-12
+    ===============================================
+
     Schedule
     --------
     16:57  Set Grand Ballroom for Ball: rounds, 100 guests (by 18:30)
@@ -73,11 +74,14 @@ test "the stage and lectern are placed first, and the next function finds what r
   extras[:lectern] = 1
   bar = BarOrder { package: :soft }
   orders = [
-    Order { ..in_ballroom("Show", "14:00", "16:00", 80), sections: ["A", "B"], extras, bar },
-    Order { ..in_ballroom("Class", "19:00", "21:00", 30), sections: ["B"], seating: :classroom },
+    Order { ..order("Show", "Grand Ballroom A+B", "14:00", "16:00", 80), extras, bar },
+    order("Class", "Grand Ballroom B", "19:00", "21:00", 30, :classroom),
   ]
 
-  expect printed(:setup, orders, large_hotel()) == """
+  expect sheets(example_hotel(), orders, [:setup]) == """
+    SETUP SHEET: Harbour Hotel, Saturday 2027-06-12
+    ===============================================
+
     Schedule
     --------
     12:08  Set Grand Ballroom A+B for Show: rounds, 80 guests (by 13:30)
@@ -114,9 +118,14 @@ test "the stage and lectern are placed first, and the next function finds what r
 }
 
 test "the last section takes what fits nowhere, and the manager hears of the space" {
-  contest = in_ballroom("Contest", "19:00", "22:00", 20)
-  orders = [Order { ..contest, sections: ["B", "C"], extras: dance_floor(300) }]
-  expect printed(:setup, orders, large_hotel()) == """
+  var hotel = example_hotel()
+  hotel.furniture[:dance_floor_panel] = 200
+  contest = order("Contest", "Grand Ballroom B+C", "19:00", "22:00", 20)
+  orders = [Order { ..contest, extras: dance_floor(300) }]
+  expect sheets(hotel, orders, [:setup]) == """
+    SETUP SHEET: Harbour Hotel, Saturday 2027-06-12
+    ===============================================
+
     Schedule
     --------
     16:24  Set Grand Ballroom B+C for Contest: rounds, 20 guests (by 18:30)
@@ -133,7 +142,10 @@ test "the last section takes what fits nowhere, and the manager hears of the spa
              300  dance floor panels
     """
 
-  expect printed(:manager, orders, large_hotel()) == """
+  expect sheets(hotel, orders, [:manager]) == """
+    MANAGER SHEET: Harbour Hotel, Saturday 2027-06-12
+    =================================================
+
     Shortages
     ---------
     16:24  Short of dance floor panels by 100 until 00:06+1: 300 needed at 16:24, and the hotel has 200

@@ -1,4 +1,5 @@
-// Two hotels and an order, for tests to vary.
+// The two hotels and the order that tests vary, and the ways to run the program on them. A module's
+// own tests and the generated days use the small hotel, and the whole sheets use the example's.
 
 import time
 import /src/bars { Drink }
@@ -62,32 +63,6 @@ pub fn ballroom(name: Name, areas: [Positive]) -> Room {
   Room { name, sections }
 }
 
-pub fn large_hotel() -> Hotel {
-  input.decode<Hotel>(`
-    {
-      "name": "Harbour Hotel",
-      "rooms": [
-        {"name": "Grand Ballroom", "sections": [
-          {"name": "A", "area": 120}, {"name": "B", "area": 160}, {"name": "C", "area": 120}
-        ]},
-        {"name": "Garden Room", "area": 180}
-      ],
-      "menus": [{"name": "Lunch", "courses": [
-        {"name": "Main", "dish": "Chicken pie", "special": {"vegan": "Lentil pie"}, "minutes": 40},
-        {"name": "Dessert", "dish": "Trifle", "prep_minutes": 30, "minutes": 20}
-      ]}],
-      "furniture": {
-        "round_table": 40, "trestle_table": 60, "cocktail_table": 40, "chair": 500,
-        "bar_counter": 4, "stage_deck": 20, "dance_floor_panel": 200, "lectern": 2
-      },
-      "linen": {"white": {"round_cloth": 60, "trestle_cloth": 80, "cocktail_cloth": 60, "napkin": 500}},
-      "cellar": {"soft": 500, "beer": 600, "wine": 200},
-      "staff": {"porters": 12, "servers": 20, "bartenders": 6},
-      "crew_size": 4
-    }
-    `)
-}
-
 pub fn at(text: Str) -> WrittenTime { WrittenTime.read(text) else panic("not a time: {text}") }
 
 // The place is written as on the sheets, such as "Garden Room" or "Grand Ballroom A+B".
@@ -130,11 +105,6 @@ pub fn sheets(
   crews: Positive? = none,
 ) -> Text {
   report.render(hotel, day_of(orders, hotel), recipients, crews).trim_suffix("\n")
-}
-
-// A sheet as it's printed, without its title.
-pub fn printed(recipient: Recipient, orders: [Order], hotel: Hotel) -> Text {
-  report.render(hotel, day_of(orders, hotel), [recipient]).lines()[3..].join("\n")
 }
 
 pub fn refusal(functions: [Order], hotel: Hotel = small_hotel()) -> Text {

@@ -1,9 +1,10 @@
 // Reads back who does what with --crews, beside the sheets that are printed without it.
 
 import /src/report { Recipient }
+import /src/tests/samples { sheets }
 import /src/tests/scenes { Scene }
 import /src/times { Time, show_span }
-import ./printout { Line, print, timeline }
+import ./printout { Line, timeline }
 import ./setup { CrewJob, crew_jobs }
 
 fn is_free(crew: Int, time: Time, earlier: [CrewJob]) -> Bool {
@@ -39,7 +40,7 @@ test "every job is done whole by one of the hotel's crews, which has no other at
 test "each crew that has work gets a list of just its own jobs" (scene: Scene) {
   hotel = scene.hotel()
   orders = scene.orders()
-  printed = print(:setup, hotel, orders, scene.crews)
+  printed = sheets(hotel, orders, [:setup], scene.crews)
   all_jobs = crew_jobs(hotel, orders, scene.crews)
 
   var titles = List<Text>()
@@ -69,6 +70,7 @@ test "a day that the porters can already do keeps all its times" (scene: Scene) 
   expect crew_jobs(hotel, orders, just_enough).map(job => CrewJob { ..job, crew: none }) == usual
   for recipient in Recipient.all {
     if recipient is :setup { continue }
-    expect print(recipient, hotel, orders, just_enough) == print(recipient, hotel, orders, none)
+    expect sheets(hotel, orders, [recipient], just_enough)
+      == sheets(hotel, orders, [recipient], none)
   }
 }

@@ -2,9 +2,10 @@
 
 import /src/orders { Order }
 import /src/report { Recipient }
+import /src/tests/samples { sheets }
 import /src/tests/scenes { Scene }
 import ./crews { contents }
-import ./printout { Line, print, read_time, timeline }
+import ./printout { Line, read_time, timeline }
 import ./setup { CrewJob, crew_jobs }
 
 fn without_ready_by(orders: [Order]) -> List<Order> {
@@ -38,10 +39,10 @@ test "with enough crews, an early room moves no other job, no guests and no meal
   expect crew_jobs(hotel, orders, none).filter(job => job.task is not :set)
     == crew_jobs(hotel, plain, none).filter(job => job.task is not :set)
   for recipient in [Recipient.kitchen, :service] {
-    expect print(recipient, hotel, orders, none) == print(recipient, hotel, plain, none)
+    expect sheets(hotel, orders, [recipient], none) == sheets(hotel, plain, [recipient], none)
   }
 
-  tight = timeline(print(:manager, hotel, orders, none), "Tight turnovers")
+  tight = timeline(sheets(hotel, orders, [:manager], none), "Tight turnovers")
   expect by_margin_alone(tight, hotel.margin_minutes)
-    == timeline(print(:manager, hotel, plain, none), "Tight turnovers")
+    == timeline(sheets(hotel, plain, [:manager], none), "Tight turnovers")
 }

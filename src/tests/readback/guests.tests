@@ -2,9 +2,10 @@
 // It knows nothing of how a time is worked out, only what must never happen to them.
 
 import /src/orders { Order }
+import /src/tests/samples { sheets }
 import /src/tests/scenes { Scene, space_of, title_of }
 import /src/times { Time }
-import ./printout { Line, line_for, print, timeline }
+import ./printout { Line, line_for, timeline }
 import ./setup { crew_jobs, setting_for }
 
 // When the doors open, and when the guests are seen out.
@@ -21,7 +22,7 @@ test "guests have their room to themselves, from when it's ready until they're s
   orders = scene.orders()
   crews = scene.each_crew_count()
   jobs = crew_jobs(hotel, orders, crews)
-  service = timeline(print(:service, hotel, orders, crews))
+  service = timeline(sheets(hotel, orders, [:service], crews))
 
   for order in orders {
     (arrive, leave) = stay_of(order, service)
@@ -48,9 +49,9 @@ test "guests are there for all of their meal and their bar, and the linen stays 
   hotel = scene.hotel()
   orders = scene.orders()
   crews = scene.each_crew_count()
-  service = timeline(print(:service, hotel, orders, crews))
-  bar = timeline(print(:bar, hotel, orders, crews))
-  linen = timeline(print(:linen, hotel, orders, crews))
+  service = timeline(sheets(hotel, orders, [:service], crews))
+  bar = timeline(sheets(hotel, orders, [:bar], crews))
+  linen = timeline(sheets(hotel, orders, [:linen], crews))
 
   for order in orders {
     (arrive, leave) = stay_of(order, service)

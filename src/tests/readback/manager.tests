@@ -8,10 +8,11 @@ import /src/input { Count, Positive }
 import /src/linens { Linen }
 import /src/orders { Order }
 import /src/tests/delays { meal_delay, when_due, when_over }
+import /src/tests/samples { sheets }
 import /src/tests/scenes { Scene, space_of, title_of }
 import /src/times { Time, show }
 import ./meals { courses_of }
-import ./printout { Line, by_start, counts, line_for, number, print, read_time, timeline }
+import ./printout { Line, by_start, counts, line_for, number, read_time, timeline }
 import ./setup { CrewJob, crew_jobs, floors, footprints, section_names, setting_for }
 
 // What one function has of something, for good if there's no end.
@@ -70,9 +71,9 @@ fn usual_time(line: Line) -> Time {
 
 fn needs_of(hotel: Hotel, orders: [Order], crews: Positive?) -> Map<Text, Need> {
   jobs = crew_jobs(hotel, orders, crews)
-  linen = timeline(print(:linen, hotel, orders, crews))
-  bar = timeline(print(:bar, hotel, orders, crews))
-  service = timeline(print(:service, hotel, orders, crews))
+  linen = timeline(sheets(hotel, orders, [:linen], crews))
+  bar = timeline(sheets(hotel, orders, [:bar], crews))
+  service = timeline(sheets(hotel, orders, [:service], crews))
 
   var needs = Needs {}
   for order in by_start(orders) {
@@ -255,7 +256,7 @@ test "the manager hears of just the shortages that the other sheets lead to" (
     expected.append(space_lines(order, setting) + dish_lines(order, hotel, setting.until))
   }
 
-  printed = timeline(print(:manager, hotel, orders, crews), "Shortages")
+  printed = timeline(sheets(hotel, orders, [:manager], crews), "Shortages")
   expect in_any_order(printed) == in_any_order(expected)
 }
 
@@ -273,7 +274,7 @@ test "a manager who borrows what's offered has enough for every function" (
     var hotel = scene.hotel()
     hotel.furniture[piece] = owned
 
-    for line in timeline(print(:manager, hotel, orders, crews), "Shortages") {
+    for line in timeline(sheets(hotel, orders, [:manager], crews), "Shortages") {
       if not line.heading.starts_with("Short of {piece.label} ") { continue }
       offer =
         line.details.first_where(detail => detail.ends_with("could be borrowed")) else continue
@@ -352,6 +353,6 @@ test "the manager hears of just the rooms that the setup sheet finishes after th
   crews = scene.each_crew_count()
   jobs = crew_jobs(hotel, orders, crews)
   usual_jobs = crew_jobs(hotel, orders, none)
-  expect timeline(print(:manager, hotel, orders, crews), "Tight turnovers")
+  expect timeline(sheets(hotel, orders, [:manager], crews), "Tight turnovers")
     == by_start(orders).flat_map(order => turnover_lines(order, orders, jobs, usual_jobs, hotel))
 }

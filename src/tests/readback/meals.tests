@@ -5,9 +5,10 @@ import /src/meals { MealOrder, Style }
 import /src/menus { Course }
 import /src/orders { Order }
 import /src/tests/delays { meal_delay, menu_of, when_over }
+import /src/tests/samples { sheets }
 import /src/tests/scenes { Scene, title_of }
 import /src/times { Time, show }
-import ./printout { Line, by_start, by_time, counts, print, timeline, totals }
+import ./printout { Line, by_start, by_time, counts, timeline, totals }
 import ./setup { CrewJob, crew_jobs, setting_for }
 
 table minutes_to_send(style: Style) -> Int {
@@ -75,7 +76,7 @@ test "the kitchen sheet has a portion of each course for every guest and spare" 
   hotel = scene.hotel()
   orders = scene.orders()
   crews = scene.each_crew_count()
-  printed = print(:kitchen, hotel, orders, crews)
+  printed = sheets(hotel, orders, [:kitchen], crews)
   lines = timeline(printed)
 
   for order in orders {
@@ -134,7 +135,7 @@ test "the service sheet has each function's servers, courses and special meals" 
   orders = scene.orders()
   crews = scene.each_crew_count()
   jobs = crew_jobs(hotel, orders, crews)
-  expect timeline(print(:service, hotel, orders, crews))
+  expect timeline(sheets(hotel, orders, [:service], crews))
     == by_time(by_start(orders).flat_map(order => service_lines(order, hotel, jobs)))
 }
 
@@ -143,8 +144,8 @@ test "the servers are told of just the dishes that the kitchen makes" (scene: Sc
   hotel = scene.hotel()
   orders = scene.orders()
   crews = scene.each_crew_count()
-  kitchen = timeline(print(:kitchen, hotel, orders, crews))
-  service = timeline(print(:service, hotel, orders, crews))
+  kitchen = timeline(sheets(hotel, orders, [:kitchen], crews))
+  service = timeline(sheets(hotel, orders, [:service], crews))
 
   for order in orders {
     meal = order.meal else continue

@@ -1,17 +1,9 @@
 // Reads a sheet back from its printed text, as the person who's handed it would. The tests in this
 // folder compare what they read with the orders, and never look at the program's plan.
 
-import /src/hotel { Hotel }
-import /src/input { Positive }
 import /src/orders { Order }
-import /src/report { Recipient }
-import /src/tests/samples { day_of }
 import /src/tests/scenes { title_of }
 import /src/times { Time }
-
-pub fn print(recipient: Recipient, hotel: Hotel, orders: [Order], crews: Positive?) -> Text {
-  report.render(hotel, day_of(orders, hotel), [recipient], crews)
-}
 
 // The lines under one of a sheet's titles.
 fn block(printed: Str, title: Str) -> List<Str> {

@@ -6,9 +6,10 @@ import /src/hotel { Hotel }
 import /src/input { Positive }
 import /src/orders { Order }
 import /src/tests/delays { when_due, when_over }
+import /src/tests/samples { sheets }
 import /src/tests/scenes { Scene, space_of }
 import /src/times { Time }
-import ./printout { Line, by_start, counts, number, print, read_time, timeline }
+import ./printout { Line, by_start, counts, number, read_time, timeline }
 
 pub type Task = take_out | set | divide | clear
 
@@ -129,7 +130,7 @@ fn read_table(lines: [Text], sections: [Int]) -> Map<Text, Row> {
 }
 
 pub fn crew_jobs(hotel: Hotel, orders: [Order], crews: Positive?) -> List<CrewJob> {
-  timeline(print(:setup, hotel, orders, crews)).map(line => read_job(line))
+  timeline(sheets(hotel, orders, [:setup], crews)).map(line => read_job(line))
 }
 
 pub fn setting_for(order: Order, jobs: [CrewJob]) -> CrewJob {

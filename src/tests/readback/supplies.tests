@@ -5,8 +5,9 @@ import /src/bars { Package }
 import /src/hotel { Hotel }
 import /src/orders { Order }
 import /src/tests/delays { when_over }
+import /src/tests/samples { sheets }
 import /src/tests/scenes { Scene, title_of }
-import ./printout { Line, by_start, by_time, counts, print, timeline, totals }
+import ./printout { Line, by_start, by_time, counts, timeline, totals }
 import ./setup { CrewJob, crew_jobs, setting_for }
 
 // A cloth for each of whatever the setup sheet calls a table, and a napkin for each meal.
@@ -38,7 +39,7 @@ test "the linen sheet has a cloth for every table on the setup sheet" (scene: Sc
   orders = scene.orders()
   crews = scene.each_crew_count()
   jobs = crew_jobs(hotel, orders, crews)
-  printed = print(:linen, hotel, orders, crews)
+  printed = sheets(hotel, orders, [:linen], crews)
   lines = timeline(printed)
 
   expected = by_start(orders).flat_map(order => linen_lines(order, hotel, setting_for(order, jobs)))
@@ -70,7 +71,7 @@ fn bottle_rows(package: Package, guests: Int, minutes: Int) -> List<Text> {
 test "each bar has the drink, counters and bartenders for its guests and hours" (scene: Scene) {
   orders = scene.orders()
   crews = scene.each_crew_count()
-  printed = print(:bar, scene.hotel(), orders, crews)
+  printed = sheets(scene.hotel(), orders, [:bar], crews)
   stockings = timeline(printed).filter(line => line.heading.starts_with("Stock"))
   expect stockings.size == orders.count(order => order.bar is not none)
 

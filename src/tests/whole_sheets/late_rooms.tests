@@ -1,27 +1,41 @@
 // Whole sheets for days on which the Garden Room isn't ready when its next function should start.
 
 import /src/bars { BarOrder }
+import /src/hotel { Hotel }
 import /src/input { Count, Name }
 import /src/meals { MealOrder, Style }
+import /src/menus { Course, Menu }
 import /src/orders { Order }
-import /src/setups { Seating }
-import /src/tests/samples { at, large_hotel, printed }
+import /src/tests/samples { at, example_hotel, order, room, sheets }
 
-fn in_garden(name: Name, start: Str, end: Str, seating: Seating) -> Order {
-  Order { name, room: "Garden Room", start: at(start), end: at(end), guests: 100, seating }
+// Its dessert has no vegan dish.
+fn lunch_menu() -> Menu {
+  special = Map<Name, Name>.of_pairs([("vegan", "Lentil pie")])
+  courses: List<Course> = [
+    Course { name: "Main", dish: "Chicken pie", special, minutes: 40 },
+    Course { name: "Dessert", dish: "Trifle", prep_minutes: 30, minutes: 20 },
+  ]
+
+  Menu { name: "Lunch", courses }
 }
 
-fn talk() -> Order { in_garden("Talk", "10:00", "12:00", :classroom) }
+fn talk() -> Order {
+  order("Talk", "Garden Room", "10:00", "12:00", 100, :classroom)
+}
 
 fn lunch(style: Style, serve: Str, end: Str = "14:00", vegans: Count = 0) -> Order {
   special = Map<Name, Count>.of_pairs([("vegan", vegans)])
   meal = MealOrder { menu: "Lunch", style, serve: at(serve), special }
-  Order { ..in_garden("Lunch", "12:00", end, :rounds), meal }
+  Order { ..order("Lunch", "Garden Room", "12:00", end, 100), meal }
 }
 
 test "the doors and the whole meal wait for the room" {
+  hotel = Hotel { ..example_hotel(), menus: [lunch_menu()] }
   orders = [talk(), lunch(:plated, "12:00")]
-  expect printed(:kitchen, orders, large_hotel()) == """
+  expect sheets(hotel, orders, [:kitchen]) == """
+    KITCHEN SHEET: Harbour Hotel, Saturday 2027-06-12
+    =================================================
+
     Schedule
     --------
     11:20  Start Main for Lunch (Garden Room): 100 + 0 spare (held from 10:50)
@@ -37,7 +51,10 @@ test "the doors and the whole meal wait for the room" {
     100  Trifle
     """
 
-  expect printed(:service, orders, large_hotel()) == """
+  expect sheets(hotel, orders, [:service]) == """
+    SERVICE SHEET: Harbour Hotel, Saturday 2027-06-12
+    =================================================
+
     Schedule
     --------
     09:30  Brief 1 server for Talk (Garden Room)
@@ -54,8 +71,12 @@ test "the doors and the whole meal wait for the room" {
 }
 
 test "guests keep 15 minutes before their meal, and a missing dish moves with its course" {
+  hotel = Hotel { ..example_hotel(), rooms: [room("Garden Room", 180)], menus: [lunch_menu()] }
   orders = [talk(), lunch(:plated, "12:30", vegans: 4)]
-  expect printed(:service, orders, large_hotel()) == """
+  expect sheets(hotel, orders, [:service]) == """
+    SERVICE SHEET: Harbour Hotel, Saturday 2027-06-12
+    =================================================
+
     Schedule
     --------
     09:30  Brief 1 server for Talk (Garden Room)
@@ -72,7 +93,10 @@ test "guests keep 15 minutes before their meal, and a missing dish moves with it
     14:00  See the guests out of Lunch (Garden Room)
     """
 
-  expect printed(:manager, orders, large_hotel()) == """
+  expect sheets(hotel, orders, [:manager]) == """
+    MANAGER SHEET: Harbour Hotel, Saturday 2027-06-12
+    =================================================
+
     Shortages
     ---------
     13:25  No vegan Dessert on the menu for Lunch (Garden Room): 4 guests
@@ -91,8 +115,12 @@ test "guests keep 15 minutes before their meal, and a missing dish moves with it
 }
 
 test "a meal that's late enough already isn't held" {
+  hotel = Hotel { ..example_hotel(), menus: [lunch_menu()] }
   orders = [talk(), lunch(:buffet, "12:45")]
-  expect printed(:kitchen, orders, large_hotel()) == """
+  expect sheets(hotel, orders, [:kitchen]) == """
+    KITCHEN SHEET: Harbour Hotel, Saturday 2027-06-12
+    =================================================
+
     Schedule
     --------
     11:25  Start Main for Lunch (Garden Room): 100 + 0 spare
@@ -108,7 +136,10 @@ test "a meal that's late enough already isn't held" {
     100  Trifle
     """
 
-  expect printed(:service, orders, large_hotel()) == """
+  expect sheets(hotel, orders, [:service]) == """
+    SERVICE SHEET: Harbour Hotel, Saturday 2027-06-12
+    =================================================
+
     Schedule
     --------
     09:30  Brief 1 server for Talk (Garden Room)
@@ -125,15 +156,18 @@ test "a meal that's late enough already isn't held" {
 }
 
 test "a function that runs over keeps its room, linen and servers, and makes the next one late" {
-  var hotel = large_hotel()
+  var hotel = Hotel { ..example_hotel(), rooms: [room("Garden Room", 180)], menus: [lunch_menu()] }
   hotel.staff.servers = 7
   orders = [
     talk(),
     lunch(:plated, "12:00", end: "13:00"),
-    Order { ..in_garden("Meeting", "13:45", "15:00", :boardroom), guests: 20 },
+    order("Meeting", "Garden Room", "13:45", "15:00", 20, :boardroom),
   ]
 
-  expect printed(:setup, orders, hotel) == """
+  expect sheets(hotel, orders, [:setup]) == """
+    SETUP SHEET: Harbour Hotel, Saturday 2027-06-12
+    ===============================================
+
     Schedule
     --------
     09:06  Set Garden Room for Talk: classroom, 100 guests (by 09:30)
@@ -160,7 +194,10 @@ test "a function that runs over keeps its room, linen and servers, and makes the
              20  chairs
     """
 
-  expect printed(:linen, orders, hotel) == """
+  expect sheets(hotel, orders, [:linen]) == """
+    LINEN SHEET: Harbour Hotel, Saturday 2027-06-12
+    ===============================================
+
     Schedule
     --------
     09:30  Lay Talk (Garden Room)
@@ -181,7 +218,10 @@ test "a function that runs over keeps its room, linen and servers, and makes the
      39  white trestle cloths
     """
 
-  expect printed(:service, orders, hotel) == """
+  expect sheets(hotel, orders, [:service]) == """
+    SERVICE SHEET: Harbour Hotel, Saturday 2027-06-12
+    =================================================
+
     Schedule
     --------
     09:30  Brief 1 server for Talk (Garden Room)
@@ -199,7 +239,10 @@ test "a function that runs over keeps its room, linen and servers, and makes the
     15:00  See the guests out of Meeting (Garden Room)
     """
 
-  expect printed(:manager, orders, hotel) == """
+  expect sheets(hotel, orders, [:manager]) == """
+    MANAGER SHEET: Harbour Hotel, Saturday 2027-06-12
+    =================================================
+
     Shortages
     ---------
     11:30  Short of servers by 1 until 12:00: 8 needed at 11:30, and the hotel has 7
@@ -228,24 +271,22 @@ test "a function that runs over keeps its room, linen and servers, and makes the
 }
 
 test "bartenders stay for a held close, and are missed at the next bar" {
-  var hotel = large_hotel()
+  var hotel = example_hotel()
+  hotel.rooms[1] = room("Garden Room", 180)
+  hotel.furniture[:cocktail_table] = 26
+  hotel.linen["white"][:cocktail_cloth] = 26
   hotel.staff.bartenders = 2
-  toast = Order {
-    ..in_garden("Toast", "12:00", "12:15", :reception),
-    bar: BarOrder { package: :soft },
-  }
+  bar = BarOrder { package: :soft }
+  orders = [
+    talk(),
+    Order { ..order("Toast", "Garden Room", "12:00", "12:15", 100, :reception), bar },
+    Order { ..order("Drinks", "Grand Ballroom", "12:45", "14:00", 100, :reception), bar },
+  ]
 
-  drinks = Order {
-    ..toast,
-    name: "Drinks",
-    room: "Grand Ballroom",
-    start: at("12:45"),
-    end: at("14:00"),
-  }
+  expect sheets(hotel, orders, [:bar]) == """
+    BAR SHEET: Harbour Hotel, Saturday 2027-06-12
+    =============================================
 
-  orders = [talk(), toast, drinks]
-
-  expect printed(:bar, orders, hotel) == """
     Schedule
     --------
     12:15  Stock 1 counter for Drinks (Grand Ballroom): 2 bartenders
@@ -262,7 +303,10 @@ test "bartenders stay for a held close, and are missed at the next bar" {
     70  bottles of soft drinks
     """
 
-  expect printed(:service, orders, hotel) == """
+  expect sheets(hotel, orders, [:service]) == """
+    SERVICE SHEET: Harbour Hotel, Saturday 2027-06-12
+    =================================================
+
     Schedule
     --------
     09:30  Brief 1 server for Talk (Garden Room)
@@ -276,7 +320,10 @@ test "bartenders stay for a held close, and are missed at the next bar" {
     14:00  See the guests out of Drinks (Grand Ballroom)
     """
 
-  expect printed(:manager, orders, hotel) == """
+  expect sheets(hotel, orders, [:manager]) == """
+    MANAGER SHEET: Harbour Hotel, Saturday 2027-06-12
+    =================================================
+
     Shortages
     ---------
     12:15  Short of bartenders by 2 until 12:30: 4 needed at 12:15, and the hotel has 2
