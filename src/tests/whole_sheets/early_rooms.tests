@@ -2,8 +2,9 @@
 
 import /src/bars { BarOrder }
 import /src/hotel { Hotel }
-import /src/orders { Order }
-import /src/tests/samples { at, ballroom, example_hotel, order, room, sheets }
+import /src/input
+import /src/orders { Order, Orders }
+import /src/tests/samples { at, ballroom, example_hotel, order, refusal, room, sheets }
 
 test "a time inside the margin is printed, and moves nothing" {
   hotel = Hotel {
@@ -408,5 +409,138 @@ test "with --crews, an early set keeps its function's place in the order" {
     ---------
     12:00 to 14:00  Lunch   Oak Room  40 guests
     19:00 to 22:00  Dinner  Elm Room  60 guests
+    """
+}
+
+test "a room that keeps the margin and misses its ready_by is a tight turnover" {
+  orders = input.decode<Orders>(`
+    {"date": "2027-06-12", "functions": [
+      {
+        "name": "Surveyors' seminar", "room": "Grand Ballroom", "sections": ["A", "B"],
+        "start": "09:00", "end": "16:00", "guests": 90, "seating": "classroom",
+        "extras": {"stage_deck": 2, "lectern": 1},
+        "meal": {
+          "menu": "Working lunch", "style": "buffet", "serve": "12:30", "spares": 4,
+          "special": {"vegan": 6}
+        }
+      },
+      {
+        "name": "Wedding drinks", "room": "Garden Room",
+        "start": "16:30", "end": "18:00", "guests": 170, "seating": "reception",
+        "meal": {"menu": "Canapés", "style": "passed", "serve": "16:45"},
+        "bar": {"package": "beer_and_wine"}
+      },
+      {
+        "name": "Wedding dinner", "room": "Grand Ballroom", "ready_by": "14:00",
+        "start": "18:00", "end": "00:30+1", "guests": 180, "seating": "rounds", "linen": "ivory",
+        "extras": {"stage_deck": 4, "dance_floor_panel": 36, "trestle_table": 1},
+        "meal": {
+          "menu": "Wedding dinner", "style": "plated", "serve": "18:30", "spares": 6,
+          "special": {"vegan": 8, "gluten-free": 5}
+        },
+        "bar": {"package": "full", "close": "00:00+1"}
+      }
+    ]}
+    `).functions
+
+  expect sheets(example_hotel(), orders, [:manager]) == """
+    MANAGER SHEET: Harbour Hotel, Saturday 2027-06-12
+    =================================================
+
+    Shortages
+    ---------
+    17:16  Short of ivory napkins by 6: 186 needed at 17:16, and the hotel has 180
+             186  Wedding dinner (Grand Ballroom)
+    19:40  No gluten-free Dessert on the menu for Wedding dinner (Grand Ballroom): 5 guests
+
+    Tight turnovers
+    ---------------
+    18:00  Wedding dinner (Grand Ballroom) is ready at 17:16: 44 minutes to spare
+             Wanted by 14:00, and misses that by 196 minutes
+             Follows Surveyors' seminar (Grand Ballroom A+B), which ends at 16:00
+             The crew can start at 16:00, and needs 76 minutes
+
+    Functions
+    ---------
+    09:00 to 16:00    Surveyors' seminar  Grand Ballroom A+B  90 guests
+    16:30 to 18:00    Wedding drinks      Garden Room         170 guests
+    18:00 to 00:30+1  Wedding dinner      Grand Ballroom      180 guests
+    """
+}
+
+test "a ready_by is missed by a minute, and not by being ready at that very minute" {
+  orders = [
+    order("Class", "Grand Ballroom", "09:00", "12:00", 120, :classroom),
+    Order {
+      ..order("Drinks", "Grand Ballroom", "12:15", "14:00", 150, :reception),
+      ready_by: at("12:15"),
+    },
+    order("Talk", "Garden Room", "09:00", "12:00", 60, :theatre),
+    Order { ..order("Lunch", "Garden Room", "12:30", "14:00", 60, :rounds), ready_by: at("12:09") },
+    Order { ..order("Tea", "Garden Room", "17:00", "18:00", 60, :rounds), ready_by: at("14:02") },
+    Order {
+      ..order("Supper", "Garden Room", "20:00", "22:00", 60, :rounds),
+      ready_by: at("18:03"),
+    },
+  ]
+
+  expect sheets(example_hotel(), orders, [:manager]) == """
+    MANAGER SHEET: Harbour Hotel, Saturday 2027-06-12
+    =================================================
+
+    Shortages
+    ---------
+    None.
+
+    Tight turnovers
+    ---------------
+    12:15  Drinks (Grand Ballroom) is ready at 12:33: 18 minutes LATE
+             Wanted by 12:15, and misses that by 18 minutes
+             Follows Class (Grand Ballroom), which ends at 12:00
+             The crew can start at 12:00, and needs 33 minutes
+    12:30  Lunch (Garden Room) is ready at 12:08: 22 minutes to spare
+             Follows Talk (Garden Room), which ends at 12:00
+             The crew can start at 12:00, and needs 8 minutes
+    17:00  Tea (Garden Room) is ready at 14:03: 177 minutes to spare
+             Wanted by 14:02, and misses that by 1 minute
+             Follows Lunch (Garden Room), which ends at 14:00
+             The crew can start at 14:00, and needs 3 minutes
+
+    Functions
+    ---------
+    09:00 to 12:00  Class   Grand Ballroom  120 guests
+    09:00 to 12:00  Talk    Garden Room     60 guests
+    12:15 to 14:00  Drinks  Grand Ballroom  150 guests
+    12:30 to 14:00  Lunch   Garden Room     60 guests
+    17:00 to 18:00  Tea     Garden Room     60 guests
+    20:00 to 22:00  Supper  Garden Room     60 guests
+    """
+}
+
+test "a ready_by that lacks its +1 is a mistake, and doesn't set the room a day early" {
+  party = order("Afterparty", "Grand Ballroom", "00:30+1", "03:00+1", 80, :rounds)
+  expect refusal([Order { ..party, ready_by: at("00:30") }], example_hotel())
+    == "Afterparty: ready_by is 00:30, which is 24 hours or more before it starts at 00:30+1 "
+      + "(write 01:00+1 for after midnight)"
+
+  expect sheets(example_hotel(), [Order { ..party, ready_by: at("00:31") }], [:setup]) == """
+    SETUP SHEET: Harbour Hotel, Saturday 2027-06-12
+    ===============================================
+
+    Schedule
+    --------
+    23:58-1  Set Grand Ballroom for Afterparty: rounds, 80 guests (by 00:31)
+               Wanted by 00:31
+               Open the wall between A and B
+               Open the wall between B and C
+                             Found  Out  Stays  In  Total  in A  in B  in C
+               round tables      0    0      0   8      8     2     3     3
+               chairs            0    0      0  80     80    20    30    30
+    03:00+1  Divide Grand Ballroom, after Afterparty (by 03:20+1)
+               Close the wall between A and B
+               Close the wall between B and C
+    03:20+1  Clear Grand Ballroom, after Afterparty (by 03:33+1)
+                8  round tables
+               80  chairs
     """
 }

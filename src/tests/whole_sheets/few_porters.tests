@@ -702,3 +702,80 @@ test "if nothing goes out, the crew starts with the set, and its wait isn't coun
              With enough crews it would be ready at 12:15
     """)
 }
+
+test "with --crews, a clash between two first sets doesn't make an afternoon room late" {
+  var hotel = example_hotel()
+  hotel.crew_size = 1
+  hotel.staff.porters = 1
+  orders = [
+    order("Class", "Grand Ballroom", "08:00", "10:00", 120, :classroom),
+    order("Meeting", "Garden Room", "08:00", "11:15", 10, :theatre),
+    order("Lunch", "Garden Room", "13:00", "15:00", 100, :rounds),
+    order("Talk", "Grand Ballroom", "13:15", "17:00", 120, :theatre),
+  ]
+
+  expect sheets(hotel, orders, [:setup, :manager], crews: 1) == """
+    SETUP SHEET: Harbour Hotel, Saturday 2027-06-12
+    ===============================================
+
+    Schedule
+    --------
+    05:17  Set Grand Ballroom for Class: classroom, 120 guests (crew 1, by 07:27)
+             Open the wall between A and B
+             Open the wall between B and C
+                             Found  Out  Stays   In  Total  in A  in B  in C
+             trestle tables      0    0      0   40     40    12    16    12
+             chairs              0    0      0  120    120    36    48    36
+    07:27  Set Garden Room for Meeting: theatre, 10 guests (crew 1, by 07:30)
+                     Found  Out  Stays  In  Total
+             chairs      0    0      0  10     10
+    10:00  Take out of Grand Ballroom, before Talk (crew 1, by 11:20)
+             40  trestle tables
+    11:26  Set Garden Room for Lunch: rounds, 100 guests (crew 1, by 12:30)
+                           Found  Out  Stays  In  Total
+             round tables      0    0      0  10     10
+             chairs           10    0     10  90    100
+    12:35  Set Grand Ballroom for Talk: theatre, 120 guests (crew 1, by 12:45)
+                             Found  Out  Stays  In  Total  in A  in B  in C
+             trestle tables     40   40      0   0      0     0     0     0
+             chairs            120    0    120   0    120    36    48    36
+    15:00  Clear Garden Room, after Lunch (crew 1, by 16:05)
+              10  round tables
+             100  chairs
+    17:00  Divide Grand Ballroom, after Talk (crew 1, by 17:20)
+             Close the wall between A and B
+             Close the wall between B and C
+    17:20  Clear Grand Ballroom, after Talk (crew 1, by 17:50)
+             120  chairs
+
+    Crew 1: 05:17 to 17:50, 402 minutes of work
+    -------------------------------------------
+    05:17  Set Grand Ballroom for Class: classroom, 120 guests (by 07:27)
+    07:27  Set Garden Room for Meeting: theatre, 10 guests (by 07:30)
+    10:00  Take out of Grand Ballroom, before Talk (by 11:20)
+    11:26  Set Garden Room for Lunch: rounds, 100 guests (by 12:30)
+    12:35  Set Grand Ballroom for Talk: theatre, 120 guests (by 12:45)
+    15:00  Clear Garden Room, after Lunch (by 16:05)
+    17:00  Divide Grand Ballroom, after Talk (by 17:20)
+    17:20  Clear Grand Ballroom, after Talk (by 17:50)
+
+
+    MANAGER SHEET: Harbour Hotel, Saturday 2027-06-12
+    =================================================
+
+    Shortages
+    ---------
+    None.
+
+    Tight turnovers
+    ---------------
+    None.
+
+    Functions
+    ---------
+    08:00 to 10:00  Class    Grand Ballroom  120 guests
+    08:00 to 11:15  Meeting  Garden Room     10 guests
+    13:00 to 15:00  Lunch    Garden Room     100 guests
+    13:15 to 17:00  Talk     Grand Ballroom  120 guests
+    """
+}
