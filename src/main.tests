@@ -74,6 +74,49 @@ test "a diet that's listed twice is refused, so that neither number is lost" wit
   })
 }
 
+// Runs the program on these functions in the example's hotel.
+fn run_functions(functions: Str, options: Str = "") -> CommandResult {
+  write_file("hotel", example_hotel)
+  write_file("orders", `{"date": "2027-06-12", "functions": [` + functions + "]}")
+  run_command("hotel orders {options}")
+}
+
+test "a double booking of one minute stops the sheets" with scenarios {
+  with_tool(() => {
+    result = run_functions(`
+      {"name": "Gala", "room": "Grand Ballroom",
+        "start": "18:00", "end": "23:00", "guests": 200, "seating": "rounds"},
+      {"name": "Briefing", "room": "Grand Ballroom", "sections": ["C"],
+        "start": "17:00", "end": "18:01", "guests": 20, "seating": "theatre"}
+      `)
+    expect result == mistake(
+      "orders: double booking: Briefing (Grand Ballroom C), 17:00 to 18:01, "
+        + "and Gala (Grand Ballroom), 18:00 to 23:00"
+    )
+  })
+}
+
+test "sections that aren't side by side stop the sheets" with scenarios {
+  with_tool(() => {
+    result = run_functions(`
+      {"name": "Fair", "room": "Grand Ballroom", "sections": ["A", "C"],
+        "start": "10:00", "end": "16:00", "guests": 100, "seating": "reception"}
+      `)
+    expect result == mistake("orders: Fair: sections A and C aren't side by side")
+  })
+}
+
+test "an unknown sheet is a wrong command line, and no sheet is printed" with scenarios {
+  with_tool(() => {
+    talk = `
+      {"name": "Talk", "room": "Garden Room",
+        "start": "10:00", "end": "11:00", "guests": 40, "seating": "theatre"}
+      `
+    result = run_functions(talk, "--sheet spa")
+    expect result.exit_code == 2 and result.stdout == "" and result.stderr.contains("--sheet")
+  })
+}
+
 test "a wrong command line or a missing file exits with 2" with scenarios {
   with_tool(() => {
     expect run_command("hotel none")

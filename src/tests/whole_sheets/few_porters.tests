@@ -4,6 +4,7 @@ import /src/bars { BarOrder }
 import /src/crews
 import /src/meals { MealOrder }
 import /src/menus { Course, Menu }
+import /src/orders { Order }
 import /src/tests/samples { at, ballroom, example_hotel, order, room, sheets }
 
 test "four meetings at 09:00 are set in turn by one crew" {
@@ -143,6 +144,69 @@ test "eleven porters make two crews of four" {
     08:24  Set Yew for Design: boardroom, 28 guests (by 08:30)
     12:00  Clear Elm, after Board (by 12:06)
     12:06  Clear Yew, after Design (by 12:12)
+    """
+}
+
+test "three crews share four rooms that are all due at once" {
+  orders = [
+    Order { ..order("North", "Grand Ballroom A", "12:00", "14:00", 60, :rounds), linen: "gold" },
+    Order {
+      ..order("South", "Grand Ballroom C", "12:00", "14:00", 15, :classroom),
+      linen: "ivory",
+    },
+    order("Terrace", "Garden Room", "12:00", "14:00", 100, :rounds),
+    order("Middle", "Grand Ballroom B", "12:00", "14:00", 80, :theatre),
+  ]
+
+  expect sheets(example_hotel(), orders, [:setup], crews: 3) == """
+    SETUP SHEET: Harbour Hotel, Saturday 2027-06-12
+    ===============================================
+
+    Schedule
+    --------
+    11:13  Set Garden Room for Terrace: rounds, 100 guests (crew 1, by 11:30)
+                           Found  Out  Stays   In  Total
+             round tables      0    0      0   10     10
+             chairs            0    0      0  100    100
+    11:16  Set Grand Ballroom A for North: rounds, 60 guests (crew 2, by 11:26)
+                           Found  Out  Stays  In  Total
+             round tables      0    0      0   6      6
+             chairs            0    0      0  60     60
+    11:25  Set Grand Ballroom B for Middle: theatre, 80 guests (crew 3, by 11:30)
+                     Found  Out  Stays  In  Total
+             chairs      0    0      0  80     80
+    11:26  Set Grand Ballroom C for South: classroom, 15 guests (crew 2, by 11:30)
+                             Found  Out  Stays  In  Total
+             trestle tables      0    0      0   5      5
+             chairs              0    0      0  15     15
+    14:00  Clear Grand Ballroom A, after North (crew 2, by 14:10)
+              6  round tables
+             60  chairs
+    14:00  Clear Grand Ballroom C, after South (crew 1, by 14:04)
+              5  trestle tables
+             15  chairs
+    14:00  Clear Garden Room, after Terrace (crew 3, by 14:17)
+              10  round tables
+             100  chairs
+    14:04  Clear Grand Ballroom B, after Middle (crew 1, by 14:09)
+             80  chairs
+
+    Crew 1: 11:13 to 14:09, 26 minutes of work
+    ------------------------------------------
+    11:13  Set Garden Room for Terrace: rounds, 100 guests (by 11:30)
+    14:00  Clear Grand Ballroom C, after South (by 14:04)
+    14:04  Clear Grand Ballroom B, after Middle (by 14:09)
+
+    Crew 2: 11:16 to 14:10, 24 minutes of work
+    ------------------------------------------
+    11:16  Set Grand Ballroom A for North: rounds, 60 guests (by 11:26)
+    11:26  Set Grand Ballroom C for South: classroom, 15 guests (by 11:30)
+    14:00  Clear Grand Ballroom A, after North (by 14:10)
+
+    Crew 3: 11:25 to 14:17, 22 minutes of work
+    ------------------------------------------
+    11:25  Set Grand Ballroom B for Middle: theatre, 80 guests (by 11:30)
+    14:00  Clear Garden Room, after Terrace (by 14:17)
     """
 }
 

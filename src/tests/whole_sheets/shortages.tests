@@ -1,5 +1,6 @@
 // Whole sheets for days on which the hotel is short of something.
 
+import /src/orders { Order }
 import /src/tests/samples { example_hotel, order, sheets }
 
 test "chairs that guests will sit on aren't offered for borrowing" {
@@ -71,5 +72,48 @@ test "borrowing can cure one of a day's shortages, and not another" {
     16:00 to 18:00  Vote     Garden Room         180 guests
     16:00 to 18:00  Debate   Grand Ballroom A+B  170 guests
     20:00 to 21:00  Concert  Grand Ballroom      240 guests
+    """
+}
+
+test "porters run short while jobs overlap, and cloths for the rest of the day" {
+  var hotel = example_hotel()
+  hotel.staff.porters = 7
+  orders = [
+    Order { ..order("North", "Grand Ballroom A", "12:00", "14:00", 60, :rounds), linen: "gold" },
+    Order {
+      ..order("South", "Grand Ballroom C", "12:00", "14:00", 15, :classroom),
+      linen: "ivory",
+    },
+    order("Terrace", "Garden Room", "12:00", "14:00", 100, :rounds),
+  ]
+
+  expect sheets(hotel, orders, [:manager]) == """
+    MANAGER SHEET: Harbour Hotel, Saturday 2027-06-12
+    =================================================
+
+    Shortages
+    ---------
+    11:20  Short of porters by 5 until 11:30: 12 needed at 11:26, and the hotel has 7
+             4  North (Grand Ballroom A)
+             4  South (Grand Ballroom C)
+             4  Terrace (Garden Room)
+    11:30  Short of gold round cloths by 6: 6 needed at 11:30, and the hotel has 0
+             6  North (Grand Ballroom A)
+    11:30  Short of ivory trestle cloths by 1: 5 needed at 11:30, and the hotel has 4
+             5  South (Grand Ballroom C)
+    14:00  Short of porters by 5 until 14:10: 12 needed at 14:00, and the hotel has 7
+             4  North (Grand Ballroom A)
+             4  South (Grand Ballroom C)
+             4  Terrace (Garden Room)
+
+    Tight turnovers
+    ---------------
+    None.
+
+    Functions
+    ---------
+    12:00 to 14:00  North    Grand Ballroom A  60 guests
+    12:00 to 14:00  South    Grand Ballroom C  15 guests
+    12:00 to 14:00  Terrace  Garden Room       100 guests
     """
 }
