@@ -35,7 +35,7 @@ pub fn plan(hotel: Hotel, day: Day, usual: [Turnover], crews: Positive) -> List<
 
   // If the crews can do the work between functions at its usual times, no room is ready later.
   claim if has_crews_between(day, usual, crews) {
-    every number, turnover in result { turnover.setting.until <= usual[number].setting.until }
+    every number, turnover in result { turnover.set.until <= usual[number].set.until }
   }
 
   if can_be_done(usual, crews) { return copy usual }
@@ -54,7 +54,7 @@ pub fn plan(hotel: Hotel, day: Day, usual: [Turnover], crews: Positive) -> List<
 
 spec fn is_usual(day: Day, usual: [Turnover]) -> Bool {
   usual.size == day.functions.size and every number, turnover in usual {
-    follows_another(day, number) or not turnover.taking_out.is_needed()
+    follows_another(day, number) or not turnover.take_out.is_needed()
   }
 }
 
@@ -62,10 +62,10 @@ spec fn is_usual(day: Day, usual: [Turnover]) -> Bool {
 spec fn jobs_between_at(day: Day, usual: [Turnover], count: Int, time: Time) -> Int {
   if not 0 < count <= usual.size { return 0 }
   turnover = usual[count - 1]
-  before = turnover.taking_out.crews_at(time) + turnover.setting.crews_at(time)
+  before = turnover.take_out.crews_at(time) + turnover.set.crews_at(time)
   jobs_between_at(day, usual, count - 1, time)
     + (if follows_another(day, count - 1) { before } else { 0 })
-    + (if is_followed(day, count - 1) { turnover.closing_walls.crews_at(time) } else { 0 })
+    + (if is_followed(day, count - 1) { turnover.divide.crews_at(time) } else { 0 })
 }
 
 spec fn is_followed(day: Day, number: Int) -> Bool {
@@ -95,20 +95,20 @@ spec fn is_on_course(day: Day, usual: [Turnover], booked: [Turnover]) -> Bool {
   booked.size <= usual.size == day.functions.size
     and (every number, turnover in booked {
       is_same_work(usual[number], turnover)
-        and waits_just_enough(day.functions[number], turnover.setting.until, turnover.timing)
-        and turnover.timing.over <= turnover.closing_walls.from
-        and (is_booked(usual[number], turnover, :divide) or not turnover.closing_walls.is_needed())
+        and waits_just_enough(day.functions[number], turnover.set.until, turnover.timing)
+        and turnover.timing.over <= turnover.divide.from
+        and (is_booked(usual[number], turnover, :divide) or not turnover.divide.is_needed())
         and if follows_another(day, number) {
           is_booked(usual[number], turnover, :take_out)
             and is_booked(usual[number], turnover, :set)
-            and turnover.taking_out.until <= turnover.setting.from
+            and turnover.take_out.until <= turnover.set.from
         }
     })
     and every number in 0..booked.size {
       every earlier in 0..number {
         if day.functions[earlier].place.overlaps(day.functions[number].place) {
           is_booked(usual[earlier], booked[earlier], :divide)
-            and booked[earlier].closing_walls.until <= booked[number].taking_out.from
+            and booked[earlier].divide.until <= booked[number].take_out.from
         }
       }
     }
@@ -116,8 +116,8 @@ spec fn is_on_course(day: Day, usual: [Turnover], booked: [Turnover]) -> Bool {
 
 spec fn is_finished(usual: Turnover, turnover: Turnover) -> Bool {
   (every task: Task { is_booked(usual, turnover, task) })
-    and turnover.taking_out.until <= turnover.setting.from
-    and turnover.closing_walls.until <= turnover.clearing.from
+    and turnover.take_out.until <= turnover.set.from
+    and turnover.divide.until <= turnover.clear.from
 }
 
 fn can_be_done(work: [Turnover], crews: Positive) -> Bool {
@@ -142,7 +142,7 @@ fn work_between(day: Day, usual: [Turnover]) -> List<Turnover> {
   proved require is_usual(day, usual)
   proved require every number in 0..usual.size { keeps_clear_of_guests(day, usual, number) }
   claim result.size == usual.size and is_on_course(day, usual, result)
-  claim every number, turnover in result { turnover.setting.until == usual[number].setting.until }
+  claim every number, turnover in result { turnover.set.until == usual[number].set.until }
   claim every time: Time {
     jobs_at(result, time) == jobs_between_at(day, usual, usual.size, time)
   }
@@ -165,20 +165,20 @@ fn work_between(day: Day, usual: [Turnover]) -> List<Turnover> {
 spec fn is_only_between(day: Day, number: Int, usual: Turnover, turnover: Turnover) -> Bool {
   is_same_work(usual, turnover)
     and turnover.timing == usual.timing
-    and turnover.taking_out == usual.taking_out
-    and turnover.setting.until == usual.setting.until
+    and turnover.take_out == usual.take_out
+    and turnover.set.until == usual.set.until
     and (if follows_another(day, number) {
-      turnover.setting == usual.setting
+      turnover.set == usual.set
     } else {
-      not turnover.setting.is_needed()
+      not turnover.set.is_needed()
     })
-    and turnover.closing_walls.from == usual.closing_walls.from
+    and turnover.divide.from == usual.divide.from
     and (if is_followed(day, number) {
-      turnover.closing_walls == usual.closing_walls
+      turnover.divide == usual.divide
     } else {
-      not turnover.closing_walls.is_needed()
+      not turnover.divide.is_needed()
     })
-    and not turnover.clearing.is_needed()
+    and not turnover.clear.is_needed()
 }
 
 fn only_between(day: Day, number: Size, usual: Turnover) -> Turnover {
@@ -187,12 +187,12 @@ fn only_between(day: Day, number: Size, usual: Turnover) -> Turnover {
   place = day.functions[number].place
   follows = day.functions[..number].any(earlier => earlier.place.overlaps(place))
   is_waited_for = day.functions[number + 1..].any(later => place.overlaps(later.place))
-  afterwards = Job(usual.closing_walls.from, 0)
+  afterwards = Job(usual.divide.from, 0)
   Turnover {
     ..usual,
-    setting: if follows { usual.setting } else { Job(usual.ready(), 0) },
-    closing_walls: if is_waited_for { usual.closing_walls } else { afterwards },
-    clearing: afterwards,
+    set: if follows { usual.set } else { Job(usual.ready(), 0) },
+    divide: if is_waited_for { usual.divide } else { afterwards },
+    clear: afterwards,
   }
 }
 
@@ -237,26 +237,26 @@ fn book_changeovers(
       }
 
       if not day.functions[earlier].place.overlaps(function.place) { continue }
-      if booked[earlier].closing_walls.is_needed() { continue }
+      if booked[earlier].divide.is_needed() { continue }
       book_divide(usual[earlier], edit booked[earlier], edit workload)
     }
 
     due = Job(function.room_due(hotel.margin_minutes), 0)
-    var taking_out = due, setting = due
+    var take_out = due, set = due
     if when_free(day, booked) is some(free_from) {
-      taking_out = workload.book_earliest(due, usual[number].taking_out.minutes(), free_from)
-      setting = workload.book_earliest(due, usual[number].setting.minutes(), taking_out.until)
+      take_out = workload.book_earliest(due, usual[number].take_out.minutes(), free_from)
+      set = workload.book_earliest(due, usual[number].set.minutes(), take_out.until)
     }
 
-    timing = Timing(function, setting.until)
+    timing = Timing(function, set.until)
     afterwards = Job(timing.over, 0)
     booked.push(Turnover {
       ..usual[number],
-      taking_out,
-      setting,
+      take_out,
+      set,
       timing,
-      closing_walls: afterwards,
-      clearing: afterwards,
+      divide: afterwards,
+      clear: afterwards,
     })
   }
 
@@ -278,15 +278,15 @@ fn put_sets_late(
   claim every number, turnover in booked { is_booked(usual[number], turnover, :set) }
   claim first_are_in_time(hotel, day, booked)
   claim every number, turnover in booked {
-    turnover.setting.until == (old booked)[number].setting.until
-      or is_in_time(day.functions[number], hotel.margin_minutes, turnover.setting.until)
+    turnover.set.until == (old booked)[number].set.until
+      or is_in_time(day.functions[number], hotel.margin_minutes, turnover.set.until)
   }
 
   for number in reverse 0..booked.size {
     due = day.functions[number].room_due(hotel.margin_minutes)
-    setting = booked[number].setting
-    if setting.until > due { continue }
-    booked[number].setting = workload.book_latest(setting, usual[number].setting.minutes(), due)
+    set = booked[number].set
+    if set.until > due { continue }
+    booked[number].set = workload.book_latest(set, usual[number].set.minutes(), due)
   }
 }
 
@@ -304,7 +304,7 @@ fn put_the_rest_early(
   claim booked.size == usual.size and is_on_course(day, usual, booked)
   claim is_tallied(booked, workload) and workload.crews == old workload.crews
   claim every number, turnover in booked { is_finished(usual[number], turnover) }
-  claim every number, turnover in booked { turnover.setting == (old booked)[number].setting }
+  claim every number, turnover in booked { turnover.set == (old booked)[number].set }
 
   for number in 0..booked.size {
     // A job that's booked already can only move earlier, so whatever waits for it still does.
@@ -314,24 +314,18 @@ fn put_the_rest_early(
     edit turnover = booked[number]
 
     // There's nothing to take out before a function that's the first in all of its sections.
-    turnover.taking_out = workload.book_earliest(
-      turnover.taking_out,
-      usual[number].taking_out.minutes(),
-      free_from else turnover.setting.from,
+    turnover.take_out = workload.book_earliest(
+      turnover.take_out,
+      usual[number].take_out.minutes(),
+      free_from else turnover.set.from,
     )
     book_divide(usual[number], edit turnover, edit workload)
-    turnover.clearing = workload.book_earliest(
-      turnover.clearing,
-      usual[number].clearing.minutes(),
-      turnover.closing_walls.until,
-    )
+    turnover.clear =
+      workload.book_earliest(turnover.clear, usual[number].clear.minutes(), turnover.divide.until)
   }
 }
 
 fn book_divide(usual: Turnover, edit turnover: Turnover, edit workload: Workload) {
-  turnover.closing_walls = workload.book_earliest(
-    turnover.closing_walls,
-    usual.closing_walls.minutes(),
-    turnover.timing.over,
-  )
+  turnover.divide =
+    workload.book_earliest(turnover.divide, usual.divide.minutes(), turnover.timing.over)
 }

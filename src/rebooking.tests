@@ -207,8 +207,8 @@ test "if one crew can turn both rooms over at the usual times, neither is ready 
   usual = turnovers.plan(hotel, day)
 
   // The two first functions come first in the day.
-  between = usual[..2].map(first => first.closing_walls)
-    + usual[2..].flat_map(second => [second.taking_out, second.setting])
+  between = usual[..2].map(first => first.divide)
+    + usual[2..].flat_map(second => [second.take_out, second.set])
   if can_do(between, 1) {
     for number, turnover in plan(hotel, day, usual, 1) {
       expect turnover.ready() <= usual[number].ready()

@@ -123,15 +123,12 @@ fn furniture_supply(hotel: Hotel, day: Day, plan: [Turnover], piece: Piece) -> S
   var holds = List<Hold>(), draws = List<Draw>()
   for number, turnover in plan {
     changeover = turnover.changeover
-    draws.push(Draw { at: turnover.taking_out.until, amount: -changeover.outgoing.count(piece) })
-    draws.push(Draw { at: turnover.setting.from, amount: changeover.incoming.count(piece) })
-    draws.push(Draw {
-      at: turnover.clearing.until,
-      amount: -turnover.breakdown.cleared.count(piece),
-    })
+    draws.push(Draw { at: turnover.take_out.until, amount: -changeover.outgoing.count(piece) })
+    draws.push(Draw { at: turnover.set.from, amount: changeover.incoming.count(piece) })
+    draws.push(Draw { at: turnover.clear.until, amount: -turnover.breakdown.cleared.count(piece) })
 
     amount = day.functions[number].setup.count(piece)
-    holds.push(Hold { number, amount, from: turnover.setting.from, until: turnover.timing.over })
+    holds.push(Hold { number, amount, from: turnover.set.from, until: turnover.timing.over })
   }
 
   Supply { label: piece.label, stock: hotel.furniture.get(piece) else 0, holds, draws }

@@ -18,30 +18,30 @@ pub data Job { from: Time, until: Time } where from <= until
 // All of the crew's work for one function, and the function itself, in the order that they happen.
 pub data Turnover {
   changeover: Changeover,
-  taking_out: Job,
-  setting: Job,
+  take_out: Job,
+  set: Job,
   timing: Timing,
   breakdown: Breakdown,
-  closing_walls: Job,
-  clearing: Job,
+  divide: Job,
+  clear: Job,
 }
 
 pub fn Turnover.jobs(self) -> List<Job> {
-  [@taking_out, @setting, @closing_walls, @clearing].filter(work => work.is_needed())
+  [@take_out, @set, @divide, @clear].filter(work => work.is_needed())
 }
 
 pub type Task = take_out | set | divide | clear
 
 pub fn Turnover.job(self, task: Task) -> Job {
   match task {
-    :take_out => @taking_out
-    :set => @setting
-    :divide => @closing_walls
-    :clear => @clearing
+    :take_out => @take_out
+    :set => @set
+    :divide => @divide
+    :clear => @clear
   }
 }
 
-pub fn Turnover.ready(self) -> Time { @setting.until }
+pub fn Turnover.ready(self) -> Time { @set.until }
 
 // A line of the setup schedule, for the function at this position in the day.
 pub data Duty { number: Size, task: Task, job: Job }
@@ -54,10 +54,10 @@ pub spec fn is_in_time_order(duties: [Duty]) -> Bool {
 
 pub spec fn jobs_at(turnovers: [Turnover], time: Time) -> Int {
   turnovers.sum(turnover => {
-    turnover.taking_out.crews_at(time)
-      + turnover.setting.crews_at(time)
-      + turnover.closing_walls.crews_at(time)
-      + turnover.clearing.crews_at(time)
+    turnover.take_out.crews_at(time)
+      + turnover.set.crews_at(time)
+      + turnover.divide.crews_at(time)
+      + turnover.clear.crews_at(time)
   })
 }
 
@@ -112,9 +112,9 @@ pub fn plan(hotel: Hotel, day: Day) -> List<Turnover> {
   claim result.size == day.functions.size
   claim every number in 0..result.size { keeps_clear_of_guests(day, result, number) }
   claim every number, turnover in result { does_the_work(day, number, turnover) }
-  claim every turnover in result { turnover.closing_walls.from == turnover.timing.over }
+  claim every turnover in result { turnover.divide.from == turnover.timing.over }
   claim every number, turnover in result {
-    follows_another(day, number) or not turnover.taking_out.is_needed()
+    follows_another(day, number) or not turnover.take_out.is_needed()
   }
 
   // No room is set sooner than it has to be.
@@ -125,9 +125,9 @@ pub fn plan(hotel: Hotel, day: Day) -> List<Turnover> {
   // A room misses its margin or its `ready_by` only if the crew works without a break from the
   // moment that it's free.
   claim every number, turnover in result {
-    if not is_in_time(day.functions[number], hotel.margin_minutes, turnover.setting.until) {
-      turnover.setting.from == turnover.taking_out.until
-        and follows_straight_on(day, result, number, turnover.taking_out.from)
+    if not is_in_time(day.functions[number], hotel.margin_minutes, turnover.set.until) {
+      turnover.set.from == turnover.take_out.until
+        and follows_straight_on(day, result, number, turnover.take_out.from)
     }
   }
 
@@ -147,7 +147,7 @@ pub spec fn is_in_time(function: Function, margin: Int, ready: Int) -> Bool {
 
 pub spec fn none_is_early(hotel: Hotel, day: Day, turnovers: [Turnover]) -> Bool {
   turnovers.size <= day.functions.size and every number, turnover in turnovers {
-    not is_in_time(day.functions[number], hotel.margin_minutes, turnover.setting.until + 1)
+    not is_in_time(day.functions[number], hotel.margin_minutes, turnover.set.until + 1)
   }
 }
 
@@ -155,7 +155,7 @@ pub spec fn none_is_early(hotel: Hotel, day: Day, turnovers: [Turnover]) -> Bool
 pub spec fn first_are_in_time(hotel: Hotel, day: Day, turnovers: [Turnover]) -> Bool {
   turnovers.size <= day.functions.size and every number, turnover in turnovers {
     follows_another(day, number)
-      or is_in_time(day.functions[number], hotel.margin_minutes, turnover.setting.until)
+      or is_in_time(day.functions[number], hotel.margin_minutes, turnover.set.until)
   }
 }
 
@@ -166,8 +166,8 @@ pub spec fn keeps_clear_of_guests(day: Day, turnovers: [Turnover], number: Int) 
     and is_in_order(turnovers[number], day.functions[number])
     and every earlier in 0..number {
       if day.functions[earlier].place.overlaps(day.functions[number].place) {
-        turnovers[earlier].timing.over <= turnovers[number].taking_out.from
-          and turnovers[earlier].closing_walls.until <= turnovers[number].taking_out.from
+        turnovers[earlier].timing.over <= turnovers[number].take_out.from
+          and turnovers[earlier].divide.until <= turnovers[number].take_out.from
       }
     }
 }
@@ -178,27 +178,27 @@ pub spec fn does_the_work(day: Day, number: Int, turnover: Turnover) -> Bool {
   breakdown = turnover.breakdown
   changeovers.leads_to_setup(day, number, changeover)
     and changeovers.clears_what_is_finished(day, number, breakdown)
-    and (changeover.walls_to_open.is_empty() or turnover.setting.is_needed())
-    and (breakdown.walls_to_close.is_empty() or turnover.closing_walls.is_needed())
+    and (changeover.walls_to_open.is_empty() or turnover.set.is_needed())
+    and (breakdown.walls_to_close.is_empty() or turnover.divide.is_needed())
     and every piece: Piece {
-      (changeover.outgoing.count(piece) == 0 or turnover.taking_out.is_needed())
-        and (changeover.incoming.count(piece) == 0 or turnover.setting.is_needed())
-        and (breakdown.cleared.count(piece) == 0 or turnover.clearing.is_needed())
+      (changeover.outgoing.count(piece) == 0 or turnover.take_out.is_needed())
+        and (changeover.incoming.count(piece) == 0 or turnover.set.is_needed())
+        and (breakdown.cleared.count(piece) == 0 or turnover.clear.is_needed())
     }
 }
 
 pub spec fn is_in_order(turnover: Turnover, function: Function) -> Bool {
-  turnover.taking_out.until <= turnover.setting.from
-    and waits_just_enough(function, turnover.setting.until, turnover.timing)
-    and turnover.timing.over <= turnover.closing_walls.from
-    and turnover.closing_walls.until <= turnover.clearing.from
+  turnover.take_out.until <= turnover.set.from
+    and waits_just_enough(function, turnover.set.until, turnover.timing)
+    and turnover.timing.over <= turnover.divide.from
+    and turnover.divide.until <= turnover.clear.from
 }
 
 // The time is when an earlier function gives up a section that this one needs.
 spec fn follows_straight_on(day: Day, turnovers: [Turnover], number: Int, time: Time) -> Bool {
   0 <= number <= turnovers.size and number < day.functions.size and any earlier in 0..number {
     day.functions[earlier].place.overlaps(day.functions[number].place)
-      and turnovers[earlier].closing_walls.until == time
+      and turnovers[earlier].divide.until == time
   }
 }
 
@@ -207,7 +207,7 @@ pub fn when_free(day: Day, planned: [Turnover]) -> Time? {
   require planned.size < day.functions.size
   claim every earlier, turnover in planned {
     if day.functions[earlier].place.overlaps(day.functions[planned.size].place) {
-      result is some(time) and turnover.closing_walls.until <= time
+      result is some(time) and turnover.divide.until <= time
     }
   }
 
@@ -217,7 +217,7 @@ pub fn when_free(day: Day, planned: [Turnover]) -> Time? {
   var free_from: Time? = none
   for earlier, turnover in planned {
     if not day.functions[earlier].place.overlaps(place) { continue }
-    released = turnover.closing_walls.until
+    released = turnover.divide.until
     free_from = max(free_from else released, released)
   }
 
@@ -234,31 +234,31 @@ fn plan_one(
 ) -> Turnover {
   claim does_the_work(day, number, result)
   claim is_in_order(result, day.functions[number])
-  claim result.closing_walls.from == result.timing.over
-  claim follows_another(day, number) or not result.taking_out.is_needed()
-  claim if free_from is some(time) { result.taking_out.from == time }
+  claim result.divide.from == result.timing.over
+  claim follows_another(day, number) or not result.take_out.is_needed()
+  claim if free_from is some(time) { result.take_out.from == time }
   claim not is_in_time(day.functions[number], margin, result.ready() + 1)
   claim if not is_in_time(day.functions[number], margin, result.ready()) {
-    free_from == result.taking_out.from and result.setting.from == result.taking_out.until
+    free_from == result.take_out.from and result.set.from == result.take_out.until
   }
 
   function = day.functions[number]
   changeover = changeovers.before(day, number)
   breakdown = changeovers.after(day, number)
 
-  taking_out_minutes = minutes_for(carrying_seconds(changeover.outgoing), crew_size)
-  setting_minutes = changeover.walls_to_open.size * minutes_per_wall + minutes_for(
+  take_out_minutes = minutes_for(carrying_seconds(changeover.outgoing), crew_size)
+  set_minutes = changeover.walls_to_open.size * minutes_per_wall + minutes_for(
     carrying_seconds(changeover.incoming) + resetting_seconds(changeover.staying()),
     crew_size,
   )
-  latest_setting = function.room_due(margin) - setting_minutes
-  taking_out = Job(free_from else (latest_setting - taking_out_minutes), taking_out_minutes)
-  setting = Job(max(taking_out.until, latest_setting), setting_minutes)
+  latest_set = function.room_due(margin) - set_minutes
+  take_out = Job(free_from else (latest_set - take_out_minutes), take_out_minutes)
+  set = Job(max(take_out.until, latest_set), set_minutes)
 
-  timing = Timing(function, setting.until)
-  closing_walls = Job(timing.over, breakdown.walls_to_close.size * minutes_per_wall)
-  clearing = Job(closing_walls.until, minutes_for(carrying_seconds(breakdown.cleared), crew_size))
-  Turnover { changeover, taking_out, setting, timing, breakdown, closing_walls, clearing }
+  timing = Timing(function, set.until)
+  divide = Job(timing.over, breakdown.walls_to_close.size * minutes_per_wall)
+  clear = Job(divide.until, minutes_for(carrying_seconds(breakdown.cleared), crew_size))
+  Turnover { changeover, take_out, set, timing, breakdown, divide, clear }
 }
 
 pub fn Job.new(from: Time, minutes: Int) -> Job { Job { from, until: from + minutes } }

@@ -4,15 +4,12 @@ import ./tests/samples { day_of, order, small_hotel }
 // The jobs that each function needs. The crew is two people, and the margin is 30 minutes.
 fn jobs_for(orders: [Order]) -> List<Text> {
   plan(small_hotel(), day_of(orders)).map(turnover => {
-    jobs = [
-      ("out", turnover.taking_out),
-      ("set", turnover.setting),
-      ("walls", turnover.closing_walls),
-      ("clear", turnover.clearing),
-    ]
-    jobs
-      .filter(((_, work)) => work.is_needed())
-      .map(((name, work)) => "{name} {times.show_span(work.from, work.until)}")
+    Task.all
+      .filter(task => turnover.job(task).is_needed())
+      .map(task => {
+        job = turnover.job(task)
+        "{task.name} {times.show_span(job.from, job.until)}"
+      })
       .join(", ")
   })
 }
@@ -23,12 +20,12 @@ fn talk(start: Str, end: Str) -> Order {
 
 test "furniture goes out at once, and comes in just in time" {
   expect jobs_for([talk("09:00", "10:00"), order("Lunch", "Garden", "12:00", "13:00")])
-    == ["set 08:02 to 08:30", "out 10:00 to 10:23, set 11:20 to 11:30, clear 13:00 to 13:13"]
+    == ["set 08:02 to 08:30", "take_out 10:00 to 10:23, set 11:20 to 11:30, clear 13:00 to 13:13"]
 }
 
 test "a short gap makes the room late, and never starts work among the guests" {
   expect jobs_for([talk("09:00", "10:00"), order("Lunch", "Garden", "10:00", "13:00")])[1]
-    == "out 10:00 to 10:23, set 10:23 to 10:33, clear 13:00 to 13:13"
+    == "take_out 10:00 to 10:23, set 10:23 to 10:33, clear 13:00 to 13:13"
 }
 
 test "a delay carries on to the next function" {
@@ -47,7 +44,7 @@ test "both sides of a wall wait until it's closed" {
     order("Right", "Grand B", "10:00", "11:00"),
   ])
     == [
-      "set 08:07 to 08:30, walls 10:00 to 10:10",
+      "set 08:07 to 08:30, divide 10:00 to 10:10",
       "set 10:10 to 10:21, clear 11:00 to 11:13",
       "set 10:10 to 10:16, clear 11:00 to 11:13",
     ]
@@ -60,7 +57,7 @@ test "a whole ballroom waits for the last of its sections" {
     order("Gala", "Grand", "19:00", "23:00"),
   ])
   expect jobs[2]
-    == "out 17:00 to 17:13, set 18:06 to 18:30, walls 23:00 to 23:20, clear 23:20 to 23:33"
+    == "take_out 17:00 to 17:13, set 18:06 to 18:30, divide 23:00 to 23:20, clear 23:20 to 23:33"
 }
 
 expect jobs_for([talk("00:15", "01:00")]) == ["set 23:17-1 to 23:45-1, clear 01:00 to 01:28"]

@@ -30,7 +30,7 @@ pub fn blocks(day: Day, plan: [Turnover]) -> List<Block> {
 
 // The function's room is set, and every earlier function in any of its sections is over.
 spec fn may_enter(day: Day, plan: [Turnover], number: Int, time: Time) -> Bool {
-  plan[number].setting.until <= time and every earlier in 0..number {
+  plan[number].set.until <= time and every earlier in 0..number {
     if day.functions[earlier].place.overlaps(day.functions[number].place) {
       plan[earlier].timing.over <= time
     }

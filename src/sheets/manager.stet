@@ -107,7 +107,7 @@ fn missing_dishes(day: Day, plan: [Turnover]) -> List<Entry> {
 spec fn tight_starts(hotel: Hotel, day: Day, plan: [Turnover], count: Int) -> [Time] {
   if not 0 < count <= min(day.functions.size, plan.size) { return [] }
   function = day.functions[count - 1]
-  is_tight = not is_in_time(function, hotel.margin_minutes, plan[count - 1].setting.until)
+  is_tight = not is_in_time(function, hotel.margin_minutes, plan[count - 1].set.until)
   tight_starts(hotel, day, plan, count - 1) + if is_tight { [function.start] } else { [] }
 }
 
@@ -134,8 +134,8 @@ fn tight_turnovers(hotel: Hotel, day: Day, plan: [Turnover], usual: [Turnover]) 
       details.push("Follows {previous}, which ends at {times.show(plan[earlier].timing.over)}")
     }
 
-    first_job = if turnover.taking_out.is_needed() { turnover.taking_out } else { turnover.setting }
-    work = turnover.taking_out.minutes() + turnover.setting.minutes()
+    first_job = if turnover.take_out.is_needed() { turnover.take_out } else { turnover.set }
+    work = turnover.take_out.minutes() + turnover.set.minutes()
     details.push("The crew can start at {times.show(first_job.from)}, and needs {minutes(work)}")
     if usual[number].ready() < turnover.ready() {
       details.push("With enough crews it would be ready at {times.show(usual[number].ready())}")

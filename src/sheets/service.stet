@@ -31,7 +31,7 @@ fn guest_entries(function: Function, turnover: Turnover) -> List<Entry> {
 
   // Nothing happens before the room is set, or after the guests are seen out and the crew goes in.
   claim every entry in result {
-    turnover.setting.until <= entry.at <= turnover.timing.over <= turnover.closing_walls.from
+    turnover.set.until <= entry.at <= turnover.timing.over <= turnover.divide.from
   }
 
   // The doors come first, then each course and the clearing, and the guests leave last.

@@ -68,7 +68,7 @@ fn instructions(
       "Set {function.place_label} for {function.name}: {function.seating.name}, {guests}",
       wanted_by(function)
         + changeover.walls_to_open.map(wall => "Open the wall {between(room, wall)}")
-        + setting_table(room, function, changeover),
+        + furniture_table(room, function, changeover),
     )
     :divide => (
       "Divide {function.place_label}, after {function.name}",
@@ -94,7 +94,7 @@ fn listed(furniture: Furniture) -> List<Text> {
 }
 
 // Accounts for each kind of furniture, and then says where it goes if there's a choice.
-fn setting_table(room: Room, function: Function, changeover: Changeover) -> List<Text> {
+fn furniture_table(room: Room, function: Function, changeover: Changeover) -> List<Text> {
   var columns: List<(Text, Furniture)> = [
     ("Found", changeover.found),
     ("Out", changeover.outgoing),

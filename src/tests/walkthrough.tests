@@ -23,13 +23,13 @@ type Step = arrive | taken_out | fetch | set | guests_gone | divided | cleared
 
 fn Step.time(self, turnover: Turnover) -> Time {
   match self {
-    :arrive => turnover.taking_out.from
-    :taken_out => turnover.taking_out.until
-    :fetch => turnover.setting.from
-    :set => turnover.setting.until
+    :arrive => turnover.take_out.from
+    :taken_out => turnover.take_out.until
+    :fetch => turnover.set.from
+    :set => turnover.set.until
     :guests_gone => turnover.timing.over
-    :divided => turnover.closing_walls.until
-    :cleared => turnover.clearing.until
+    :divided => turnover.divide.until
+    :cleared => turnover.clear.until
   }
 }
 

@@ -6,7 +6,7 @@ import /src/tests/samples { sheets }
 import /src/tests/scenes { Scene, space_of, title_of }
 import /src/times { Time }
 import ./printout { Line, line_for, timeline }
-import ./setup { crew_jobs, setting_for }
+import ./setup { crew_jobs, set_for }
 
 // When the doors open, and when the guests are seen out.
 fn stay_of(order: Order, service: [Line]) -> (Time, Time) {
@@ -26,7 +26,7 @@ test "guests have their room to themselves, from when it's ready until they're s
 
   for order in orders {
     (arrive, leave) = stay_of(order, service)
-    expect setting_for(order, jobs).until <= arrive <= leave
+    expect set_for(order, jobs).until <= arrive <= leave
 
     space = space_of(order.name)
     for section in space.first..space.end {

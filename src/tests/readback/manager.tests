@@ -13,7 +13,7 @@ import /src/tests/scenes { Scene, space_of, title_of }
 import /src/times { Time, show }
 import ./meals { courses_of }
 import ./printout { Line, by_start, counts, line_for, number, read_time, timeline }
-import ./setup { CrewJob, crew_jobs, floors, footprints, section_names, setting_for }
+import ./setup { CrewJob, crew_jobs, floors, footprints, section_names, set_for }
 
 // What one function has of something, for good if there's no end.
 data Use { title: Text, amount: Int, from: Time, until: Time? = none }
@@ -180,22 +180,22 @@ fn stock_lines(name: Str, need: Need, stock: Int) -> List<Line> {
   lines
 }
 
-fn space_lines(order: Order, setting: CrewJob) -> List<Line> {
-  floor = setting.sections.sum(section => floors[section])
-  tenths = 7 * max(Int(order.guests), setting.row(:chair).total)
-    + footprints.sum(((piece, footprint)) => setting.row(piece).total * footprint)
-  if tenths <= floor * 10 { return section_lines(order, setting) }
+fn space_lines(order: Order, set: CrewJob) -> List<Line> {
+  floor = set.sections.sum(section => floors[section])
+  tenths = 7 * max(Int(order.guests), set.row(:chair).total)
+    + footprints.sum(((piece, footprint)) => set.row(piece).total * footprint)
+  if tenths <= floor * 10 { return section_lines(order, set) }
 
   heading = "Short of space for {title_of(order)}: "
     + "{tenths.ceil_div(10)} m² needed, and the room has {floor}"
   [Line { at: order.start.time, heading }]
 }
 
-fn section_lines(order: Order, setting: CrewJob) -> List<Line> {
+fn section_lines(order: Order, set: CrewJob) -> List<Line> {
   var lines = List<Line>()
-  for at, section in setting.sections {
-    tenths = 7 * setting.row(:chair).shares[at]
-      + footprints.sum(((piece, footprint)) => setting.row(piece).shares[at] * footprint)
+  for at, section in set.sections {
+    tenths = 7 * set.row(:chair).shares[at]
+      + footprints.sum(((piece, footprint)) => set.row(piece).shares[at] * footprint)
     if tenths <= floors[section] * 10 { continue }
 
     heading = "Short of space for {title_of(order)} in {section_names[section]}: "
@@ -252,8 +252,8 @@ test "the manager hears of just the shortages that the other sheets lead to" (
 
   jobs = crew_jobs(hotel, orders, crews)
   for order in orders {
-    setting = setting_for(order, jobs)
-    expected.append(space_lines(order, setting) + dish_lines(order, hotel, setting.until))
+    set = set_for(order, jobs)
+    expected.append(space_lines(order, set) + dish_lines(order, hotel, set.until))
   }
 
   printed = timeline(sheets(hotel, orders, [:manager], crews), "Shortages")
@@ -297,38 +297,38 @@ fn turnover_lines(
   usual_jobs: [CrewJob],
   hotel: Hotel,
 ) -> List<Line> {
-  setting = setting_for(order, jobs)
+  set = set_for(order, jobs)
   start = order.start.time
-  ready = setting.until
+  ready = set.until
   if ready <= when_due(order, hotel) { return [] }
 
   var details = List<Text>()
-  for section in setting.sections {
+  for section in set.sections {
     earlier = orders.filter(other => {
       space = space_of(other.name)
       space.first <= section < space.end and other.end.time <= start
     })
 
     last = earlier.max_by(other => other.end.time) else continue
-    ends = when_over(last, hotel, setting_for(last, jobs).until)
+    ends = when_over(last, hotel, set_for(last, jobs).until)
     details.push_unique("Follows {title_of(last)}, which ends at {show(ends)}")
   }
 
   // The first function in a room is never tight, since the crew can start as early as it needs to.
   expect not details.is_empty()
 
-  if setting.wanted_by is some(wanted) and wanted < ready {
+  if set.wanted_by is some(wanted) and wanted < ready {
     details.insert(0, "Wanted by {show(wanted)}, and misses that by {minutes(ready - wanted)}")
   }
 
-  begun = jobs.first_where(job => job.function == order.name)?.from else setting.from
+  begun = jobs.first_where(job => job.function == order.name)?.from else set.from
   work = jobs
     .filter(job => job.function == order.name and job.until <= ready)
     .sum(job => job.until - job.from)
-  if setting.crew is none { expect work == ready - begun }
+  if set.crew is none { expect work == ready - begun }
   details.push("The crew can start at {show(begun)}, and needs {minutes(work)}")
 
-  usually_ready = setting_for(order, usual_jobs).until
+  usually_ready = set_for(order, usual_jobs).until
   if usually_ready < ready {
     details.push("With enough crews it would be ready at {show(usually_ready)}")
   }

@@ -9,7 +9,7 @@ import /src/tests/samples { sheets }
 import /src/tests/scenes { Scene, title_of }
 import /src/times { Time, show }
 import ./printout { Line, by_start, by_time, counts, timeline, totals }
-import ./setup { CrewJob, crew_jobs, setting_for }
+import ./setup { CrewJob, crew_jobs, set_for }
 
 table minutes_to_send(style: Style) -> Int {
   :plated or :family => 10
@@ -69,7 +69,7 @@ fn kitchen_lines(order: Order, hotel: Hotel, jobs: [CrewJob]) -> List<Line> {
     })
   }
 
-  lines.map(line => moved(line, meal_delay(order, setting_for(order, jobs).until)))
+  lines.map(line => moved(line, meal_delay(order, set_for(order, jobs).until)))
 }
 
 test "the kitchen sheet has a portion of each course for every guest and spare" (scene: Scene) {
@@ -95,7 +95,7 @@ test "the kitchen sheet has a portion of each course for every guest and spare" 
 }
 
 fn service_lines(order: Order, hotel: Hotel, jobs: [CrewJob]) -> List<Line> {
-  ready = setting_for(order, jobs).until
+  ready = set_for(order, jobs).until
   title = title_of(order)
   servers = order.guests.ceil_div(guests_per_server(order.meal?.style))
   var lines: List<Line> = [

@@ -13,7 +13,7 @@ import ./printout { Line, by_start, counts, number, read_time, timeline }
 
 pub type Task = take_out | set | divide | clear
 
-// A row of a setting's table.
+// A row of a set's table.
 pub data Row { found: Int, out: Int, stays: Int, incoming: Int, total: Int, shares: List<Int> }
 
 pub data CrewJob {
@@ -133,10 +133,10 @@ pub fn crew_jobs(hotel: Hotel, orders: [Order], crews: Positive?) -> List<CrewJo
   timeline(sheets(hotel, orders, [:setup], crews)).map(line => read_job(line))
 }
 
-pub fn setting_for(order: Order, jobs: [CrewJob]) -> CrewJob {
-  settings = jobs.filter(job => job.task is :set and job.function == order.name)
-  expect settings.size == 1
-  settings[0]
+pub fn set_for(order: Order, jobs: [CrewJob]) -> CrewJob {
+  sets = jobs.filter(job => job.task is :set and job.function == order.name)
+  expect sets.size == 1
+  sets[0]
 }
 
 fn ordered(order: Order, piece: Piece) -> Int {
@@ -183,7 +183,7 @@ fn Rooms.count(self, sections: [Int], piece: Piece) -> Int {
 }
 
 fn Rooms.carry_out(edit self, job: CrewJob, order: Order, hotel: Hotel) {
-  // Nobody is in the job's sections, and it waits no longer than that, unless it's a setting that
+  // Nobody is in the job's sections, and it waits no longer than that, unless it's a set that
   // can wait and still finish when it's due. With --crews it may wait for a crew as well, and
   // rebooking.tests checks for how long.
   free_from = job.sections.filter_map(section => @sections[section].free_from).max()
@@ -226,13 +226,13 @@ fn Rooms.set(edit self, job: CrewJob, order: Order) {
     expect @sections[section].is_wall_open == (section < space.end - 1)
   }
 
-  taking_out = @taken_out.swap_remove(order.name)
-  if taking_out is some(earlier) { expect earlier.sections == job.sections }
+  take_out = @taken_out.swap_remove(order.name)
+  if take_out is some(earlier) { expect earlier.sections == job.sections }
 
   for piece in Piece.all {
     row = job.row(piece)
     expect row.found == @count(job.sections, piece)
-    expect row.out == (taking_out?.removes(piece) else 0)
+    expect row.out == (take_out?.removes(piece) else 0)
     expect row.stays == row.found - row.out and row.stays == min(row.found, row.total)
     expect row.found + row.incoming - row.out == row.total
     expect row.total == ordered(order, piece)
@@ -274,9 +274,9 @@ test "following the setup sheet gives each function its setup, and disturbs no g
   }
 
   // Each section is set for its functions in their order.
-  settings = by_start(orders).map(order => setting_for(order, jobs))
+  sets = by_start(orders).map(order => set_for(order, jobs))
   for section in 0..4 {
-    expect settings.filter(job => job.sections.has(section)).map(job => job.from).is_sorted()
+    expect sets.filter(job => job.sections.has(section)).map(job => job.from).is_sorted()
   }
 
   // Every room ends the day empty, with its walls closed.

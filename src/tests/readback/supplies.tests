@@ -8,12 +8,12 @@ import /src/tests/delays { when_over }
 import /src/tests/samples { sheets }
 import /src/tests/scenes { Scene, title_of }
 import ./printout { Line, by_start, by_time, counts, timeline, totals }
-import ./setup { CrewJob, crew_jobs, setting_for }
+import ./setup { CrewJob, crew_jobs, set_for }
 
 // A cloth for each of whatever the setup sheet calls a table, and a napkin for each meal.
-fn linen_lines(order: Order, hotel: Hotel, setting: CrewJob) -> List<Line> {
+fn linen_lines(order: Order, hotel: Hotel, set: CrewJob) -> List<Line> {
   var details = List<Text>(), pieces = 0
-  for label, row in setting.rows {
+  for label, row in set.rows {
     shape = label.strip_suffix(" tables") else continue
     if row.total > 0 { details.push("{row.total} {order.linen} {shape} cloths") }
     pieces += row.total
@@ -26,9 +26,9 @@ fn linen_lines(order: Order, hotel: Hotel, setting: CrewJob) -> List<Line> {
 
   if pieces == 0 { return [] }
   [
-    Line { at: setting.until, heading: "Lay {title_of(order)}", details },
+    Line { at: set.until, heading: "Lay {title_of(order)}", details },
     Line {
-      at: when_over(order, hotel, setting.until),
+      at: when_over(order, hotel, set.until),
       heading: "Collect from {title_of(order)}: {pieces.with_noun("piece", "pieces")}",
     },
   ]
@@ -42,7 +42,7 @@ test "the linen sheet has a cloth for every table on the setup sheet" (scene: Sc
   printed = sheets(hotel, orders, [:linen], crews)
   lines = timeline(printed)
 
-  expected = by_start(orders).flat_map(order => linen_lines(order, hotel, setting_for(order, jobs)))
+  expected = by_start(orders).flat_map(order => linen_lines(order, hotel, set_for(order, jobs)))
   expect lines == by_time(expected)
   expect totals(printed, "Linen for the day") == counts(lines.flat_map(line => line.details))
 }
