@@ -5,11 +5,12 @@ import ./tests/samples { at, day_of, order, small_hotel }
 import ./tests/scenes { Few, Scene }
 import ./times { Time }
 import ./turnovers { Task, schedule }
+import ./usual_times
 
 // The crew is two people, and the margin is 30 minutes.
 fn jobs_for(orders: [Order], crews: Positive) -> List<Text> {
   day = day_of(orders)
-  schedule(plan(small_hotel(), day, turnovers.plan(small_hotel(), day), crews)).map(duty => {
+  schedule(plan(small_hotel(), day, usual_times.plan(small_hotel(), day), crews)).map(duty => {
     "{times.show_span(duty.job.from, duty.job.until)} {duty.task.name} {day.functions[duty.number].name}"
   })
 }
@@ -108,7 +109,7 @@ fn three_rounds(hotel: Hotel, orders: [Order], crews: Positive) -> Diary {
     })
   })
 
-  var diary = Diary { crews, usual: turnovers.plan(hotel, day) }
+  var diary = Diary { crews, usual: usual_times.plan(hotel, day) }
   for number in 0..orders.size {
     for earlier in follows[number] {
       if diary.end_of(earlier, :divide) is not none { continue }
@@ -147,7 +148,7 @@ fn three_rounds(hotel: Hotel, orders: [Order], crews: Positive) -> Diary {
 
 fn expect_as_modelled(hotel: Hotel, orders: [Order]) {
   day = day_of(orders, hotel)
-  usual = turnovers.plan(hotel, day)
+  usual = usual_times.plan(hotel, day)
   usual_jobs = usual.flat_map(turnover => turnover.jobs())
   for crews in 1..=3 {
     planned = plan(hotel, day, usual, crews)
@@ -204,7 +205,7 @@ test "if one crew can turn both rooms over at the usual times, neither is ready 
   hotel = small_hotel()
   orders = garden.orders("Garden", "Garden") + ballroom.orders("Grand", each("Grand", "Grand A"))
   day = day_of(orders)
-  usual = turnovers.plan(hotel, day)
+  usual = usual_times.plan(hotel, day)
 
   // The two first functions come first in the day.
   between = usual[..2].map(first => first.divide)

@@ -12,6 +12,7 @@ import ./sheets/manager
 import ./sheets/service
 import ./sheets/setup
 import ./turnovers
+import ./usual_times
 
 pub table Recipient | title: Str {
   kitchen           | "KITCHEN"
@@ -27,7 +28,7 @@ const weekdays = ["Monday", "Tuesday", "Wednesday", "Thursday", "Friday", "Satur
 // Without a number of crews, each setup job has one of its own.
 pub fn render(hotel: Hotel, day: Day, recipients: [Recipient], crews: Positive? = none) -> Text {
   date = "{weekdays[day.date.weekday() - 1]} {day.date}"
-  usual = turnovers.plan(hotel, day)
+  usual = usual_times.plan(hotel, day)
   rebooked = crews.map(count => rebooking.plan(hotel, day, usual, count))
   plan: [turnovers.Turnover] = if rebooked is some(for_crews) { for_crews } else { usual }
   var pages = List<Text>()

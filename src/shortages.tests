@@ -3,10 +3,11 @@ import ./hotel { Staff }
 import ./input { Count }
 import ./orders { Order }
 import ./tests/samples { day_of, order, small_hotel }
+import ./usual_times
 
 fn shortages_of(hotel: Hotel, orders: [Order]) -> List<Text> {
   day = day_of(orders, hotel)
-  find(hotel, day, turnovers.plan(hotel, day)).map(shortage => {
+  find(hotel, day, usual_times.plan(hotel, day)).map(shortage => {
     shortfall = shortage.shortfall
     until = shortfall.until.map(time => times.show(time)) else "the end"
     "{shortage.label} {shortfall.peak}/{shortage.stock} {times.show(shortfall.from)} to {until}, "

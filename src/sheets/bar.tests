@@ -1,6 +1,7 @@
 import /src/bars { BarOrder }
 import /src/orders { Order }
 import /src/tests/samples { at, day_of, order, page, small_hotel }
+import /src/usual_times
 
 test "each bar is stocked before it opens" {
   day = day_of([
@@ -12,7 +13,7 @@ test "each bar is stocked before it opens" {
     },
   ])
 
-  expect page(blocks(day, turnovers.plan(small_hotel(), day))) == """
+  expect page(blocks(day, usual_times.plan(small_hotel(), day))) == """
     Schedule
     --------
     14:30  Stock 1 counter for Talk (Garden): 1 bartender

@@ -2,6 +2,7 @@ import /src/input { Count, Name }
 import /src/meals { MealOrder }
 import /src/orders { Order }
 import /src/tests/samples { day_of, dinner, order, page, small_hotel }
+import /src/usual_times
 
 test "courses are timed back from their serving, and added up over the day" {
   special = Map<Name, Count>.of_pairs([("vegan", 3)])
@@ -14,7 +15,7 @@ test "courses are timed back from their serving, and added up over the day" {
     },
   ])
 
-  expect page(blocks(day, turnovers.plan(small_hotel(), day))) == """
+  expect page(blocks(day, usual_times.plan(small_hotel(), day))) == """
     Schedule
     --------
     10:10  Start Main for Lunch (Garden): 40 + 0 spare

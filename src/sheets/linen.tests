@@ -1,6 +1,7 @@
 import /src/meals { MealOrder }
 import /src/orders { Order }
 import /src/tests/samples { day_of, dinner, order, page, small_hotel }
+import /src/usual_times
 
 test "every table gets a fresh cloth, and every meal a napkin" {
   day = day_of([
@@ -13,7 +14,7 @@ test "every table gets a fresh cloth, and every meal a napkin" {
     Order { ..order("Drinks", "Grand", "18:00", "19:00"), seating: :reception, linen: "navy" },
   ])
 
-  expect page(blocks(day, turnovers.plan(small_hotel(), day))) == """
+  expect page(blocks(day, usual_times.plan(small_hotel(), day))) == """
     Schedule
     --------
     08:30  Lay Quiz (Garden)

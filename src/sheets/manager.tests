@@ -6,10 +6,11 @@ import /src/rooms { Room, Section }
 import /src/setups { Seating }
 import /src/tests/readback/setup { footprints }
 import /src/tests/samples { at, day_of, dinner, order, small_hotel }
+import /src/usual_times
 
 fn lines_of(title: Str, orders: [Order], hotel: Hotel = small_hotel()) -> List<Text> {
   day = day_of(orders, hotel)
-  plan = turnovers.plan(hotel, day)
+  plan = usual_times.plan(hotel, day)
   all_blocks = blocks(hotel, day, plan, usual: plan)
   (all_blocks.first_where(block => block.title == title) else panic("no {title}")).lines
 }

@@ -2,6 +2,7 @@ import /src/input { Count, Name }
 import /src/meals { MealOrder }
 import /src/orders { Order }
 import /src/tests/samples { day_of, dinner, order, page, small_hotel }
+import /src/usual_times
 
 test "servers see each course's time and its special meals" {
   special = Map<Name, Count>.of_pairs([("vegan", 3)])
@@ -13,7 +14,7 @@ test "servers see each course's time and its special meals" {
     },
   ])
 
-  expect page(blocks(day, turnovers.plan(small_hotel(), day))) == """
+  expect page(blocks(day, usual_times.plan(small_hotel(), day))) == """
     Schedule
     --------
     14:30  Brief 1 server for Talk (Garden)
@@ -37,6 +38,6 @@ test "the standard dish is served only if the kitchen makes some" {
   meal = MealOrder { ..dinner(:buffet, "19:30"), special, spares }
   day = day_of([Order { ..order("Gala", "Grand", "19:00", "22:00"), meal }])
 
-  expect blocks(day, turnovers.plan(small_hotel(), day))[0].lines[3..5]
+  expect blocks(day, usual_times.plan(small_hotel(), day))[0].lines[3..5]
     == ["19:30  Put out Starter at Gala (Grand){dish}", "         {vegans}  Gazpacho (vegan)"]
 }

@@ -1,5 +1,6 @@
 import /src/orders { Order }
 import /src/tests/samples { day_of, order, page, small_hotel }
+import /src/usual_times
 
 test "the crew is told of every piece and every wall" {
   day = day_of([
@@ -7,7 +8,7 @@ test "the crew is told of every piece and every wall" {
     order("Lunch", "Grand B", "12:00", "13:00"),
   ])
 
-  expect page(blocks(small_hotel(), day, turnovers.plan(small_hotel(), day))) == """
+  expect page(blocks(small_hotel(), day, usual_times.plan(small_hotel(), day))) == """
     Schedule
     --------
     07:38  Set Grand A+B for Talk: classroom, 90 guests (by 08:30)

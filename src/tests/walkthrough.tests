@@ -11,11 +11,12 @@ import /src/report
 import /src/shortages
 import /src/times { Time }
 import /src/turnovers { Turnover }
+import /src/usual_times
 import ./samples { day_of }
 import ./scenes { Few, Scene, space_of }
 
 fn plan_for(hotel: Hotel, day: Day, crews: Positive?) -> List<Turnover> {
-  usual = turnovers.plan(hotel, day)
+  usual = usual_times.plan(hotel, day)
   if crews is some(count) { rebooking.plan(hotel, day, usual, count) } else { usual }
 }
 
