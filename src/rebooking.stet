@@ -1,5 +1,8 @@
-// Moves the setup jobs so that there are never more of them at once than there are crews. Until a
-// job is booked it takes no time, and stands at the time when it would be due.
+// Moves the setup jobs so that there are never more of them at once than there are crews, by the
+// three rounds in NOTES.md. Until a job is booked it takes no time, and stands at the time when it
+// would be due.
+
+part rebooking_specs
 
 import ./changeovers { follows_another }
 import ./day { Day }
@@ -16,7 +19,7 @@ import ./workload { Workload }
 
 // `usual` is the plan in which each job has a crew of its own.
 pub fn plan(hotel: Hotel, day: Day, usual: [Turnover], crews: Positive) -> List<Turnover> {
-  proved require is_usual(day, usual)
+  proved require first_take_nothing_out(day, usual)
   proved require every number in 0..usual.size { keeps_clear_of_guests(day, usual, number) }
   proved require every number, turnover in usual { does_the_work(day, number, turnover) }
   proved require first_are_in_time(hotel, day, usual) and none_is_early(hotel, day, usual)
@@ -27,7 +30,7 @@ pub fn plan(hotel: Hotel, day: Day, usual: [Turnover], crews: Positive) -> List<
   // The same jobs are done, whole, and never more of them at once than there are crews.
   claim every number, turnover in result {
     is_same_work(usual[number], turnover)
-      and every task: Task { is_booked(usual[number], turnover, task) }
+      and every task: Task { has_usual_length(usual[number], turnover, task) }
   }
 
   claim has_crews_for(result, crews)
@@ -40,106 +43,44 @@ pub fn plan(hotel: Hotel, day: Day, usual: [Turnover], crews: Positive) -> List<
 
   if can_be_done(usual, crews) { return copy usual }
 
-  var workload = Workload(crews), booked = work_between(day, usual)
-  if can_be_done(booked, crews) {
-    book_all(booked, edit workload)
-  } else {
-    booked = book_changeovers(hotel, day, usual, edit workload)
-  }
-
-  put_sets_late(hotel, day, usual, edit booked, edit workload)
-  put_the_rest_early(day, usual, edit booked, edit workload)
+  var workload = Workload(crews)
+  var booked = round_1_work_between(hotel, day, usual, edit workload)
+  round_2_sets_late(hotel, day, usual, edit booked, edit workload)
+  round_3_the_rest_early(day, usual, edit booked, edit workload)
   booked
 }
 
-spec fn is_usual(day: Day, usual: [Turnover]) -> Bool {
-  usual.size == day.functions.size and every number, turnover in usual {
-    follows_another(day, number) or not turnover.take_out.is_needed()
-  }
-}
-
-// The take-outs and sets of functions that follow another, and the divides that they wait for.
-spec fn jobs_between_at(day: Day, usual: [Turnover], count: Int, time: Time) -> Int {
-  if not 0 < count <= usual.size { return 0 }
-  turnover = usual[count - 1]
-  before = turnover.take_out.crews_at(time) + turnover.set.crews_at(time)
-  jobs_between_at(day, usual, count - 1, time)
-    + (if follows_another(day, count - 1) { before } else { 0 })
-    + (if is_followed(day, count - 1) { turnover.divide.crews_at(time) } else { 0 })
-}
-
-spec fn is_followed(day: Day, number: Int) -> Bool {
-  0 <= number and any later in number + 1..day.functions.size {
-    day.functions[number].place.overlaps(day.functions[later].place)
-  }
-}
-
-spec fn has_crews_between(day: Day, usual: [Turnover], crews: Int) -> Bool {
-  every time: Time { jobs_between_at(day, usual, usual.size, time) <= crews }
-}
-
-spec fn is_same_work(usual: Turnover, turnover: Turnover) -> Bool {
-  turnover.changeover == usual.changeover and turnover.breakdown == usual.breakdown
-}
-
-spec fn is_booked(usual: Turnover, turnover: Turnover, task: Task) -> Bool {
-  turnover.job(task).until - turnover.job(task).from == usual.job(task).until - usual.job(task).from
-}
-
-spec fn is_tallied(booked: [Turnover], workload: Workload) -> Bool {
-  every time: Time { workload.jobs_at(time) == jobs_at(booked, time) }
-}
-
-// What the first round makes true of the functions that it has reached, and the others keep true.
-spec fn is_on_course(day: Day, usual: [Turnover], booked: [Turnover]) -> Bool {
-  booked.size <= usual.size == day.functions.size
-    and (every number, turnover in booked {
-      is_same_work(usual[number], turnover)
-        and waits_just_enough(day.functions[number], turnover.set.until, turnover.timing)
-        and turnover.timing.over <= turnover.divide.from
-        and (is_booked(usual[number], turnover, :divide) or not turnover.divide.is_needed())
-        and if follows_another(day, number) {
-          is_booked(usual[number], turnover, :take_out)
-            and is_booked(usual[number], turnover, :set)
-            and turnover.take_out.until <= turnover.set.from
-        }
-    })
-    and every number in 0..booked.size {
-      every earlier in 0..number {
-        if day.functions[earlier].place.overlaps(day.functions[number].place) {
-          is_booked(usual[earlier], booked[earlier], :divide)
-            and booked[earlier].divide.until <= booked[number].take_out.from
-        }
-      }
-    }
-}
-
-spec fn is_finished(usual: Turnover, turnover: Turnover) -> Bool {
-  (every task: Task { is_booked(usual, turnover, task) })
-    and turnover.take_out.until <= turnover.set.from
-    and turnover.divide.until <= turnover.clear.from
-}
-
-fn can_be_done(work: [Turnover], crews: Positive) -> Bool {
-  claim result == has_crews_for(work, crews)
-
-  duties = turnovers.schedule(work)
-  var draws = List<Draw>()
-  for at, duty in duties {
-    invariant every time: Time {
-      demand.needed_at(draws, time) == duties[..at].sum(done => done.job.crews_at(time))
-    }
-
-    draws.push(Draw { at: duty.job.from, amount: 1 })
-    draws.push(Draw { at: duty.job.until, amount: -1 })
+// Round 1 books the work between functions. It settles when each function is over, since the later
+// rounds never make a room late or move a late one.
+fn round_1_work_between(
+  hotel: Hotel,
+  day: Day,
+  usual: [Turnover],
+  edit workload: Workload,
+) -> List<Turnover> {
+  proved require first_take_nothing_out(day, usual)
+    and every time: Time { workload.jobs_at(time) == 0 }
+  proved require every number in 0..usual.size { keeps_clear_of_guests(day, usual, number) }
+  proved require first_are_in_time(hotel, day, usual)
+  claim result.size == usual.size and is_on_course(day, usual, result)
+  claim first_are_in_time(hotel, day, result)
+  claim is_tallied(result, workload) and workload.crews == old workload.crews
+  claim if has_crews_between(day, usual, workload.crews) {
+    every number, turnover in result { turnover.set.until == usual[number].set.until }
   }
 
-  demand.shortfalls(draws, crews).is_empty()
+  jobs = round_1_jobs(day, usual)
+  if not can_be_done(jobs, workload.crews) {
+    return round_1_at_earliest_times(hotel, day, usual, edit workload)
+  }
+
+  round_1_at_usual_times(jobs, edit workload)
+  jobs
 }
 
-// The first round's jobs at their usual times, with the others not yet booked.
-fn work_between(day: Day, usual: [Turnover]) -> List<Turnover> {
-  proved require is_usual(day, usual)
+// Round 1's jobs at their usual times, with the others not yet booked.
+fn round_1_jobs(day: Day, usual: [Turnover]) -> List<Turnover> {
+  proved require first_take_nothing_out(day, usual)
   proved require every number in 0..usual.size { keeps_clear_of_guests(day, usual, number) }
   claim result.size == usual.size and is_on_course(day, usual, result)
   claim every number, turnover in result { turnover.set.until == usual[number].set.until }
@@ -150,39 +91,22 @@ fn work_between(day: Day, usual: [Turnover]) -> List<Turnover> {
   var between = List<Turnover>()
   for number in 0..usual.size {
     invariant between.size == number
-    invariant every done in 0..number { is_only_between(day, done, usual[done], between[done]) }
+    invariant every done in 0..number {
+      has_only_round_1_jobs(day, done, usual[done], between[done])
+    }
+
     invariant every time: Time {
       jobs_at(between, time) == jobs_between_at(day, usual, number, time)
     }
 
-    between.push(only_between(day, number, usual[number]))
+    between.push(round_1_jobs_of(day, number, usual[number]))
   }
 
   between
 }
 
-// It has those of its usual jobs that are work between functions, and the others take no time.
-spec fn is_only_between(day: Day, number: Int, usual: Turnover, turnover: Turnover) -> Bool {
-  is_same_work(usual, turnover)
-    and turnover.timing == usual.timing
-    and turnover.take_out == usual.take_out
-    and turnover.set.until == usual.set.until
-    and (if follows_another(day, number) {
-      turnover.set == usual.set
-    } else {
-      not turnover.set.is_needed()
-    })
-    and turnover.divide.from == usual.divide.from
-    and (if is_followed(day, number) {
-      turnover.divide == usual.divide
-    } else {
-      not turnover.divide.is_needed()
-    })
-    and not turnover.clear.is_needed()
-}
-
-fn only_between(day: Day, number: Size, usual: Turnover) -> Turnover {
-  claim is_only_between(day, number, usual, result)
+fn round_1_jobs_of(day: Day, number: Size, usual: Turnover) -> Turnover {
+  claim has_only_round_1_jobs(day, number, usual, result)
 
   place = day.functions[number].place
   follows = day.functions[..number].any(earlier => earlier.place.overlaps(place))
@@ -196,7 +120,7 @@ fn only_between(day: Day, number: Size, usual: Turnover) -> Turnover {
   }
 }
 
-fn book_all(booked: [Turnover], edit workload: Workload) {
+fn round_1_at_usual_times(booked: [Turnover], edit workload: Workload) {
   proved require has_crews_for(booked, workload.crews)
   proved require every time: Time { workload.jobs_at(time) == 0 }
   claim is_tallied(booked, workload) and workload.crews == old workload.crews
@@ -208,16 +132,15 @@ fn book_all(booked: [Turnover], edit workload: Workload) {
   }
 }
 
-// If the crews can't do its jobs at their usual times, the first round gets each room ready as soon
-// as it can be. Either way it settles when each function is over, since the later rounds never make
-// a room late or move a late one.
-fn book_changeovers(
+// Gets each room ready as soon as it can be, from the first function to the last.
+fn round_1_at_earliest_times(
   hotel: Hotel,
   day: Day,
   usual: [Turnover],
   edit workload: Workload,
 ) -> List<Turnover> {
-  proved require is_usual(day, usual) and every time: Time { workload.jobs_at(time) == 0 }
+  proved require first_take_nothing_out(day, usual)
+    and every time: Time { workload.jobs_at(time) == 0 }
   claim result.size == usual.size and is_on_course(day, usual, result)
   claim first_are_in_time(hotel, day, result)
   claim is_tallied(result, workload) and workload.crews == old workload.crews
@@ -232,12 +155,12 @@ fn book_changeovers(
       invariant is_tallied(booked, workload) and workload.crews == old workload.crews
       invariant every done in 0..earlier {
         if day.functions[done].place.overlaps(function.place) {
-          is_booked(usual[done], booked[done], :divide)
+          has_usual_length(usual[done], booked[done], :divide)
         }
       }
 
       if not day.functions[earlier].place.overlaps(function.place) { continue }
-      if booked[earlier].divide.is_needed() { continue }
+      if is_already_booked(booked[earlier].divide) { continue }
       book_divide(usual[earlier], edit booked[earlier], edit workload)
     }
 
@@ -263,8 +186,8 @@ fn book_changeovers(
   booked
 }
 
-// The second round leaves furniture in the store, and the crews free, for as long as is safe.
-fn put_sets_late(
+// Round 2 leaves furniture in the store, and the crews free, for as long as is safe.
+fn round_2_sets_late(
   hotel: Hotel,
   day: Day,
   usual: [Turnover],
@@ -275,7 +198,7 @@ fn put_sets_late(
   proved require is_tallied(booked, workload) and first_are_in_time(hotel, day, booked)
   claim booked.size == usual.size and is_on_course(day, usual, booked)
   claim is_tallied(booked, workload) and workload.crews == old workload.crews
-  claim every number, turnover in booked { is_booked(usual[number], turnover, :set) }
+  claim every number, turnover in booked { has_usual_length(usual[number], turnover, :set) }
   claim first_are_in_time(hotel, day, booked)
   claim every number, turnover in booked {
     turnover.set.until == (old booked)[number].set.until
@@ -290,17 +213,20 @@ fn put_sets_late(
   }
 }
 
-// The third round fills the gaps that the sets have left.
-fn put_the_rest_early(
+// Round 3 fills the gaps that the sets have left.
+fn round_3_the_rest_early(
   day: Day,
   usual: [Turnover],
   edit booked: List<Turnover>,
   edit workload: Workload,
 ) {
-  proved require is_usual(day, usual)
+  proved require first_take_nothing_out(day, usual)
   proved require booked.size == usual.size and is_on_course(day, usual, booked)
   proved require is_tallied(booked, workload)
-  proved require every number, turnover in booked { is_booked(usual[number], turnover, :set) }
+  proved require every number, turnover in booked {
+    has_usual_length(usual[number], turnover, :set)
+  }
+
   claim booked.size == usual.size and is_on_course(day, usual, booked)
   claim is_tallied(booked, workload) and workload.crews == old workload.crews
   claim every number, turnover in booked { is_finished(usual[number], turnover) }
@@ -324,6 +250,26 @@ fn put_the_rest_early(
       workload.book_earliest(turnover.clear, usual[number].clear.minutes(), turnover.divide.until)
   }
 }
+
+fn can_be_done(work: [Turnover], crews: Positive) -> Bool {
+  claim result == has_crews_for(work, crews)
+
+  duties = turnovers.schedule(work)
+  var draws = List<Draw>()
+  for at, duty in duties {
+    invariant every time: Time {
+      demand.needed_at(draws, time) == duties[..at].sum(done => done.job.crews_at(time))
+    }
+
+    draws.push(Draw { at: duty.job.from, amount: 1 })
+    draws.push(Draw { at: duty.job.until, amount: -1 })
+  }
+
+  demand.shortfalls(draws, crews).is_empty()
+}
+
+// A job with nothing to do never looks booked, but booking it again changes nothing.
+fn is_already_booked(job: Job) -> Bool { job.is_needed() }
 
 fn book_divide(usual: Turnover, edit turnover: Turnover, edit workload: Workload) {
   turnover.divide =

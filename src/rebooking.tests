@@ -64,7 +64,7 @@ test "a set with time in hand doesn't take the minutes that another room needs" 
   expect jobs_for(orders, 1)[2..4] == ["09:00 to 09:04 set Gala", "09:04 to 09:08 set Dinner"]
 }
 
-// A slow model of the three rounds, from the ticket's words. It takes the jobs' lengths from the
+// A slow model of the three rounds, as NOTES.md words them. It takes the jobs' lengths from the
 // usual plan, and has only the jobs that are booked.
 type Diary { crews: Int, usual: List<Turnover>, jobs: Map<(Int, Task), Job> = Map() }
 
