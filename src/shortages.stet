@@ -15,31 +15,39 @@ pub data Shortage {
   stock: Size,
   shortfall: Shortfall,
   users: List<(Text, Int)>,  // the functions that have it at the peak, and how many each has
-  overuse: Overuse?,         // none if the functions never use more than the stock while it lasts
+  borrowing: Borrowing,
 }
+
+// Furniture is idle if it's out of the store but no function is using it: it's on its way out of a
+// room, or waiting in one for a later function.
+pub type Borrowing =
+  | nothing_idle          // the functions have all that's out at the peak
+  | cures(idle: Int)      // this many are idle at the peak, and the stock is enough throughout
+  | falls_short(Overuse)  // some are idle at the peak, but the functions need more than the stock
 
 // The first minute of a shortage at which the most is in use. No borrowing can make up for it.
 pub data Overuse { at: Time, in_use: Int, users: List<(Text, Int)> }
-
-// Furniture that no function is using at the peak: it's on its way out, or waiting for a later one.
-pub fn Shortage.idle(self) -> Int { @shortfall.peak - @users.sum(((_, amount)) => amount) }
 
 // One function's hold on something. Linen and drink don't come back the same day, so have no end.
 data Hold { number: Size, amount: Int, from: Time, until: Time? = none }
   where from <= (until else from)
 
-data Supply { label: Text, stock: Size, holds: List<Hold>, draws: List<Draw> }
+data Supply { label: Text, stock: Size, holds: List<Hold> }
 
 pub fn find(hotel: Hotel, day: Day, plan: [Turnover]) -> List<Shortage> {
-  var supplies = Piece.all.map(piece => furniture_supply(hotel, day, plan, piece))
+  furniture = Piece.all.flat_map(piece => {
+    furniture_supply(hotel, day, plan, piece).shortages_with_idle(day, furniture_draws(plan, piece))
+  })
+
+  var others = List<Supply>()
   for colour in Set.of(day.functions.map(function => function.linen_colour)) {
-    for linen in Linen.all { supplies.push(linen_supply(hotel, day, plan, colour, linen)) }
+    for linen in Linen.all { others.push(linen_supply(hotel, day, plan, colour, linen)) }
   }
 
-  for drink in Drink.all { supplies.push(drink_supply(hotel, day, plan, drink)) }
-  supplies.append(staff_supplies(hotel, day, plan))
+  for drink in Drink.all { others.push(drink_supply(hotel, day, plan, drink)) }
+  others.append(staff_supplies(hotel, day, plan))
 
-  supplies.flat_map(supply => supply.shortages(day))
+  furniture + others.flat_map(supply => supply.shortages(day))
 }
 
 spec fn in_use_at(holds: [Hold], time: Time) -> Int {
@@ -53,30 +61,62 @@ spec fn is_enough(amount: Int, holds: [Hold], shortfall: Shortfall) -> Bool {
   }
 }
 
-fn Supply.shortages(self, day: Day) -> List<Shortage> {
-  // A shortage without an overuse is one that borrowing cures, and an overuse is a real one.
-  claim every shortage in result {
-    if shortage.overuse is some(overuse) {
-      overuse.in_use == in_use_at(@holds, overuse.at) and overuse.in_use > @stock
-    } else {
-      is_enough(@stock, @holds, shortage.shortfall)
-    }
+// What the shortage says of borrowing is so. Either borrowing cures it, or it names a minute at
+// which the functions do use more than the stock.
+spec fn is_right_about_borrowing(shortage: Shortage, supply: Supply) -> Bool {
+  shortfall = shortage.shortfall
+  match shortage.borrowing {
+    :nothing_idle => in_use_at(supply.holds, shortfall.peak_at) >= shortfall.peak > supply.stock
+    :cures(idle) => 0 < idle == shortfall.peak - in_use_at(supply.holds, shortfall.peak_at)
+      and is_enough(supply.stock, supply.holds, shortfall)
+    :falls_short(overuse) =>
+      overuse.in_use == in_use_at(supply.holds, overuse.at) and overuse.in_use > supply.stock
   }
+}
+
+// Linen, drink and staff are only out while a function holds them, so none is ever idle.
+fn Supply.shortages(self, day: Day) -> List<Shortage> {
+  claim every shortage in result { is_right_about_borrowing(shortage, self) }
+
+  // At every minute, what's out of stock is what the holds have between them.
+  claim every time: Time {
+    (any shortage in result { demand.covers(shortage.shortfall, time) })
+      == (in_use_at(@holds, time) > @stock)
+  }
+
+  @overuses().map(shortfall => @shortage(day, shortfall, :nothing_idle))
+}
+
+// Furniture is out of the store as the draws say, which is for longer than functions hold it.
+fn Supply.shortages_with_idle(self, day: Day, draws: [Draw]) -> List<Shortage> {
+  claim every shortage in result { is_right_about_borrowing(shortage, self) }
 
   // Whatever is in use is out of the store, so each of these lies within one shortage.
-  overuses = demand.shortfalls(draws_for(@holds), @stock)
-  var shortages = List<Shortage>()
-  for shortfall in demand.shortfalls(@draws, @stock) {
-    during = overuses.filter(stretch => stretch.overlaps(shortfall))
-    overuse = during.max_by(stretch => stretch.peak).map(worst => {
-      Overuse { at: worst.peak_at, in_use: worst.peak, users: @users_at(day, worst.peak_at) }
-    })
+  overuses = @overuses()
+  demand.shortfalls(draws, @stock).map(shortfall => {
+    @shortage(day, shortfall, @borrowing(day, shortfall, overuses))
+  })
+}
 
-    users = @users_at(day, shortfall.peak_at)
-    shortages.push(Shortage { label: @label, stock: @stock, shortfall, users, overuse })
-  }
+// The stretches in which the functions hold more than the stock.
+fn Supply.overuses(self) -> List<Shortfall> { demand.shortfalls(draws_for(@holds), @stock) }
 
-  shortages
+fn Supply.borrowing(self, day: Day, shortfall: Shortfall, overuses: [Shortfall]) -> Borrowing {
+  in_use = @holds.sum(hold => if hold.is_held_at(shortfall.peak_at) { hold.amount } else { 0 })
+  if in_use >= shortfall.peak { return :nothing_idle }
+
+  during = overuses.filter(stretch => stretch.overlaps(shortfall))
+  worst = during.max_by(stretch => stretch.peak) else return :cures(shortfall.peak - in_use)
+  :falls_short(Overuse {
+    at: worst.peak_at,
+    in_use: worst.peak,
+    users: @users_at(day, worst.peak_at),
+  })
+}
+
+fn Supply.shortage(self, day: Day, shortfall: Shortfall, take borrowing: Borrowing) -> Shortage {
+  users = @users_at(day, shortfall.peak_at)
+  Shortage { label: @label, stock: @stock, shortfall, users, borrowing }
 }
 
 fn Supply.users_at(self, day: Day, time: Time) -> List<(Text, Int)> {
@@ -93,18 +133,6 @@ fn Hold.for_shift(number: Size, shift: Shift) -> Hold {
   Hold { number, amount: shift.people, from: shift.from, until: shift.until }
 }
 
-fn Supply.of_holds(label: Str, stock: Size, take holds: List<Hold>) -> Supply {
-  claim result.stock == stock and result.holds == old holds
-
-  // At every minute, what's out of stock is what the holds have between them.
-  claim every time: Time {
-    demand.needed_at(result.draws, time) == in_use_at(result.holds, time)
-  }
-
-  draws = draws_for(holds)
-  Supply { label, stock, holds, draws }
-}
-
 fn draws_for(holds: [Hold]) -> List<Draw> {
   claim every time: Time { demand.needed_at(result, time) == in_use_at(holds, time) }
 
@@ -119,19 +147,26 @@ fn draws_for(holds: [Hold]) -> List<Draw> {
 
 // Furniture can stay in a room between functions, so its draws follow the crew's jobs. It leaves
 // the store when the job that brings it begins, and is back when the job that removes it ends.
-fn furniture_supply(hotel: Hotel, day: Day, plan: [Turnover], piece: Piece) -> Supply {
-  var holds = List<Hold>(), draws = List<Draw>()
-  for number, turnover in plan {
+fn furniture_draws(plan: [Turnover], piece: Piece) -> List<Draw> {
+  var draws = List<Draw>()
+  for turnover in plan {
     changeover = turnover.changeover
     draws.push(Draw { at: turnover.take_out.until, amount: -changeover.outgoing.count(piece) })
     draws.push(Draw { at: turnover.set.from, amount: changeover.incoming.count(piece) })
     draws.push(Draw { at: turnover.clear.until, amount: -turnover.breakdown.cleared.count(piece) })
+  }
 
+  draws
+}
+
+fn furniture_supply(hotel: Hotel, day: Day, plan: [Turnover], piece: Piece) -> Supply {
+  var holds = List<Hold>()
+  for number, turnover in plan {
     amount = day.functions[number].setup.count(piece)
     holds.push(Hold { number, amount, from: turnover.set.from, until: turnover.timing.over })
   }
 
-  Supply { label: piece.label, stock: hotel.furniture.get(piece) else 0, holds, draws }
+  Supply { label: piece.label, stock: hotel.furniture.get(piece) else 0, holds }
 }
 
 fn linen_supply(hotel: Hotel, day: Day, plan: [Turnover], colour: Str, linen: Linen) -> Supply {
@@ -141,7 +176,8 @@ fn linen_supply(hotel: Hotel, day: Day, plan: [Turnover], colour: Str, linen: Li
     holds.push(Hold { number, amount: linen.needed(function), from: plan[number].ready() })
   }
 
-  Supply.of_holds(linen.in_colour(colour), hotel.linen.get(colour)?.get(linen) else 0, holds)
+  stock = hotel.linen.get(colour)?.get(linen) else 0
+  Supply { label: linen.in_colour(colour), stock, holds }
 }
 
 fn drink_supply(hotel: Hotel, day: Day, plan: [Turnover], drink: Drink) -> Supply {
@@ -152,7 +188,7 @@ fn drink_supply(hotel: Hotel, day: Day, plan: [Turnover], drink: Drink) -> Suppl
     holds.push(Hold { number, amount: bar.bottles(drink), from: shift.from })
   }
 
-  Supply.of_holds(drink.label, hotel.cellar.get(drink) else 0, holds)
+  Supply { label: drink.label, stock: hotel.cellar.get(drink) else 0, holds }
 }
 
 fn staff_supplies(hotel: Hotel, day: Day, plan: [Turnover]) -> List<Supply> {
@@ -169,8 +205,8 @@ fn staff_supplies(hotel: Hotel, day: Day, plan: [Turnover]) -> List<Supply> {
   }
 
   [
-    Supply.of_holds("porters", hotel.staff.porters, porters),
-    Supply.of_holds("servers", hotel.staff.servers, servers),
-    Supply.of_holds("bartenders", hotel.staff.bartenders, bartenders),
+    Supply { label: "porters", stock: hotel.staff.porters, holds: porters },
+    Supply { label: "servers", stock: hotel.staff.servers, holds: servers },
+    Supply { label: "bartenders", stock: hotel.staff.bartenders, holds: bartenders },
   ]
 }

@@ -10,8 +10,15 @@ fn shortages_of(hotel: Hotel, orders: [Order]) -> List<Text> {
   find(hotel, day, usual_times.plan(hotel, day)).map(shortage => {
     shortfall = shortage.shortfall
     until = shortfall.until.map(time => times.show(time)) else "the end"
+    idle = shortfall.peak - shortage.users.sum(((_, amount)) => amount)
+    borrowing = match shortage.borrowing {
+      :nothing_idle => "nothing to borrow"
+      :cures(amount) => "borrow {amount}"
+      :falls_short(overuse) => "{overuse.in_use} in use at {times.show(overuse.at)}"
+    }
+
     "{shortage.label} {shortfall.peak}/{shortage.stock} {times.show(shortfall.from)} to {until}, "
-      + "{shortage.users.size} using, {shortage.idle()} idle"
+      + "{shortage.users.size} using, {idle} idle, {borrowing}"
   })
 }
 
@@ -25,16 +32,24 @@ test "furniture can serve one room after another, but not two at once" {
   first = order("First", "Garden", "09:00", "10:00")
   expect shortages_of(with_chairs(40), [first, order("Next", "Grand A", "10:56", "12:00")]) == []
   expect shortages_of(with_chairs(40), [first, order("Next", "Grand A", "10:55", "12:00")])
-    == ["chairs 80/40 10:12 to 10:13, 1 using, 40 idle"]
+    == ["chairs 80/40 10:12 to 10:13, 1 using, 40 idle, borrow 40"]
   expect shortages_of(with_chairs(79), [first, order("Beside", "Grand A", "09:00", "12:00")])
-    == ["chairs 80/79 08:17 to 10:13, 2 using, 0 idle"]
+    == ["chairs 80/79 08:17 to 10:13, 2 using, 0 idle, nothing to borrow"]
 }
 
 test "furniture that stays is counted once, and isn't in the store meanwhile" {
   both = [order("First", "Garden", "09:00", "10:00"), order("Last", "Garden", "19:00", "20:00")]
   expect shortages_of(with_chairs(40), both) == []
   expect shortages_of(with_chairs(40), both + [order("Between", "Grand A", "13:00", "14:00")])
-    == ["chairs 80/40 12:17 to 14:13, 1 using, 40 idle"]
+    == ["chairs 80/40 12:17 to 14:13, 1 using, 40 idle, borrow 40"]
+}
+
+test "borrowing falls short if the functions come to use more than the stock" {
+  expect shortages_of(with_chairs(40), [
+    order("First", "Garden", "09:00", "10:00"),
+    order("Long", "Grand A", "13:00", "21:00"),
+    order("Last", "Garden", "19:00", "20:00"),
+  ]) == ["chairs 80/40 12:17 to 20:13, 1 using, 40 idle, 80 in use at 18:26"]
 }
 
 test "linen and drink aren't used twice in a day" {
@@ -48,9 +63,9 @@ test "linen and drink aren't used twice in a day" {
     Order { ..order("Smart", "Grand A", "13:00", "14:00"), linen: "gold" },
   ])
     == [
-      "white round cloths 8/7 18:30 to the end, 2 using, 0 idle",
-      "gold round cloths 4/0 12:30 to the end, 1 using, 0 idle",
-      "bottles of soft drinks 40/39 18:30 to the end, 2 using, 0 idle",
+      "white round cloths 8/7 18:30 to the end, 2 using, 0 idle, nothing to borrow",
+      "gold round cloths 4/0 12:30 to the end, 1 using, 0 idle, nothing to borrow",
+      "bottles of soft drinks 40/39 18:30 to the end, 2 using, 0 idle, nothing to borrow",
     ]
 }
 
@@ -62,8 +77,8 @@ test "staff can't be in two rooms at once" {
     Order { ..order("Two", "Grand A", "09:10", "12:00"), bar },
   ])
     == [
-      "porters 4/3 08:22 to 08:30, 2 using, 0 idle",
-      "servers 2/1 08:40 to 10:00, 2 using, 0 idle",
-      "bartenders 2/1 08:40 to 10:00, 2 using, 0 idle",
+      "porters 4/3 08:22 to 08:30, 2 using, 0 idle, nothing to borrow",
+      "servers 2/1 08:40 to 10:00, 2 using, 0 idle, nothing to borrow",
+      "bartenders 2/1 08:40 to 10:00, 2 using, 0 idle, nothing to borrow",
     ]
 }

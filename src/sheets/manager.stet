@@ -34,17 +34,18 @@ fn shortage_entry(shortage: Shortage) -> Entry {
 }
 
 fn who_has_it(shortage: Shortage) -> List<Text> {
-  idle = shortage.idle()
-  if idle <= 0 { return sheet.counts(shortage.users) }
-
-  overuse = shortage.overuse else {
-    offer: (Text, Int) = ("in rooms between functions, and could be borrowed", idle)
-    return sheet.counts(shortage.users + [offer])
+  match shortage.borrowing {
+    :nothing_idle => sheet.counts(shortage.users)
+    :cures(idle) => {
+      offer: (Text, Int) = ("in rooms between functions, and could be borrowed", idle)
+      sheet.counts(shortage.users + [offer])
+    }
+    :falls_short(overuse) => {
+      warning = "Even with borrowing, short by {overuse.in_use - shortage.stock}: "
+        + "{overuse.in_use} in use at {times.show(overuse.at)}"
+      [warning] + sheet.counts(overuse.users)
+    }
   }
-
-  warning = "Even with borrowing, short by {overuse.in_use - shortage.stock}: "
-    + "{overuse.in_use} in use at {times.show(overuse.at)}"
-  [warning] + sheet.counts(overuse.users)
 }
 
 fn crowded_rooms(hotel: Hotel, day: Day) -> List<Entry> {

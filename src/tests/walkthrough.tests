@@ -105,7 +105,9 @@ test "the jobs fit together, and a shortage is reported just when the store is o
   crews = scene.each_crew_count()
   plan = plan_for(hotel, day, crews)
   reported = shortages.find(hotel, day, plan).filter(shortage => shortage.label == piece.label)
-  expect reported.all(shortage => shortage.idle() >= 0)
+  for shortage in reported {
+    expect shortage.users.sum(((_, amount)) => amount) <= shortage.shortfall.peak
+  }
 
   var steps = List<(Time, Int, Step)>()
   for number, turnover in plan {
