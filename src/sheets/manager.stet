@@ -2,7 +2,6 @@
 
 import /src/day { Day, Function }
 import /src/hotel { Hotel }
-import /src/rooms { Room }
 import /src/setups
 import /src/sheet { Block, Entry }
 import /src/shortages { Shortage }
@@ -12,11 +11,9 @@ import /src/turnovers { Turnover, is_in_time }
 // `usual` is what the plan would be with enough crews.
 pub fn blocks(hotel: Hotel, day: Day, plan: [Turnover], usual: [Turnover]) -> List<Block> {
   short_stock = shortages.find(hotel, day, plan).map(shortage => shortage_entry(shortage))
+  short_space = day.functions.flat_map(function => space_entries(hotel, function))
   [
-    sheet.timeline(
-      "Shortages",
-      short_stock + crowded_rooms(hotel, day) + missing_dishes(day, plan),
-    ),
+    sheet.timeline("Shortages", short_stock + short_space + missing_dishes(day, plan)),
     sheet.timeline("Tight turnovers", tight_turnovers(hotel, day, plan, usual)),
     running_order(day),
   ]
@@ -48,40 +45,34 @@ fn who_has_it(shortage: Shortage) -> List<Text> {
   }
 }
 
-fn crowded_rooms(hotel: Hotel, day: Day) -> List<Entry> {
+// If the room as a whole is too small, its sections aren't listed too.
+fn space_entries(hotel: Hotel, function: Function) -> List<Entry> {
+  needed = setups.area_needed(function.setup, function.guests)
+  if crowding(function, none, needed, function.area) is some(entry) { return [entry] }
+
   var entries = List<Entry>()
-  for function in day.functions {
-    needed = setups.area_needed(function.setup, function.guests)
-    if needed > function.area {
-      entries.push(Entry {
-        at: function.start,
-        heading: "Short of space for {function.title()}: "
-          + "{needed} m² needed, and the room has {function.area}",
-      })
-    } else {
-      entries.append(crowded_sections(hotel.rooms[function.place.room], function))
-    }
+  for number, section in hotel.rooms[function.place.room].sections {
+    if not function.place.has(number) { continue }
+
+    // Standing guests can move to where there's space, so only the furniture counts.
+    share = setups.area_needed(function.furniture_in(number), guests: 0)
+    if crowding(function, section.name, share, section.area) is some(entry) { entries.push(entry) }
   }
 
   entries
 }
 
-// Standing guests can move to where there's space, so only the furniture counts.
-fn crowded_sections(room: Room, function: Function) -> List<Entry> {
-  var entries = List<Entry>()
-  for number, section in room.sections {
-    if not function.place.has(number) { continue }
-    needed = setups.area_needed(function.furniture_in(number), guests: 0)
-    if needed > section.area {
-      entries.push(Entry {
-        at: function.start,
-        heading: "Short of space for {function.title()} in {section.name}: "
-          + "{needed} m² needed, and the section has {section.area}",
-      })
-    }
-  }
+// An entry if more m² are needed than there are, in this section or else in the function's room.
+fn crowding(function: Function, section: Str?, needed: Int, area: Int) -> Entry? {
+  if needed <= area { return none }
 
-  entries
+  in_section: Text = if section is some(name) { " in {name}" } else { "" }
+  floor = if section is none { "room" } else { "section" }
+  Entry {
+    at: function.start,
+    heading: "Short of space for {function.title()}{in_section}: "
+      + "{needed} m² needed, and the {floor} has {area}",
+  }
 }
 
 fn missing_dishes(day: Day, plan: [Turnover]) -> List<Entry> {
@@ -119,40 +110,55 @@ fn tight_turnovers(hotel: Hotel, day: Day, plan: [Turnover], usual: [Turnover]) 
 
   var entries = List<Entry>()
   for number, function in day.functions {
-    turnover = plan[number]
-    if turnover.ready() <= function.room_due(hotel.margin_minutes) { continue }
-
-    spare = function.start - turnover.ready()
-    verdict: Text = if spare < 0 { "{minutes(-spare)} LATE" } else { "{minutes(spare)} to spare" }
-    var details = List<Text>()
-    if function.ready_by is some(wanted) and wanted < turnover.ready() {
-      missed_by = minutes(turnover.ready() - wanted)
-      details.push("Wanted by {times.show(wanted)}, and misses that by {missed_by}")
+    if plan[number].ready() > function.room_due(hotel.margin_minutes) {
+      entries.push(tight_entry(day, plan, number, usual[number].ready()))
     }
-
-    for earlier in turnover.changeover.follows {
-      previous = day.functions[earlier].title()
-      details.push("Follows {previous}, which ends at {times.show(plan[earlier].timing.over)}")
-    }
-
-    first_job = if turnover.take_out.is_needed() { turnover.take_out } else { turnover.set }
-    work = turnover.take_out.minutes() + turnover.set.minutes()
-    details.push("The crew can start at {times.show(first_job.from)}, and needs {minutes(work)}")
-    if usual[number].ready() < turnover.ready() {
-      details.push("With enough crews it would be ready at {times.show(usual[number].ready())}")
-    }
-
-    over = turnover.timing.over
-    if over > function.end { details.push("It runs over until {times.show(over)}") }
-
-    entries.push(Entry {
-      at: function.start,
-      heading: "{function.title()} is ready at {times.show(turnover.ready())}: {verdict}",
-      details,
-    })
   }
 
   entries
+}
+
+fn tight_entry(day: Day, plan: [Turnover], number: Size, usually_ready: Time) -> Entry {
+  function = day.functions[number]
+  turnover = plan[number]
+  ready = turnover.ready()
+  spare = function.start - ready
+  verdict: Text = if spare < 0 { "{minutes(-spare)} LATE" } else { "{minutes(spare)} to spare" }
+  Entry {
+    at: function.start,
+    heading: "{function.title()} is ready at {times.show(ready)}: {verdict}",
+    details: missed_ready_by(function, ready)
+      + turnover.changeover.follows.map(earlier => follows(day.functions[earlier], plan[earlier]))
+      + [crew_time(turnover)]
+      + with_enough_crews(usually_ready, ready)
+      + runs_over(function, turnover.timing.over),
+  }
+}
+
+fn missed_ready_by(function: Function, ready: Time) -> List<Text> {
+  wanted = function.ready_by else return []
+  if ready <= wanted { return [] }
+  ["Wanted by {times.show(wanted)}, and misses that by {minutes(ready - wanted)}"]
+}
+
+fn follows(earlier: Function, turnover: Turnover) -> Text {
+  "Follows {earlier.title()}, which ends at {times.show(turnover.timing.over)}"
+}
+
+fn crew_time(turnover: Turnover) -> Text {
+  first_job = if turnover.take_out.is_needed() { turnover.take_out } else { turnover.set }
+  work = turnover.take_out.minutes() + turnover.set.minutes()
+  "The crew can start at {times.show(first_job.from)}, and needs {minutes(work)}"
+}
+
+fn with_enough_crews(usually_ready: Time, ready: Time) -> List<Text> {
+  if ready <= usually_ready { return [] }
+  ["With enough crews it would be ready at {times.show(usually_ready)}"]
+}
+
+fn runs_over(function: Function, over: Time) -> List<Text> {
+  if over <= function.end { return [] }
+  ["It runs over until {times.show(over)}"]
 }
 
 fn minutes(count: Int) -> Text { count.with_noun("minute", "minutes") }
