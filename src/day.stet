@@ -175,25 +175,9 @@ fn check_order(hotel: Hotel, order: Order) -> Function {
   claim if succeeds { is_as_ordered(hotel, order, result) }
 
   place = rooms.find_place(hotel.rooms, order.room, order.sections)
+  order.check_times()
   start = order.start.time
   end = order.end.time
-  if end <= start {
-    fail Mistake { message: "it must end after it starts (write 01:00+1 for after midnight)" }
-  }
-
-  ready_by = order.ready_by?.time
-  if ready_by is some(wanted) and wanted > start {
-    fail Mistake {
-      message: "ready_by is {times.show(wanted)}, which is after it starts at {times.show(start)}",
-    }
-  }
-
-  if ready_by is some(wanted) and start - wanted >= times.minutes_per_day {
-    fail Mistake {
-      message: "ready_by is {times.show(wanted)}, which is 24 hours or more before it starts at "
-        + "{times.show(start)} (write 01:00+1 for after midnight)",
-    }
-  }
 
   meal = order.meal.map(meal_order => Meal(meal_order, order.guests, hotel.menus))
   if meal is some(planned) {
@@ -213,7 +197,7 @@ fn check_order(hotel: Hotel, order: Order) -> Function {
     area: areas.sum(),
     start,
     end,
-    ready_by,
+    ready_by: order.ready_by?.time,
     guests: order.guests,
     seating: order.seating,
     setup,

@@ -4,7 +4,7 @@ import json { Json }
 import time
 import ./bars { BarOrder }
 import ./furniture { Piece }
-import ./input { Count, Name, Positive }
+import ./input { Count, Mistake, Name, Positive }
 import ./meals { MealOrder }
 import ./setups { Seating }
 import ./times { WrittenTime }
@@ -27,3 +27,26 @@ pub data Order {
 }
 
 pub Orders is Json
+
+const midnight_hint = "(write 01:00+1 for after midnight)"
+
+pub fn Order.check_times(self) {
+  start = @start.time
+  if @end.time <= start {
+    fail Mistake { message: "it must end after it starts {midnight_hint}" }
+  }
+
+  wanted = @ready_by?.time else return
+  if wanted > start {
+    fail Mistake {
+      message: "ready_by is {times.show(wanted)}, which is after it starts at {times.show(start)}",
+    }
+  }
+
+  if start - wanted >= times.minutes_per_day {
+    fail Mistake {
+      message: "ready_by is {times.show(wanted)}, which is 24 hours or more before it starts at "
+        + "{times.show(start)} {midnight_hint}",
+    }
+  }
+}
