@@ -4,7 +4,7 @@ import /src/meals { MealOrder }
 import /src/orders { Order }
 import /src/rooms { Room, Section }
 import /src/setups { Seating }
-import /src/tests/readback/setup { footprints }
+import /src/tests/figures { footprints }
 import /src/tests/samples { at, day_of, dinner, order, small_hotel }
 import /src/usual_times
 

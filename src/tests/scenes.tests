@@ -22,6 +22,10 @@ pub table Space | label: Str  | first: Int | end: Int {
   garden        | "Garden"    | 3          | 4
 }
 
+// The ballroom's sections' names, and each section's floor in m², by those numbers.
+pub const section_names: List<Text> = ["A", "B", "C"]
+pub const floors = [100, 200, 100, 100]
+
 // A function is named after its space and its position in the orders, as in "ab-2".
 pub fn space_of(name: Str) -> Space {
   Space.from_name(name.cut('-').0) else panic("{name} isn't named after a space")

@@ -4,18 +4,11 @@ import /src/report { Recipient }
 import /src/tests/samples { sheets }
 import /src/tests/scenes { Scene }
 import /src/times { Time, show_span }
+import ./jobs { CrewJob, contents, crew_jobs }
 import ./printout { Line, timeline }
-import ./setup { CrewJob, crew_jobs }
 
 fn is_free(crew: Int, time: Time, earlier: [CrewJob]) -> Bool {
   not earlier.any(job => job.crew == crew and time < job.until)
-}
-
-// What each job is and how long it takes, whenever it's done and by whom.
-pub fn contents(jobs: [CrewJob]) -> List<CrewJob> {
-  jobs
-    .map(job => CrewJob { ..job, from: 0, until: job.until - job.from, crew: none })
-    .sorted_by(job => (job.function[..], Int(job.task)))
 }
 
 test "every job is done whole by one of the hotel's crews, which has no other at the time" (

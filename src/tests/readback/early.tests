@@ -4,9 +4,8 @@ import /src/orders { Order }
 import /src/report { Recipient }
 import /src/tests/samples { sheets }
 import /src/tests/scenes { Scene }
-import ./crews { contents }
+import ./jobs { CrewJob, contents, crew_jobs }
 import ./printout { Line, read_time, timeline }
-import ./setup { CrewJob, crew_jobs }
 
 fn without_ready_by(orders: [Order]) -> List<Order> {
   orders.map(order => Order { ..order, ready_by: none })

@@ -5,8 +5,8 @@ import /src/orders { Order }
 import /src/tests/samples { sheets }
 import /src/tests/scenes { Scene, space_of, title_of }
 import /src/times { Time }
+import ./jobs { crew_jobs, set_for }
 import ./printout { Line, line_for, timeline }
-import ./setup { crew_jobs, set_for }
 
 // When the doors open, and when the guests are seen out.
 fn stay_of(order: Order, service: [Line]) -> (Time, Time) {

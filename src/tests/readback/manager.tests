@@ -8,12 +8,13 @@ import /src/input { Count, Positive }
 import /src/linens { Linen }
 import /src/orders { Order }
 import /src/tests/delays { meal_delay, when_due, when_over }
+import /src/tests/figures { footprints }
 import /src/tests/samples { sheets }
-import /src/tests/scenes { Scene, space_of, title_of }
+import /src/tests/scenes { Scene, floors, section_names, space_of, title_of }
 import /src/times { Time, show }
+import ./jobs { CrewJob, crew_jobs, set_for }
 import ./meals { courses_of }
 import ./printout { Line, by_start, counts, line_for, number, read_time, timeline }
-import ./setup { CrewJob, crew_jobs, floors, footprints, section_names, set_for }
 
 // What one function has of something, for good if there's no end.
 data Use { title: Text, amount: Int, from: Time, until: Time? = none }

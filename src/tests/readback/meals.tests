@@ -8,8 +8,8 @@ import /src/tests/delays { meal_delay, menu_of, when_over }
 import /src/tests/samples { sheets }
 import /src/tests/scenes { Scene, title_of }
 import /src/times { Time, show }
+import ./jobs { CrewJob, crew_jobs, set_for }
 import ./printout { Line, by_start, by_time, counts, timeline, totals }
-import ./setup { CrewJob, crew_jobs, set_for }
 
 table minutes_to_send(style: Style) -> Int {
   :plated or :family => 10

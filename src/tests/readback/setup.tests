@@ -1,165 +1,14 @@
-// Reads back the setup sheet, and carries out what it says in a model of the rooms. The figures
-// here are copied from README.md and NOTES.md.
+// Carries out what the setup sheet says, in a model of the rooms.
 
 import /src/furniture { Piece }
 import /src/hotel { Hotel }
-import /src/input { Positive }
 import /src/orders { Order }
 import /src/tests/delays { when_due, when_over }
-import /src/tests/samples { sheets }
-import /src/tests/scenes { Scene, space_of }
+import /src/tests/figures { count_for, footprints, minutes_per_wall }
+import /src/tests/scenes { Scene, floors, space_of }
 import /src/times { Time }
-import ./printout { Line, by_start, counts, number, read_time, timeline }
-
-pub type Task = take_out | set | divide | clear
-
-// A row of a set's table.
-pub data Row { found: Int, out: Int, stays: Int, incoming: Int, total: Int, shares: List<Int> }
-
-pub data CrewJob {
-  task: Task,
-  function: Text,
-  sections: List<Int>,
-  from: Time,
-  until: Time,
-  crew: Int?,
-  wanted_by: Time? = none,
-  walls: List<Int> = [],  // each has the number of the section before it
-  removed: Map<Text, Int> = Map(),
-  rows: Map<Text, Row> = Map(),
-}
-
-pub fn CrewJob.removes(self, piece: Piece) -> Int { @removed.get(piece.label) else 0 }
-
-pub fn CrewJob.row(self, piece: Piece) -> Row {
-  @rows.get(piece.label)
-    else Row { found: 0, out: 0, stays: 0, incoming: 0, total: 0, shares: @sections.map(_ => 0) }
-}
-
-pub const section_names: List<Text> = ["A", "B", "C"]
-
-// The small hotel's floors, in m², and what each piece takes of them, in tenths.
-pub const floors = [100, 200, 100, 100]
-
-pub const footprints = [
-  (Piece.round_table, 50),
-  (Piece.trestle_table, 30),
-  (Piece.cocktail_table, 15),
-  (Piece.bar_counter, 80),
-  (Piece.stage_deck, 20),
-  (Piece.dance_floor_panel, 10),
-  (Piece.lectern, 10),
-]
-
-fn sections_in(place: Str) -> List<Int> {
-  if place == "Garden" { return [3] }
-  if place == "Grand" { return [0, 1, 2] }
-  names = place.trim_prefix("Grand ").split('+')
-  names.map(name => section_names.find_where(known => known == name) else panic("no {place}"))
-}
-
-fn between(text: Str, before: Str, after: Str) -> Str {
-  (_, some(rest)) = text.cut_text(before) else panic("{text} has no {before}")
-  rest.cut_text(after).0
-}
-
-fn read_job(line: Line) -> CrewJob {
-  (task, verb, link, end) = match line.heading.cut(' ').0 {
-    "Take" => (Task.take_out, "Take out of ", ", before ", " (")
-    "Set" => (Task.set, "Set ", " for ", ":")
-    "Divide" => (Task.divide, "Divide ", ", after ", " (")
-    "Clear" => (Task.clear, "Clear ", ", after ", " (")
-    else => panic("{line.heading} isn't a job")
-  }
-
-  var job = CrewJob {
-    task,
-    function: between(line.heading, link, end),
-    sections: sections_in(between(line.heading, verb, link)),
-    from: line.at,
-    until: read_time(between(line.heading, "by ", ")")),
-    crew: line.heading.cut_text(" (crew ").1.map(rest => number(rest.cut(',').0)),
-  }
-
-  match task {
-    :take_out | :clear => job.removed = counts(line.details)
-    :divide => job.walls = line.details.map(detail => read_wall(detail, "Close"))
-    :set => {
-      header = line.details.find_where(detail => detail.starts_with("Found")) else panic("no table")
-      job.wanted_by = line.details[0].strip_prefix("Wanted by ").map(time => read_time(time))
-      first_wall = if job.wanted_by is none { 0 } else { 1 }
-      job.walls = line.details[first_wall..header].map(detail => read_wall(detail, "Open"))
-      job.rows = read_table(line.details[header..], job.sections)
-    }
-  }
-
-  job
-}
-
-fn read_wall(detail: Str, verb: Str) -> Int {
-  ["A and B", "B and C"].find_where(sides => detail == "{verb} the wall between {sides}")
-    else panic("{detail} isn't a wall to {verb}")
-}
-
-fn read_table(lines: [Text], sections: [Int]) -> Map<Text, Row> {
-  is_divided = sections.size > 1
-  shared: Text = if is_divided {
-    sections.map(section => " in {section_names[section]}").join("")
-  } else {
-    ""
-  }
-
-  expect lines[0] == "Found Out Stays In Total{shared}"
-
-  var rows = Map<Text, Row>()
-  for line in lines[1..] {
-    label = line.words().filter(word => word.to_int() is none).join(" ")
-    cells = line.words().filter_map(word => word.to_int())
-    expect not rows.has(label) and Piece.all.any(piece => piece.label == label)
-    rows[label] = Row {
-      found: cells[0],
-      out: cells[1],
-      stays: cells[2],
-      incoming: cells[3],
-      total: cells[4],
-      shares: if is_divided { cells[5..] } else { cells[4..] },
-    }
-  }
-
-  rows
-}
-
-pub fn crew_jobs(hotel: Hotel, orders: [Order], crews: Positive?) -> List<CrewJob> {
-  timeline(sheets(hotel, orders, [:setup], crews)).map(line => read_job(line))
-}
-
-pub fn set_for(order: Order, jobs: [CrewJob]) -> CrewJob {
-  sets = jobs.filter(job => job.task is :set and job.function == order.name)
-  expect sets.size == 1
-  sets[0]
-}
-
-fn ordered(order: Order, piece: Piece) -> Int {
-  guests = order.guests
-  for_seating: Int = match (order.seating, piece) {
-    (:rounds, :round_table) => guests.ceil_div(10)
-    (:cabaret, :round_table) => guests.ceil_div(6)
-    (:classroom, :trestle_table) => guests.ceil_div(3)
-    (:boardroom, :trestle_table) => guests.ceil_div(4)
-    (:reception, :cocktail_table) => guests.ceil_div(8)
-    (:reception, :chair) => 0
-    (_, :chair) => guests
-    else => 0
-  }
-
-  for_service: Int = match piece {
-    :trestle_table if order.meal?.style is some(:buffet) => 3 * guests.ceil_div(75)
-    :bar_counter if order.bar is not none => guests.ceil_div(150)
-    else => 0
-  }
-
-  for_seating + for_service + (order.extras.get(piece) else 0)
-}
+import ./jobs { CrewJob, crew_jobs, set_for }
+import ./printout { by_start }
 
 fn minutes_for(job: CrewJob, crew_size: Int) -> Int {
   seconds = Piece.all.sum(piece => {
@@ -167,7 +16,7 @@ fn minutes_for(job: CrewJob, crew_size: Int) -> Int {
     carried * piece.carry_seconds + job.row(piece).stays * piece.reset_seconds
   })
 
-  10 * job.walls.size + seconds.ceil_div(60 * crew_size)
+  minutes_per_wall * job.walls.size + seconds.ceil_div(60 * crew_size)
 }
 
 data Section {
@@ -235,7 +84,7 @@ fn Rooms.set(edit self, job: CrewJob, order: Order) {
     expect row.out == (take_out?.removes(piece) else 0)
     expect row.stays == row.found - row.out and row.stays == min(row.found, row.total)
     expect row.found + row.incoming - row.out == row.total
-    expect row.total == ordered(order, piece)
+    expect row.total == count_for(order, piece)
     expect row.shares.size == job.sections.size and row.shares.sum() == row.total
 
     for at, section in job.sections { @sections[section].furniture[Int(piece)] = row.shares[at] }

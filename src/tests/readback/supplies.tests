@@ -7,8 +7,8 @@ import /src/orders { Order }
 import /src/tests/delays { when_over }
 import /src/tests/samples { sheets }
 import /src/tests/scenes { Scene, title_of }
+import ./jobs { CrewJob, crew_jobs, set_for }
 import ./printout { Line, by_start, by_time, counts, timeline, totals }
-import ./setup { CrewJob, crew_jobs, set_for }
 
 // A cloth for each of whatever the setup sheet calls a table, and a napkin for each meal.
 fn linen_lines(order: Order, hotel: Hotel, set: CrewJob) -> List<Line> {
