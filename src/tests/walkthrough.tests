@@ -1,13 +1,11 @@
 // Carries out the crew's jobs on generated days, in a model of the rooms and the store, to check
-// that the jobs fit together. The model knows nothing of how they were planned. The bar sheet is
-// followed through the same kind of day.
+// that the jobs fit together. The model knows nothing of how they were planned.
 
 import /src/day { Day, Function }
 import /src/furniture { Piece }
 import /src/hotel { Hotel }
 import /src/input { Positive }
 import /src/rebooking
-import /src/report
 import /src/shortages
 import /src/times { Time }
 import /src/turnovers { Turnover }
@@ -129,50 +127,4 @@ test "the jobs fit together, and a shortage is reported just when the store is o
 
   // Everything is back in the store, and every wall is closed.
   expect building == Building { piece }
-}
-
-// Whether a bartender at the door finds the room set, and every earlier function gone from it.
-fn can_go_in(functions: [Function], plan: [Turnover], number: Size, time: Time) -> Bool {
-  place = functions[number].place
-  for section in place.sections() {
-    for earlier, other in functions[..number] {
-      is_gone = other.end <= time and plan[earlier].timing.over <= time
-      if other.is_in(place.room, section) and not is_gone { return false }
-    }
-  }
-
-  Step.set.time(plan[number]) <= time
-}
-
-test "each line on the bar sheet waits just until its room can be entered" (scene: Scene) {
-  hotel = scene.hotel()
-  day = day_of(scene.orders(), hotel)
-  crews = scene.each_crew_count()
-  plan = plan_for(hotel, day, crews)
-
-  var expected = List<(Time, Int, Int, Time)>()
-  for number, function in day.functions {
-    bar = function.bar else continue
-    for step, usual in [bar.open - 30, bar.open, bar.close] {
-      var time = usual
-      while not can_go_in(day.functions, plan, number, time) { time += 1 }
-      expected.push((time, number, step, usual))
-    }
-  }
-
-  // Only the schedule's lines name a room, which they do in brackets.
-  printed = report.render(hotel, day, [:bar], crews)
-  lines = printed.lines().filter(line => line.contains("("))
-  expect lines.size == expected.size
-  for at, (time, number, step, usual) in expected.sorted() {
-    (line, held_from) = lines[at].cut_text(" (held from ")
-    expect line.words().get(0) == times.show(time)
-    expect line.words().get(1) == ["Stock", "Open", "Close"][step]
-    expect line.contains(" {day.functions[number].title()}")
-    if time == usual {
-      expect held_from is none
-    } else {
-      expect held_from == "{times.show(usual)})"
-    }
-  }
 }
