@@ -3,7 +3,7 @@
 import ./day { Day }
 import ./hotel { Hotel }
 import ./input { Positive }
-import ./rebooking
+import ./plans { Plans }
 import ./sheet
 import ./sheets/bar
 import ./sheets/kitchen
@@ -11,8 +11,6 @@ import ./sheets/linen
 import ./sheets/manager
 import ./sheets/service
 import ./sheets/setup
-import ./turnovers
-import ./usual_times
 
 pub table Recipient | title: Str {
   kitchen           | "KITCHEN"
@@ -28,9 +26,8 @@ const weekdays = ["Monday", "Tuesday", "Wednesday", "Thursday", "Friday", "Satur
 // Without a number of crews, each setup job has one of its own.
 pub fn render(hotel: Hotel, day: Day, recipients: [Recipient], crews: Positive? = none) -> Text {
   date = "{weekdays[day.date.weekday() - 1]} {day.date}"
-  usual = usual_times.plan(hotel, day)
-  rebooked = crews.map(count => rebooking.plan(hotel, day, usual, count))
-  plan: [turnovers.Turnover] = if rebooked is some(for_crews) { for_crews } else { usual }
+  plans = Plans(hotel, day, crews)
+  plan = plans.chosen()
   var pages = List<Text>()
   for recipient in recipients {
     blocks = match recipient {
@@ -39,7 +36,7 @@ pub fn render(hotel: Hotel, day: Day, recipients: [Recipient], crews: Positive? 
       :setup => setup.blocks(hotel, day, plan, crews)
       :linen => linen.blocks(day, plan)
       :service => service.blocks(day, plan)
-      :manager => manager.blocks(hotel, day, plan, usual)
+      :manager => manager.blocks(hotel, day, plan, plans.usual)
     }
 
     pages.push(sheet.render("{recipient.title} SHEET: {hotel.name}, {date}", blocks))

@@ -1,22 +1,14 @@
 // Carries out the crew's jobs on generated days, in a model of the rooms and the store, to check
 // that the jobs fit together. The model knows nothing of how they were planned.
 
-import /src/day { Day, Function }
+import /src/day { Function }
 import /src/furniture { Piece }
-import /src/hotel { Hotel }
-import /src/input { Positive }
-import /src/rebooking
+import /src/plans { Plans }
 import /src/shortages
 import /src/times { Time }
 import /src/turnovers { Turnover }
-import /src/usual_times
 import ./samples { day_of }
 import ./scenes { Few, Scene, space_of }
-
-fn plan_for(hotel: Hotel, day: Day, crews: Positive?) -> List<Turnover> {
-  usual = usual_times.plan(hotel, day)
-  if crews is some(count) { rebooking.plan(hotel, day, usual, count) } else { usual }
-}
 
 type Step = arrive | taken_out | fetch | set | guests_gone | divided | cleared
 
@@ -100,8 +92,8 @@ test "the jobs fit together, and a shortage is reported just when the store is o
   var hotel = scene.hotel()
   hotel.furniture[piece] = stock
   day = day_of(scene.orders(), hotel)
-  crews = scene.each_crew_count()
-  plan = plan_for(hotel, day, crews)
+  plans = Plans(hotel, day, scene.each_crew_count())
+  plan = plans.chosen()
   reported = shortages.find(hotel, day, plan).filter(shortage => shortage.label == piece.label)
   for shortage in reported {
     expect shortage.users.sum(((_, amount)) => amount) <= shortage.shortfall.peak
