@@ -1,9 +1,8 @@
-import ./orders { Order }
 import ./tests/samples { day_of, listed, order }
 
 test "what the next setup can use stays" {
   day = day_of([
-    Order { ..order("Talk", "Garden", "09:00", "10:00"), guests: 60, seating: :classroom },
+    order("Talk", "Garden", "09:00", "10:00", 60, :classroom),
     order("Lunch", "Garden", "12:00", "13:00"),
   ])
 
@@ -21,9 +20,9 @@ test "what the next setup can use stays" {
 test "joining sections pools their furniture, and opens the walls between them" {
   day = day_of([
     order("Left", "Grand A", "09:00", "10:00"),
-    Order { ..order("Right", "Grand B+C", "09:30", "11:00"), guests: 90, seating: :theatre },
+    order("Right", "Grand B+C", "09:30", "11:00", 90, :theatre),
     order("Elsewhere", "Garden", "10:00", "11:00"),
-    Order { ..order("Gala", "Grand", "19:00", "23:00"), guests: 200 },
+    order("Gala", "Grand", "19:00", "23:00", 200),
   ])
 
   gala = before(day, 3)
@@ -38,7 +37,7 @@ test "joining sections pools their furniture, and opens the walls between them" 
 
 test "dividing a ballroom leaves each section its own share" {
   day = day_of([
-    Order { ..order("Gala", "Grand", "09:00", "10:00"), guests: 200 },
+    order("Gala", "Grand", "09:00", "10:00", 200),
     order("Middle", "Grand B", "12:00", "13:00"),
   ])
 

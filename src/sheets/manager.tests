@@ -17,7 +17,7 @@ fn lines_of(title: Str, orders: [Order], hotel: Hotel = small_hotel()) -> List<T
 
 // Changing from the talk to the lunch takes 33 minutes.
 fn lunch_at(start: Str, ready_by: Str? = none) -> List<Text> {
-  talk = Order { ..order("Talk", "Garden", "09:00", "10:00"), guests: 60, seating: :classroom }
+  talk = order("Talk", "Garden", "09:00", "10:00", 60, :classroom)
   lunch = order("Lunch", "Garden", start, "13:00")
   lines_of("Tight turnovers", [talk, Order { ..lunch, ready_by: ready_by.map(time => at(time)) }])
 }
@@ -74,17 +74,13 @@ test "a shortage that borrowing can't cure gives the first minute at which the m
 }
 
 test "a room can be too small for its setup" {
-  expect lines_of("Shortages", [
-    Order { ..order("Gala", "Grand A+B", "19:00", "20:00"), guests: 240 },
-  ]) == []
+  expect lines_of("Shortages", [order("Gala", "Grand A+B", "19:00", "20:00", 240)]) == []
 
   // These just fit the two sections together, but B gets 17 of their 25 tables.
-  expect lines_of("Shortages", [
-    Order { ..order("Gala", "Grand A+B", "19:00", "20:00"), guests: 250 },
-  ]) == ["19:00  Short of space for Gala (Grand A+B) in B: 204 m² needed, and the section has 200"]
-  expect lines_of("Shortages", [
-    Order { ..order("Gala", "Grand A+B", "19:00", "20:00"), guests: 251 },
-  ]) == ["19:00  Short of space for Gala (Grand A+B): 306 m² needed, and the room has 300"]
+  expect lines_of("Shortages", [order("Gala", "Grand A+B", "19:00", "20:00", 250)])
+    == ["19:00  Short of space for Gala (Grand A+B) in B: 204 m² needed, and the section has 200"]
+  expect lines_of("Shortages", [order("Gala", "Grand A+B", "19:00", "20:00", 251)])
+    == ["19:00  Short of space for Gala (Grand A+B): 306 m² needed, and the room has 300"]
 }
 
 // Small sections are the ones that a table or two can overfill.

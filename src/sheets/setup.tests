@@ -1,10 +1,9 @@
-import /src/orders { Order }
 import /src/tests/samples { day_of, order, page, small_hotel }
 import /src/usual_times
 
 test "the crew is told of every piece and every wall" {
   day = day_of([
-    Order { ..order("Talk", "Grand A+B", "09:00", "10:00"), guests: 90, seating: :classroom },
+    order("Talk", "Grand A+B", "09:00", "10:00", 90, :classroom),
     order("Lunch", "Grand B", "12:00", "13:00"),
   ])
 
